@@ -54,6 +54,12 @@ pub fn Play.advance(edit self) -> ignorable List<Event> {
   events
 }
 
+pub fn Play.wait(edit self, ticks: Int) {
+  claim @strokes() == (old self).strokes()
+
+  for _ in 0..ticks { @advance() }
+}
+
 pub fn Play.preview(self) -> Forecast { Forecast(@hole, @ball) }
 
 // What the preview would become if the player pressed now.

@@ -1,15 +1,11 @@
 import ./hole { Cloud }
 import ./samples { at, lone_rock, two_rocks }
 
-fn wait(edit play: Play, ticks: Int) {
-  for _ in 0..ticks { play.advance() }
-}
-
 test "the score counts presses, and the ball then follows its preview" (waits: List<u8>) {
   var play = Play(Hole { ..two_rocks(), clouds: [Cloud { center: at(90.0, 60.0), radius: 30.0 }] })
   var presses = 0
   for ticks in waits {
-    wait(edit play, ticks)
+    play.wait(ticks)
     if not play.is_holed() { presses += 1 }
     play.press()
   }
@@ -33,14 +29,14 @@ test "an arc keeps one lap, however long the ball circles" {
   var play = Play(lone_rock())
   play.press()
   lap = play.preview().path.map(ball => ball.position)
-  wait(edit play, 3000)
+  play.wait(3000)
   expect play.arcs[0].pieces == [lap] and play.arcs[0].events.is_empty()
 }
 
 test "an arc that goes out of bounds ends at the rim, and costs nothing more" {
   var play = Play(lone_rock())
   for _ in 0..3 { play.press() }
-  wait(edit play, 900)
+  play.wait(900)
   expect play.strokes() == 3 and play.preview().is_steady()
   expect play.arcs[2].events == [:lost]
   track = play.arcs[2].pieces[0]
@@ -55,7 +51,7 @@ test "an arc lists what happened to the ball, in order" {
   }
 
   play.press()
-  wait(edit play, 600)
+  play.wait(600)
   expect play.arcs[0].events == [:handed(1), :dusted, :landed(1), :holed]
 
   play.press()

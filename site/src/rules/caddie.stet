@@ -1,0 +1,97 @@
+// The caddie tries a stroke from every point of the ball's orbit, and says where one would pay off.
+import ./ball { Ball, step }
+import ./forecast { Ending, Forecast }
+import ./hole { Hole }
+import ./play { Play }
+
+// These are in ticks. The advice leaves time to react, and room to be a little early or late.
+const reaction_time = 24
+const between_tries = 3
+const narrowest_stretch = 12
+
+const most_presses = 3
+
+// Press `presses` times, a lap apart, while the ball is on `stretch`, which it reaches in `wait`
+// ticks. The stretch has a point for each tick.
+pub data Advice { presses: Int, wait: Int, stretch: List<Ball> }
+
+// There's advice only for a ball in a steady orbit, and only if it has a fair shot.
+pub fn advise(hole: Hole, ball: Ball) -> Advice? {
+  forecast = Forecast(hole, ball)
+  if not forecast.is_steady() { return none }
+
+  // Looking beyond one lap keeps a stretch whole if the ball is in the middle of it now.
+  var orbit = copy forecast.path
+  for _ in 0..3 * reaction_time { orbit.push(step(hole, orbit[orbit.size - 1])) }
+
+  var tries = List<Ball?>()
+  for tick in reaction_time..orbit.size by between_tries { tries.push(orbit[tick]) }
+
+  for presses in 1..=most_presses {
+    (first, count) = longest_run(press_each(hole, edit tries))
+    (wait, width) = (reaction_time + first * between_tries, (count - 1) * between_tries)
+    if width >= narrowest_stretch {
+      return Advice { presses, wait, stretch: orbit[wait..=wait + width] }
+    }
+  }
+
+  none
+}
+
+// Kicks each ball, and says which of them get further along the hole. Each is replaced by itself
+// one lap later, ready for another kick, or by none if it doesn't come round again.
+fn press_each(hole: Hole, edit tries: List<Ball?>) -> List<Bool> {
+  var gains = List.filled(tries.size, false)
+  for i in 0..tries.size {
+    ball = tries[i] else continue
+    shot = Forecast(hole, ball.kicked())
+    gains[i] = is_progress(ball, shot.ending)
+    tries[i] = if shot.is_steady() { shot.last() } else { none }
+  }
+
+  gains
+}
+
+pub fn is_progress(ball: Ball, ending: Ending) -> Bool {
+  match ending {
+    :holed => true
+    :landing(rock) => rock > ball.rock
+    :orbiting(_) | :lost | :wandering => false
+  }
+}
+
+// Returns where the longest run of true values starts, and how long it is.
+fn longest_run(flags: [Bool]) -> (Int, Int) {
+  var best = (0, 0), count = 0
+  for i, flag in flags {
+    count = if flag { count + 1 } else { 0 }
+    if count > best.1 { best = (i + 1 - count, count) }
+  }
+
+  best
+}
+
+// Plays the hole by pressing in the middle of each stretch. It's none if that doesn't hole the ball
+// within so many strokes.
+pub fn play_out(hole: Hole, most_strokes: Int) -> Play? {
+  claim if result is some(play) { play.is_holed() and play.strokes() <= most_strokes }
+
+  var play = Play(hole)
+  while play.strokes() < most_strokes {
+    advice = try advise(hole, play.ball)
+    play.wait(advice.wait + advice.stretch.size / 2)
+    play.press()
+    if advice.presses == 1 { settle(edit play) }
+    if play.is_holed() { return play }
+  }
+
+  none
+}
+
+// Waits for a flight to end, and for the ball to be teed up again if it lands.
+fn settle(edit play: Play) {
+  claim play.strokes() == (old play).strokes()
+
+  play.wait(play.preview().path.size)
+  while play.ball.motion is :rising(_) { play.advance() }
+}
