@@ -1,3 +1,4 @@
+import ./course
 import ./samples { at, rock_at, two_rocks }
 
 test "a gate joins the points where two circles cross" {
@@ -24,7 +25,7 @@ fn is_inside(corners: [Vector], point: Vector) -> Bool {
 }
 
 // Tries points 5 cm to either side of the middle of every edge that's drawn.
-pub fn expect_outlines_to_match_owners(hole: Hole) {
+fn expect_outlines_to_match_owners(hole: Hole) {
   for index in 0..hole.rocks.size {
     corners = outline(hole, index)
     for i, corner in corners {
@@ -46,4 +47,9 @@ test "the drawn outlines are the edges of the zones, for rocks of unlike sizes" 
   ]
   expect is_chain(rocks)
   expect_outlines_to_match_owners(Hole { rocks: rocks[..each(1..=3)], clouds: [], cup_angle: 0.0 })
+}
+
+test "the drawn outlines are the edges of the zones on a real course" {
+  set_time_limit(120s)
+  expect_outlines_to_match_owners(course.lay_out(3, each(1..=6)))
 }
