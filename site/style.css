@@ -8,9 +8,50 @@
 
 .game {
   display: grid;
+  grid-template: auto 1fr / minmax(0, 1fr);
   height: 100dvh;
   background:
     radial-gradient(70% 70% at 8% 0%, #232a5c, transparent),
     radial-gradient(60% 70% at 95% 100%, #2b1742, transparent),
     #080b1c;
+}
+
+.game > header,
+.game > footer {
+  display: flex;
+  flex-wrap: wrap;
+  align-items: center;
+  justify-content: space-between;
+  gap: 0.5rem 1.5rem;
+  padding: 0.75rem clamp(0.75rem, 2.5vw, 2rem);
+}
+
+h1 {
+  margin: 0;
+  font-size: clamp(1.2rem, 2.4vw, 1.75rem);
+  white-space: nowrap;
+}
+
+h1 em {
+  color: #8ff0c8;
+  font-weight: 400;
+}
+
+.score {
+  display: flex;
+  gap: 2rem;
+  margin: 0;
+  text-align: center;
+}
+
+.score dt {
+  color: var(--muted-foreground);
+  font-size: 0.75rem;
+  font-weight: 400;
+}
+
+.score dd {
+  margin: 0;
+  font: 600 1.6rem / 1.1 var(--font-heading);
+  font-variant-numeric: lining-nums tabular-nums;
 }

@@ -1,6 +1,15 @@
 // Golf Among the Asteroids: a game of golf in which the ball is in orbit.
+import ./game
+import ./instruments { Instruments }
 import ./stage { Stage }
 
 view Page() {
-  <main class="game dark"><Stage/></main>
+  <main class="game dark">
+    <header>
+      <h1>"Golf " <em>"among the"</em> " Asteroids"</h1>
+      <dl class="score"><div><dt>"Strokes"</dt><dd>"{game.play.strokes()}"</dd></div></dl>
+    </header>
+    <Stage/>
+    <footer><Instruments/></footer>
+  </main>
 }

@@ -1,6 +1,10 @@
 .stage {
   position: relative;
   min-height: 0;
+  cursor: pointer;
+  touch-action: none;
+  user-select: none;
+  -webkit-tap-highlight-color: transparent;
 }
 
 canvas {

@@ -1,15 +1,17 @@
-// The canvas that the hole is played on.
+// The hole is played on two canvases. The scenery is behind, and is only painted when it changes.
 import browser
 import ./draw/camera { Camera }
+import ./draw/flight
 import ./draw/scenery
-import ./draw/shapes
-import ./rules/course
+import ./draw/shapes { Pen }
+import ./game
 import ./rules/vector { Vector }
 
-var hole = course.lay_out(1, 4)
-
 var size = Vector {}
-live camera = Camera(@hole, @size)
+var scenery_canvas: HTMLCanvasElement? = none
+var action_canvas: HTMLCanvasElement? = none
+
+live camera = Camera(game.hole, @size)
 
 fn watch_size(element: HTMLElement) {
   ResizeObserver(_ => {
@@ -17,18 +19,41 @@ fn watch_size(element: HTMLElement) {
   }).observe(element)
 }
 
-var scenery_canvas: HTMLCanvasElement? = none
+task paint {
+  run while @scenery_canvas is not none and @action_canvas is not none
+  restart on @size, game.hole
 
-task paint_scenery {
-  run while @scenery_canvas is not none
-  restart on @camera, @hole
+  (some(back), some(front)) = (@scenery_canvas, @action_canvas) else return
+  scenery.draw(shapes.prepare(back, @size, window.device_pixel_ratio), @camera, game.hole)
+  pen = shapes.prepare(front, @size, window.device_pixel_ratio)
+  loop {
+    draw_action(pen)
+    _ = await Window.next_frame()
+  }
+}
 
-  canvas = @scenery_canvas else return
-  scenery.draw(shapes.prepare(canvas, @size, window.device_pixel_ratio), @camera, @hole)
+fn draw_action(pen: Pen) {
+  pen.clear_rect(0, 0, @size.x, @size.y)
+  if game.play.is_holed() { return }
+  ball = game.ball_position()
+  flight.draw_pull(pen, @camera, game.hole, ball)
+  flight.draw_aim(pen, @camera, game.preview_of_press)
+  flight.draw_preview(pen, @camera, game.preview, game.play.ticks)
+  flight.draw_ball(pen, @camera, ball)
 }
 
 pub view Stage() {
-  <div class="stage" on.mount={watch_size(element)}>
+  live route = game.hole.rocks.map(rock => rock.name).join(" to ")
+
+  // Timing is everything, so a stroke comes as the pointer goes down, and not as it's let go.
+  <div
+    class="stage"
+    role="img"
+    aria-label="The hole, from {@route}"
+    on.mount={watch_size(element)}
+    on.pointerdown={if event.button == 0 { game.press() }}
+  >
     <canvas class="scenery" on.mount={@scenery_canvas = element}></canvas>
+    <canvas class="action" on.mount={@action_canvas = element}></canvas>
   </div>
 }

@@ -62,10 +62,10 @@ fn draw_gate(pen: Pen, camera: Camera, hole: Hole, index: Int) {
 // A cloud slows the ball within a true circle, and only its faintest wisps stray beyond that.
 fn draw_cloud(pen: Pen, camera: Camera, cloud: Cloud, edit rng: Rng) {
   (center, radius) = (camera.place(cloud.center), cloud.radius * camera.scale)
-  shapes.glow(pen, center, 1.15 * radius, "#e9b56a70", "#e9b56a00")
-  for _ in 0..34 {
-    puff = center + Vector.polar(radius * 0.9 * rng.float().cbrt(), tau * rng.float())
-    shapes.glow(pen, puff, radius * (0.25 + 0.3 * rng.float()), "#f5c27a48", "#f5c27a00")
+  shapes.glow(pen, center, 1.15 * radius, "#e9b56a90", "#e9b56a00")
+  for _ in 0..44 {
+    puff = center + Vector.polar(radius * 0.9 * rng.float().sqrt(), tau * rng.float())
+    shapes.glow(pen, puff, radius * (0.25 + 0.3 * rng.float()), "#f5c27a38", "#f5c27a00")
   }
 
   for _ in 0..(cloud.radius * cloud.radius * 0.6).to_int_clamped(0, 2000) {

@@ -37,11 +37,12 @@ fn between(edit rng: Rng, low: F64, high: F64) -> F64 { low + (high - low) * rng
 
 // The rocks zigzag from left to right, so that no straight shot runs the length of a hole.
 fn chain(edit rng: Rng, count: Int) -> List<Rock> {
+  steepest = min(0.35 * F64(count - 1), 0.9)
   var rocks = List<Rock>(), side = if rng.chance(0.5) { 1.0 } else { -1.0 }
   for name in rng.sample(names, count) {
     radius = between(edit rng, 21.0, 36.0)
     reach = (radius + tee_height) * reach_in_tee_radii
-    heading = side * between(edit rng, 0.15, 0.9)
+    heading = side * between(edit rng, 0.15, steepest)
     side = -side
     center = match rocks.last() {
       some(last) => last.center + Vector.polar((last.reach + reach) * spacing_in_reaches, heading)

@@ -1,0 +1,43 @@
+// The game that's being played, and the clock that drives it.
+import ./rules/ball { step, ticks_per_second }
+import ./rules/course
+import ./rules/play { Play }
+import ./rules/vector { Vector }
+
+// A hidden tab gets no frames, so a longer gap than this, in milliseconds, counts as this.
+const longest_frame = 100.0
+
+pub var play = Play(course.lay_out(1, 1))
+
+// The part of a tick that has passed since the last whole one.
+var spare_time = 0.0
+
+pub live hole = @play.hole
+pub live preview = @play.preview()
+pub live preview_of_press = @play.preview_of_press()
+
+pub fn press() { @play.press() }
+
+task keep_time {
+  var last_frame = await Window.next_frame()
+  loop {
+    now = await Window.next_frame()
+    pass(min(now - last_frame, longest_frame) / 1000.0)
+    last_frame = now
+  }
+}
+
+fn pass(seconds: F64) {
+  @spare_time += seconds * F64(ticks_per_second)
+  while @spare_time >= 1.0 {
+    @spare_time -= 1.0
+    @play.advance()
+  }
+}
+
+// Where to draw the ball. That's part of the way to its next tick, so that it moves smoothly.
+pub fn ball_position() -> Vector {
+  (now, next) = (@play.ball, step(@hole, @play.ball))
+  if next.motion == :rising(0) { return now.position }
+  now.position + (next.position - now.position) * @spare_time
+}

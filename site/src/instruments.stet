@@ -1,0 +1,18 @@
+// The readings under the hole, which are also the key to its lines.
+import ./game
+import ./wording
+
+pub view Instruments() {
+  <dl>
+    <div><dt>"Pulled by"</dt><dd>{game.hole.rocks[game.play.ball.rock].name}</dd></div>
+    <div class="speed"><dt>"Speed"</dt><dd>"{game.play.ball.speed().to_fixed(0)} m/s"</dd></div>
+    <div class="path">
+      <dt class="dotted">"Left alone"</dt>
+      <dd>{wording.outcome(game.hole, game.preview)}</dd>
+    </div>
+    <div class="path">
+      <dt class="solid">"If you tap"</dt>
+      <dd>{wording.outcome(game.hole, game.preview_of_press)}</dd>
+    </div>
+  </dl>
+}

@@ -1,0 +1,20 @@
+// What the page tests do and see, as a player would.
+import test_tabs { BrowserTab, css, open_blank_tab }
+
+pub fn open_course(seed: Int = 1) -> BrowserTab {
+  tab = open_blank_tab()
+  tab.set_frame_rate(10)
+  tab.visit("/?course={seed}")
+  tab
+}
+
+// The value that's shown under a heading such as "Strokes".
+pub fn reading(tab: BrowserTab, heading: Str) -> Text {
+  for text in tab.texts(css("dl > div")) {
+    if text.strip_prefix(heading) is some(value) { return value.trim() }
+  }
+
+  panic("nothing is headed {heading}")
+}
+
+pub fn tap(tab: BrowserTab) { tab.click(css(".stage")) }

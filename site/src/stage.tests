@@ -1,0 +1,88 @@
+import test_tabs { BrowserTab, TestColor, becomes_true, css, wait }
+import ./player { open_course, reading, tap }
+import ./rules/course
+import ./rules/play { Play }
+
+with test_tabs
+
+test "each press on the hole is one stroke of 12 m/s, by mouse or by finger" {
+  tab = open_course()
+  expect reading(tab, "Strokes") == "0" and reading(tab, "Speed") == "96 m/s"
+  tap(tab)
+  expect reading(tab, "Strokes") == "1" and reading(tab, "Speed") == "108 m/s"
+  tab.tap(css(".stage"))
+  expect reading(tab, "Strokes") == "2"
+}
+
+test "holding or dragging adds no more strokes, and the other button adds none" {
+  tab = open_course()
+  tab.right_click(css(".stage"))
+  tab.point_at(css(".stage"), 100.0, 100.0)
+  tab.pointer_down()
+  wait(1s)
+  tab.point_at(css(".stage"), 300.0, 200.0)
+  tab.pointer_up()
+  expect reading(tab, "Strokes") == "1"
+}
+
+test "a tap does what the page said it would" {
+  tab = open_course()
+  expect reading(tab, "Left alone") == "Far side 26 m up"
+
+  // Kepler puts the far side at 81 / 47 of the tee orbit's radius.
+  rock = course.lay_out(1, 1).rocks[0]
+  promise = "Far side {((rock.radius + 26.0) * 81.0 / 47.0 - rock.radius).to_fixed(0)} m up"
+  expect reading(tab, "If you tap") == promise
+  tap(tab)
+  expect reading(tab, "Left alone") == promise and reading(tab, "Pulled by") == rock.name
+}
+
+test "a lost ball comes back to its tee with no penalty" {
+  tab = open_course()
+  for _ in 0..3 { tap(tab) }
+  expect reading(tab, "Left alone") == "Out of bounds"
+  expect becomes_true(15s, () => reading(tab, "Left alone") == "Far side 26 m up")
+  expect reading(tab, "Strokes") == "3"
+}
+
+// The color on one of the canvases at a point of the first hole.
+fn color_at(tab: BrowserTab, canvas: Str, point: Vector) -> TestColor {
+  box = tab.bounding_box(css(".stage"))
+  at = Camera(course.lay_out(1, 1), Vector { x: box.width, y: box.height }).place(point)
+  tab.color_at(css(canvas), at.x, at.y)
+}
+
+test "the fairway is drawn where a rock pulls, and the ball's zone is lit, at any size" {
+  tab = open_course()
+  (width, height) = each((1280, 800), (390, 800))
+  tab.resize(width, height, pixel_ratio: 2.0)
+  wait(200ms)
+  hole = course.lay_out(1, 1)
+  for rock in hole.rocks {
+    for turn in 0..12 {
+      point = rock.center + Vector.polar(rock.reach + [-4.5, 4.5][turn % 2], F64(turn) / 2.0)
+      expect (color_at(tab, ".scenery", point).a > 200) == (hole.owner(point) is not none)
+      expect (color_at(tab, ".action", point).a > 0) == (hole.owner(point) == 0)
+    }
+  }
+}
+
+test "the dots are drawn where the ball then goes" {
+  tab = open_course()
+  tap(tab)
+  wait(200ms)
+
+  var model = Play(course.lay_out(1, 1))
+  model.press()
+  white = TestColor { r: 255, g: 255, b: 255, a: 255 }
+  for _ in 0..3 {
+    model.wait(60)
+    dot = model.ball.position
+    expect color_at(tab, ".action", dot) == white
+
+    // The ball is wider than a dot, so only the ball covers a point just beside one.
+    beside = dot + model.ball.velocity.turned().with_length(2.2)
+    expect color_at(tab, ".action", beside).a < 255
+    expect becomes_true(1200ms, () => color_at(tab, ".action", beside).a == 255)
+  }
+}
