@@ -7,7 +7,15 @@ import ./rules/vector { Vector }
 // A hidden tab gets no frames, so a longer gap than this, in milliseconds, counts as this.
 const longest_frame = 100.0
 
+pub table Pace | rate: F64 {
+  paused       | 0.0
+  slow         | 0.25
+  normal       | 1.0
+  fast         | 3.0
+}
+
 pub var play = Play(course.lay_out(1, 1))
+pub var pace = Pace.normal
 
 // The part of a tick that has passed since the last whole one.
 var spare_time = 0.0
@@ -17,6 +25,12 @@ pub live preview = @play.preview()
 pub live preview_of_press = @play.preview_of_press()
 
 pub fn press() { @play.press() }
+
+pub fn restart_hole() { @play = Play(@hole) }
+
+pub fn toggle_pace(chosen: Pace) {
+  @pace = if @pace == chosen { :normal } else { chosen }
+}
 
 task keep_time {
   var last_frame = await Window.next_frame()
@@ -28,7 +42,7 @@ task keep_time {
 }
 
 fn pass(seconds: F64) {
-  @spare_time += seconds * F64(ticks_per_second)
+  @spare_time += seconds * @pace.rate * F64(ticks_per_second)
   while @spare_time >= 1.0 {
     @spare_time -= 1.0
     @play.advance()

@@ -1,0 +1,29 @@
+// Everything that the keyboard can do.
+import widgets/shortcuts { Command }
+import ./game
+
+pub type Order = stroke | pause | slow | fast | restart
+
+pub const all: List<Command<Order>> = [
+  Command { id: :stroke, label: "Take a stroke", keys: "space" },
+  Command { id: :pause, label: "Pause", keys: "p" },
+  Command { id: :slow, label: "Slow motion", keys: "s" },
+  Command { id: :fast, label: "Fast forward", keys: "f" },
+  Command { id: :restart, label: "Restart the hole", keys: "r" },
+]
+
+var listener = shortcuts.Listener()
+
+pub fn hear(event: KeyEvent) {
+  order = @listener.press(event, all) else return
+
+  // A key that's held down is still only one press.
+  if event.repeat { return }
+  match order {
+    :stroke => game.press()
+    :pause => game.toggle_pace(:paused)
+    :slow => game.toggle_pace(:slow)
+    :fast => game.toggle_pace(:fast)
+    :restart => game.restart_hole()
+  }
+}
