@@ -55,3 +55,19 @@ h1 em {
   font: 600 1.6rem / 1.1 var(--font-heading);
   font-variant-numeric: lining-nums tabular-nums;
 }
+
+/* It always has room for its longest text, so that the hole doesn't change size. */
+.tip {
+  display: grid;
+  place-content: center;
+  width: 100%;
+  min-height: 1lh;
+  margin: 0;
+  color: #e6f4ec;
+  font: italic 1.2rem / 1.25 var(--font-heading);
+  text-align: center;
+}
+
+@media (max-width: 48rem) {
+  .tip { min-height: 2lh; font-size: 1rem }
+}

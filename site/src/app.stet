@@ -1,5 +1,6 @@
 // Golf Among the Asteroids: a game of golf in which the ball is in orbit.
 import widgets/tooltips
+import ./coaching
 import ./commands
 import ./controls { Controls }
 import ./game
@@ -13,7 +14,11 @@ view Page() {
       <dl class="score"><div><dt>"Strokes"</dt><dd>"{game.play.strokes()}"</dd></div></dl>
     </header>
     <Stage/>
-    <footer><Instruments/><Controls/></footer>
+    <footer>
+      <p class="tip" role="status">{coaching.tip(game.play, game.preview)}</p>
+      <Instruments/>
+      <Controls/>
+    </footer>
     <tooltips.Tooltips/>
   </main>
 }

@@ -1,14 +1,16 @@
 // Everything that the keyboard can do.
 import widgets/shortcuts { Command }
 import ./game
+import ./hints
 
-pub type Order = stroke | pause | slow | fast | restart
+pub type Order = stroke | pause | slow | fast | caddie | restart
 
 pub const all: List<Command<Order>> = [
   Command { id: :stroke, label: "Take a stroke", keys: "space" },
   Command { id: :pause, label: "Pause", keys: "p" },
   Command { id: :slow, label: "Slow motion", keys: "s" },
   Command { id: :fast, label: "Fast forward", keys: "f" },
+  Command { id: :caddie, label: "Call or send away the caddie", keys: "c" },
   Command { id: :restart, label: "Restart the hole", keys: "r" },
 ]
 
@@ -24,6 +26,7 @@ pub fn hear(event: KeyEvent) {
     :pause => game.toggle_pace(:paused)
     :slow => game.toggle_pace(:slow)
     :fast => game.toggle_pace(:fast)
+    :caddie => hints.toggle()
     :restart => game.restart_hole()
   }
 }

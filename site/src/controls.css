@@ -9,6 +9,15 @@
   touch-action: manipulation;
 }
 
+.stroke.now {
+  background: #ffc93c;
+  box-shadow: 0 0 1.2rem #ffc93c80;
+  color: #2b1d00;
+  transition: none;
+}
+
+.caddie[aria-pressed="true"] { color: #ffd76a }
+
 @media (max-width: 34rem) {
   .controls { width: 100% }
   .stroke { flex: 1; min-width: 0 }

@@ -1,6 +1,7 @@
 // The buttons under the hole.
 import icons { Icon }
 import ./game { Pace }
+import ./hints
 
 pub view Controls() {
   <div class="controls">
@@ -14,7 +15,16 @@ pub view Controls() {
       <Icon name={icons.rotate_ccw}/>
     </IconButton>
     <button
+      class="ghost caddie"
+      aria-pressed={hints.is_on}
+      data-tip="Marks in gold where to tap, if there's a good shot"
+      on.click={hints.toggle()}
+    >
+      "Caddie"
+    </button>
+    <button
       class="primary stroke"
+      class.now={hints.is_time_to_press}
       data-tip="Or tap anywhere on the hole"
       data-tip-keys="Space"
       on.click={game.press()}

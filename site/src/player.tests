@@ -1,5 +1,5 @@
 // What the page tests do and see, as a player would.
-import test_tabs { BrowserTab, css, open_blank_tab }
+import test_tabs { BrowserTab, becomes_true, css, open_blank_tab, wait }
 
 pub fn open_course(seed: Int = 1) -> BrowserTab {
   tab = open_blank_tab()
@@ -18,3 +18,13 @@ pub fn reading(tab: BrowserTab, heading: Str) -> Text {
 }
 
 pub fn tap(tab: BrowserTab) { tab.click(css(".stage")) }
+
+pub fn is_time_to_tap(tab: BrowserTab) -> Bool { tab.count(css(".stroke.now")) == 1 }
+
+// Taps a moment after the ball next comes onto the caddie's gold stretch.
+pub fn follow_caddie(tab: BrowserTab) {
+  expect becomes_true(5s, () => not is_time_to_tap(tab))
+  expect becomes_true(30s, () => is_time_to_tap(tab))
+  wait(200ms)
+  tap(tab)
+}

@@ -5,6 +5,7 @@ import ./draw/flight
 import ./draw/scenery
 import ./draw/shapes { Pen }
 import ./game
+import ./hints
 import ./rules/vector { Vector }
 
 var size = Vector {}
@@ -37,6 +38,7 @@ fn draw_action(pen: Pen) {
   if game.play.is_holed() { return }
   ball = game.ball_position()
   flight.draw_pull(pen, @camera, game.hole, ball)
+  if hints.advice is some(advice) { flight.draw_advice(pen, @camera, game.hole, advice) }
   flight.draw_aim(pen, @camera, game.preview_of_press)
   flight.draw_preview(pen, @camera, game.preview, game.play.ticks)
   flight.draw_ball(pen, @camera, ball)

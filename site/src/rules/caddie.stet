@@ -1,5 +1,5 @@
 // The caddie tries a stroke from every point of the ball's orbit, and says where one would pay off.
-import ./ball { Ball, step }
+import ./ball { Ball, step, ticks_per_second }
 import ./forecast { Ending, Forecast }
 import ./hole { Hole }
 import ./play { Play }
@@ -14,6 +14,12 @@ const most_presses = 3
 // Press `presses` times, a lap apart, while the ball is on `stretch`, which it reaches in `wait`
 // ticks. The stretch has a point for each tick.
 pub data Advice { presses: Int, wait: Int, stretch: List<Ball> }
+
+// Whether the ball is on the stretch, on this lap or a later one.
+pub fn Advice.covers(self, ball: Ball) -> Bool {
+  one_tick = ball.speed() / F64(ticks_per_second)
+  @stretch.any(point => point.position.distance_to(ball.position) < 0.6 * one_tick)
+}
 
 // There's advice only for a ball in a steady orbit, and only if it has a fair shot.
 pub fn advise(hole: Hole, ball: Ball) -> Advice? {

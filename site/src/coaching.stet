@@ -1,0 +1,36 @@
+// A sentence or two on what the player might do next.
+import ./rules/forecast { Forecast }
+import ./rules/hole { tee_height }
+import ./rules/play { Play }
+
+pub fn tip(play: Play, preview: Forecast) -> Text {
+  if play.is_holed() { return "In the cup!" }
+  latest = play.arcs.last()
+    else return "Tap anywhere to kick the ball forward. That raises the far side of its orbit."
+  rock = play.hole.rocks[play.ball.rock]
+  if latest.events.has(:lost) {
+    return "That went out of bounds, so you're back at {rock.name}. There's no penalty."
+  }
+
+  far = preview.far_side(play.hole) else return in_flight(play, preview)
+  next = play.hole.rocks.get(far.rock + 1)
+    else return "A kick can't lower an orbit, but dust can. Raise the far side into the cloud."
+  if rock.height_of(far.position) < tee_height + 1.0 {
+    "Tap on the side of {rock.name} that faces away from {next.name}."
+  } else {
+    "Watch the thin line, and tap again when it lands on {next.name}."
+  }
+}
+
+fn in_flight(play: Play, preview: Forecast) -> Text {
+  match preview.ending {
+    :holed => "That's going in. Leave it alone!"
+    :lost => "It's heading out of bounds, unless another tap can bend its path."
+    _ if play.ball.motion != :flying => "{play.hole.rocks[play.ball.rock].name} is teeing you up."
+    :landing(rock) if rock > play.ball.tee =>
+      "Good shot. It will land on {play.hole.rocks[rock].name}."
+    :landing(rock) => "It will come back down on {play.hole.rocks[rock].name}."
+    :orbiting(rock) => "It will settle into an orbit round {play.hole.rocks[rock].name}."
+    :wandering => "It's on a long tour. Tap when you like the look of the thin line."
+  }
+}

@@ -1,0 +1,22 @@
+// Keeps the caddie's advice up to date.
+import ./game
+import ./rules/ball { ticks_per_second }
+import ./rules/caddie { Advice }
+
+pub var is_on = true
+pub var advice: Advice? = none
+
+pub live is_time_to_press = @advice is some(advice) and advice.covers(game.play.ball)
+
+live is_steady = game.preview.is_steady()
+live minute = game.play.ticks / (60 * ticks_per_second)
+
+pub fn toggle() { @is_on = not @is_on }
+
+// The search is too slow for every frame, and its answer holds for as long as the orbit does. An
+// orbit does turn very slowly, from the size of the ticks, so the caddie looks again each minute.
+task consult {
+  restart on @is_on, @is_steady, @minute, game.hole, game.play.strokes()
+
+  @advice = if @is_on { caddie.advise(game.hole, game.play.ball) } else { none }
+}

@@ -1,0 +1,28 @@
+import test_tabs { becomes_true, css, role, wait }
+import ./player { follow_caddie, is_time_to_tap, open_course, reading }
+
+with test_tabs
+
+test "a player who taps on the gold makes par" {
+  set_time_limit(120s)
+  tab = open_course()
+  follow_caddie(tab)
+  follow_caddie(tab)
+  expect tab.is_visible("Good shot. It will land on Icarus.")
+  expect reading(tab, "Pulled by") == "Didymos"
+  expect becomes_true(10s, () => tab.is_visible("Icarus is teeing you up."))
+  expect reading(tab, "Pulled by") == "Icarus"
+  follow_caddie(tab)
+  expect reading(tab, "Left alone") == "In the cup"
+  expect becomes_true(15s, () => tab.is_visible("In the cup!"))
+  tab.press("space")
+  expect reading(tab, "Strokes") == "3"
+}
+
+test "a caddie who's been sent away gives no sign" {
+  tab = open_course()
+  tab.click("Caddie")
+  expect not becomes_true(5s, () => is_time_to_tap(tab))
+  tab.press("c")
+  expect becomes_true(5s, () => is_time_to_tap(tab))
+}
