@@ -56,6 +56,12 @@ h1 em {
   font-variant-numeric: lining-nums tabular-nums;
 }
 
+.score small {
+  color: var(--muted-foreground);
+  font-size: 0.6em;
+  font-weight: 400;
+}
+
 /* It always has room for its longest text, so that the hole doesn't change size. */
 .tip {
   display: grid;

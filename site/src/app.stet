@@ -5,13 +5,15 @@ import ./commands
 import ./controls { Controls }
 import ./game
 import ./instruments { Instruments }
+import ./rules/course
 import ./stage { Stage }
+import ./wording
 
 view Page() {
   <main class="game dark" on.keydown={commands.hear(event)}>
     <header>
       <h1>"Golf " <em>"among the"</em> " Asteroids"</h1>
-      <dl class="score"><div><dt>"Strokes"</dt><dd>"{game.play.strokes()}"</dd></div></dl>
+      <Score/>
     </header>
     <Stage/>
     <footer>
@@ -21,4 +23,13 @@ view Page() {
     </footer>
     <tooltips.Tooltips/>
   </main>
+}
+
+view Score() {
+  <dl class="score">
+    <div><dt>"Hole"</dt><dd>"{game.round.number()}"<small>"/{course.hole_count}"</small></dd></div>
+    <div><dt>"Par"</dt><dd>"{course.par(game.round.number())}"</dd></div>
+    <div><dt>"Strokes"</dt><dd>"{game.play.strokes()}"</dd></div>
+    <div><dt>"Round"</dt><dd>{wording.over_par(game.round.over_par())}</dd></div>
+  </dl>
 }

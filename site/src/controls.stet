@@ -22,17 +22,25 @@ pub view Controls() {
     >
       "Caddie"
     </button>
-    <button
-      class="primary stroke"
-      class.now={hints.is_time_to_press}
-      data-tip="Or tap anywhere on the hole"
-      data-tip-keys="Space"
-      on.click={game.press()}
-      on.keydown.enter={if event.repeat { event.prevent_default() }}
-    >
-      "Stroke"
-    </button>
+    if game.play.is_holed() {
+      <button class="primary stroke" on.click={game.next_hole()}>"Next hole"</button>
+    } else {
+      <StrokeButton/>
+    }
   </div>
+}
+
+view StrokeButton() {
+  <button
+    class="primary stroke"
+    class.now={hints.is_time_to_press}
+    data-tip="Or tap anywhere on the hole"
+    data-tip-keys="Space"
+    on.click={game.press()}
+    on.keydown.enter={if event.repeat { event.prevent_default() }}
+  >
+    "Stroke"
+  </button>
 }
 
 view PaceButton(pace: Pace, label: Literal, children: view()) {

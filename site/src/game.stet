@@ -1,7 +1,6 @@
 // The game that's being played, and the clock that drives it.
 import ./rules/ball { step, ticks_per_second }
-import ./rules/course
-import ./rules/play { Play }
+import ./rules/round { Round }
 import ./rules/vector { Vector }
 
 // A hidden tab gets no frames, so a longer gap than this, in milliseconds, counts as this.
@@ -14,19 +13,22 @@ pub table Pace | rate: F64 {
   fast         | 3.0
 }
 
-pub var play = Play(course.lay_out(1, 1))
+pub var round = Round(1)
 pub var pace = Pace.normal
 
 // The part of a tick that has passed since the last whole one.
 var spare_time = 0.0
 
+pub live play = @round.play
 pub live hole = @play.hole
 pub live preview = @play.preview()
 pub live preview_of_press = @play.preview_of_press()
 
-pub fn press() { @play.press() }
+pub fn press() { @round.press() }
 
-pub fn restart_hole() { @play = Play(@hole) }
+pub fn restart_hole() { @round.restart_hole() }
+
+pub fn next_hole() { @round.next_hole() }
 
 pub fn toggle_pace(chosen: Pace) {
   @pace = if @pace == chosen { :normal } else { chosen }
@@ -45,7 +47,7 @@ fn pass(seconds: F64) {
   @spare_time += seconds * @pace.rate * F64(ticks_per_second)
   while @spare_time >= 1.0 {
     @spare_time -= 1.0
-    @play.advance()
+    @round.advance()
   }
 }
 

@@ -1,4 +1,4 @@
-import test_tabs { becomes_true, css, role, wait }
+import test_tabs { becomes_true, css }
 import ./player { follow_caddie, is_time_to_tap, open_course, reading }
 
 with test_tabs
@@ -16,7 +16,9 @@ test "a player who taps on the gold makes par" {
   expect reading(tab, "Left alone") == "In the cup"
   expect becomes_true(15s, () => tab.is_visible("In the cup!"))
   tab.press("space")
-  expect reading(tab, "Strokes") == "3"
+  expect tab.texts(css(".score dd")) == ["1/6", "3", "3", "E"]
+  tab.click("Next hole")
+  expect tab.texts(css(".score dd")) == ["2/6", "5", "0", "E"]
 }
 
 test "a caddie who's been sent away gives no sign" {

@@ -16,3 +16,8 @@ pub fn outcome(hole: Hole, forecast: Forecast) -> Text {
     :wandering => "Wanders on"
   }
 }
+
+// A score as a leaderboard writes it.
+pub fn over_par(strokes: Int) -> Text {
+  if strokes == 0 { "E" } else if strokes > 0 { "+{strokes}" } else { "−{-strokes}" }
+}

@@ -1,0 +1,63 @@
+// A round of golf: the holes of one course, played in order.
+import ./course { HoleNumber, Seed, hole_count }
+import ./event { Event }
+import ./play { Play }
+
+// `play` is the hole that the player is on, and `earlier` has those before it.
+pub type Round {
+  pub readonly seed: Seed,
+  pub readonly earlier: List<Play> = [],
+  pub readonly play: Play,
+}
+  // No hole is skipped, and there's none after the last.
+  claim every play in @earlier { play.is_holed() }
+  claim @earlier.size < hole_count
+
+pub fn Round.new(seed: Seed) -> Round { Round { seed, play: Play(course.lay_out(seed, 1)) } }
+
+pub fn Round.number(self) -> HoleNumber { @earlier.size + 1 }
+pub fn Round.is_over(self) -> Bool { @play.is_holed() and @number() == hole_count }
+pub fn Round.strokes(self) -> Int { @earlier.sum(play => play.strokes()) + @play.strokes() }
+
+// It's none if the player hasn't reached that hole.
+pub fn Round.play_of(self, number: HoleNumber) -> Play? {
+  if number == @number() { @play } else { @earlier.get(number - 1) }
+}
+
+// Strokes over par. As in golf, a hole counts only once it's finished.
+pub fn Round.over_par(self) -> Int {
+  var total = 0
+  for number in 1..=hole_count {
+    play = @play_of(number) else break
+    if play.is_holed() { total += play.strokes() - course.par(number) }
+  }
+
+  total
+}
+
+pub fn Round.press(edit self) {
+  claim @strokes() == (old self).strokes() + (if (old @play).is_holed() { 0 } else { 1 })
+
+  @play.press()
+}
+
+pub fn Round.advance(edit self) -> ignorable List<Event> {
+  claim @strokes() == (old self).strokes()
+
+  @play.advance()
+}
+
+// This does nothing until the ball is in the cup.
+pub fn Round.next_hole(edit self) {
+  claim @strokes() == (old self).strokes()
+
+  if not @play.is_holed() or @is_over() { return }
+  next = Play(course.lay_out(@seed, @number() + 1))
+  @earlier.push(replace(edit @play, next))
+}
+
+pub fn Round.restart_hole(edit self) {
+  claim identical(@earlier, old @earlier) and @play.strokes() == 0
+
+  @play = Play(@play.hole)
+}
