@@ -12,10 +12,10 @@ pub fn tip(play: Play, preview: Forecast) -> Text {
     return "That went out of bounds, so you're back at {rock.name}. There's no penalty."
   }
 
-  far = preview.far_side(play.hole) else return in_flight(play, preview)
-  next = play.hole.rocks.get(far.rock + 1)
+  (_, far) = preview.heights(play.hole) else return in_flight(play, preview)
+  next = play.hole.rocks.get(play.ball.rock + 1)
     else return "A kick can't lower an orbit, but dust can. Raise the far side into the cloud."
-  if rock.height_of(far.position) < tee_height + 1.0 {
+  if far < tee_height + 1.0 {
     "Tap on the side of {rock.name} that faces away from {next.name}."
   } else {
     "Watch the thin line, and tap again when it lands on {next.name}."

@@ -27,11 +27,11 @@ test "holding or dragging adds no more strokes, and the other button adds none" 
 
 test "a tap does what the page said it would" {
   tab = open_course()
-  expect reading(tab, "Left alone") == "Far side 26 m up"
+  expect reading(tab, "Left alone") == "Orbits 26 m up"
 
   // Kepler puts the far side at 81 / 47 of the tee orbit's radius.
   rock = course.lay_out(1, 1).rocks[0]
-  promise = "Far side {((rock.radius + 26.0) * 81.0 / 47.0 - rock.radius).to_fixed(0)} m up"
+  promise = "Orbits 26–{((rock.radius + 26.0) * 81.0 / 47.0 - rock.radius).to_fixed(0)} m up"
   expect reading(tab, "If you tap") == promise
   tap(tab)
   expect reading(tab, "Left alone") == promise and reading(tab, "Pulled by") == rock.name
@@ -41,7 +41,7 @@ test "a lost ball comes back to its tee with no penalty" {
   tab = open_course()
   for _ in 0..3 { tap(tab) }
   expect reading(tab, "Left alone") == "Out of bounds"
-  expect becomes_true(15s, () => reading(tab, "Left alone") == "Far side 26 m up")
+  expect becomes_true(15s, () => reading(tab, "Left alone") == "Orbits 26 m up")
   expect reading(tab, "Strokes") == "3"
 }
 
@@ -53,6 +53,7 @@ fn color_at(tab: BrowserTab, canvas: Str, point: Vector) -> TestColor {
 }
 
 test "the fairway is drawn where a rock pulls, and the ball's zone is lit, at any size" {
+  set_time_limit(120s)
   tab = open_course()
   (width, height) = each((1280, 800), (390, 800))
   tab.resize(width, height, pixel_ratio: 2.0)

@@ -4,10 +4,7 @@ import ./rules/hole { Hole }
 
 // A few words on how a flight will end.
 pub fn outcome(hole: Hole, forecast: Forecast) -> Text {
-  if forecast.far_side(hole) is some(far) {
-    return "Far side {hole.rocks[far.rock].height_of(far.position).to_fixed(0)} m up"
-  }
-
+  if forecast.heights(hole) is some((near, far)) { return "Orbits {span(near, far)} m up" }
   match forecast.ending {
     :orbiting(rock) => "Orbits {hole.rocks[rock].name}"
     :landing(rock) => "Lands on {hole.rocks[rock].name}"
@@ -15,6 +12,11 @@ pub fn outcome(hole: Hole, forecast: Forecast) -> Text {
     :holed => "In the cup"
     :wandering => "Wanders on"
   }
+}
+
+fn span(near: F64, far: F64) -> Text {
+  (low, high) = (near.to_fixed(0), far.to_fixed(0))
+  if low == high { low } else { "{low}–{high}" }
 }
 
 // A score as a leaderboard writes it.

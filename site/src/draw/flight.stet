@@ -84,6 +84,7 @@ pub fn draw_advice(pen: Pen, camera: Camera, hole: Hole, advice: Advice) {
 
   middle = stretch[stretch.size / 2]
   away = (middle - camera.place(hole.rocks[advice.stretch[0].rock].center)).with_length(1.0)
-  at = middle + Vector { x: away.x * (width + 34.0), y: away.y * (width + 14.0) }
-  shapes.label(pen, "Kick here", at, "#ffd76a", size: 13.0)
+  at = middle + Vector { x: away.x * (width + 52.0), y: away.y * (width + 22.0) }
+  shapes.label(pen, "Tap when the", at - Vector { y: 7.0 }, "#ffd76a")
+  shapes.label(pen, "ball is here", at + Vector { y: 7.0 }, "#ffd76a")
 }

@@ -43,9 +43,9 @@ pub fn Forecast.is_steady(self) -> Bool {
   @ending is :orbiting(_) and @path[1..].all(ball => is_undisturbed(@path[0], ball))
 }
 
-// The ball at the highest point of its orbit, if that's steady.
-pub fn Forecast.far_side(self, hole: Hole) -> Ball? {
+// How high the near and far sides of the orbit are, if it's steady.
+pub fn Forecast.heights(self, hole: Hole) -> (F64, F64)? {
   if not @is_steady() { return none }
-  rock = hole.rocks[@path[0].rock]
-  @path.max_by(ball => rock.height_of(ball.position))
+  heights = @path.map(ball => hole.rocks[ball.rock].height_of(ball.position))
+  (try heights.min(), try heights.max())
 }

@@ -9,10 +9,11 @@ test "the forecast of a tee orbit is one lap" {
   expect forecast.path.size == 1 + 197
 }
 
-test "the far side is opposite the kick" {
+test "a steady orbit has the heights that Kepler gives it" {
   hole = lone_rock()
-  far = Forecast(hole, teed_up(hole, 0).kicked()).far_side(hole) else panic("it isn't steady")
-  expect far.position.distance_to(at(0.0, 86.17)) < 1.0
+  (near, far) =
+    Forecast(hole, teed_up(hole, 0).kicked()).heights(hole) else panic("it isn't steady")
+  expect (near - 26.0).abs() < 0.1 and (far - 62.17).abs() < 0.1
 }
 
 test "a forecast ends where the ball goes out of bounds" {
@@ -31,5 +32,5 @@ test "a forecast follows the ball through a gate, and to the ground or into the 
 test "an orbit through dust isn't steady, and is followed to its end" {
   hole = Hole { ..two_rocks(), clouds: [Cloud { center: at(0.0, 90.0), radius: 34.0 }] }
   forecast = Forecast(hole, teed_up(hole, 0).kicked())
-  expect forecast.ending == :landing(0) and forecast.far_side(hole) is none
+  expect forecast.ending == :landing(0) and forecast.heights(hole) is none
 }

@@ -12,10 +12,11 @@ pub type Play {
   pub readonly arcs: List<Arc> = [],
 }
 
-pub fn Play.new(hole: Hole) -> Play {
+pub fn Play.new(take hole: Hole) -> Play {
   claim result.strokes() == 0
 
-  Play { hole, ball: teed_up(hole, 0) }
+  ball = teed_up(hole, 0)
+  Play { hole, ball }
 }
 
 // The score is the number of arcs, so the card can't have more or fewer of them than strokes.
