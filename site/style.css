@@ -1,6 +1,6 @@
 @import "stet/look";
 
-@palette { color: #2f9e77 }
+@palette { color: #2f9e77; gray: cool }
 
 :root {
   --font-heading: "Iowan Old Style", "Palatino Linotype", Palatino, Georgia, "Liberation Serif", serif;
@@ -77,3 +77,32 @@ h1 em {
 @media (max-width: 48rem) {
   .tip { min-height: 2lh; font-size: 1rem }
 }
+
+dialog.paper {
+  --background: #f7f1e1;
+  --card: #f7f1e1;
+  --popover: #f7f1e1;
+  --secondary: #e9e0c6;
+  --border: #d9d0b6;
+  --muted: #eee6d0;
+  --accent: #eee6d0;
+
+  width: min(46rem, 100vw - 1rem);
+  max-width: none;
+  max-height: calc(100dvh - 1.5rem);
+  padding: clamp(1rem, 3vw, 1.75rem);
+  border: 0;
+  border-top: 0.5rem solid #17705a;
+  background: var(--background);
+  color: #26352f;
+}
+
+dialog.paper::backdrop { background: #04061299 }
+
+.paper .close {
+  position: absolute;
+  inset: 0.75rem 0.75rem auto auto;
+}
+
+.paper hgroup { margin: 0 2rem 0 0 }
+.paper hgroup h2 { margin: 0; font: 700 clamp(1.7rem, 5vw, 2.4rem) / 1.15 var(--font-heading) }

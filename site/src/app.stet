@@ -6,6 +6,7 @@ import ./controls { Controls }
 import ./game
 import ./instruments { Instruments }
 import ./rules/course
+import ./sheets { Sheets }
 import ./stage { Stage }
 import ./wording
 
@@ -21,6 +22,7 @@ view Page() {
       <Instruments/>
       <Controls/>
     </footer>
+    <Sheets/>
     <tooltips.Tooltips/>
   </main>
 }

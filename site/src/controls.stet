@@ -23,7 +23,7 @@ pub view Controls() {
       "Caddie"
     </button>
     if game.play.is_holed() {
-      <button class="primary stroke" on.click={game.next_hole()}>"Next hole"</button>
+      <button class="primary stroke" on.click={game.show_card()}>"See the card"</button>
     } else {
       <StrokeButton/>
     }

@@ -1,5 +1,6 @@
 // The game that's being played, and the clock that drives it.
 import ./rules/ball { step, ticks_per_second }
+import ./rules/course { HoleNumber }
 import ./rules/round { Round }
 import ./rules/vector { Vector }
 
@@ -13,8 +14,13 @@ pub table Pace | rate: F64 {
   fast         | 3.0
 }
 
+pub type Sheet = | hole_card(HoleNumber)
+
 pub var round = Round(1)
 pub var pace = Pace.normal
+
+// The game stands still while a sheet is open.
+pub var sheet: Sheet? = none
 
 // The part of a tick that has passed since the last whole one.
 var spare_time = 0.0
@@ -26,15 +32,35 @@ pub live preview_of_press = @play.preview_of_press()
 
 pub fn press() { @round.press() }
 
-pub fn restart_hole() { @round.restart_hole() }
+pub fn restart_hole() {
+  @round.restart_hole()
+  close_sheet()
+}
 
-pub fn next_hole() { @round.next_hole() }
+pub fn next_hole() {
+  @round.next_hole()
+  close_sheet()
+}
+
+pub fn open_sheet(chosen: Sheet) { @sheet = chosen }
+pub fn close_sheet() { @sheet = none }
+pub fn show_card() { open_sheet(:hole_card(@round.number())) }
+
+// The pause lets the player see the ball drop, and keeps a late tap from closing the card.
+task bring_card {
+  run while @play.is_holed()
+
+  await sleep(1400ms)
+  if @sheet is none { show_card() }
+}
 
 pub fn toggle_pace(chosen: Pace) {
   @pace = if @pace == chosen { :normal } else { chosen }
 }
 
 task keep_time {
+  run while @sheet is none
+
   var last_frame = await Window.next_frame()
   loop {
     now = await Window.next_frame()

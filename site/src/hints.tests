@@ -1,4 +1,4 @@
-import test_tabs { becomes_true, css }
+import test_tabs { becomes_true, css, wait }
 import ./player { follow_caddie, is_time_to_tap, open_course, reading }
 
 with test_tabs
@@ -17,6 +17,7 @@ test "a player who taps on the gold makes par" {
   expect becomes_true(15s, () => tab.is_visible("In the cup!"))
   tab.press("space")
   expect tab.texts(css(".score dd")) == ["1/6", "3", "3", "E"]
+  wait(2s)
   tab.click("Next hole")
   expect tab.texts(css(".score dd")) == ["2/6", "5", "0", "E"]
 }

@@ -28,3 +28,9 @@ pub fn follow_caddie(tab: BrowserTab) {
   wait(200ms)
   tap(tab)
 }
+
+// Plays the first hole of course 1 in three strokes, and returns as the ball drops.
+pub fn hole_out(tab: BrowserTab) {
+  for _ in 0..3 { follow_caddie(tab) }
+  expect becomes_true(15s, () => tab.is_visible("In the cup!"))
+}

@@ -1,4 +1,6 @@
-// Puts what the ball is doing into words.
+// Puts flights and scores into words.
+import ./rules/arc { Arc }
+import ./rules/event { Event }
 import ./rules/forecast { Forecast }
 import ./rules/hole { Hole }
 
@@ -22,4 +24,46 @@ fn span(near: F64, far: F64) -> Text {
 // A score as a leaderboard writes it.
 pub fn over_par(strokes: Int) -> Text {
   if strokes == 0 { "E" } else if strokes > 0 { "+{strokes}" } else { "−{-strokes}" }
+}
+
+pub fn score_name(strokes: Int, par: Int) -> Text {
+  if strokes == 1 { return "Hole in one!" }
+  match strokes - par {
+    -3 => "Albatross!"
+    -2 => "Eagle!"
+    -1 => "Birdie!"
+    0 => "Par"
+    1 => "Bogey"
+    2 => "Double bogey"
+    3 => "Triple bogey"
+    else => against_par(strokes - par)
+  }
+}
+
+pub fn against_par(over: Int) -> Text {
+  if over == 0 { "Even par" } else if over > 0 { "{over} over par" } else { "{-over} under par!" }
+}
+
+// What a stroke did, for its line on the card.
+pub fn story(hole: Hole, arc: Arc) -> Text {
+  from = hole.rocks[arc.start.rock].name
+  if not arc.events.is_empty() {
+    return "From {from}, " + arc.events.map(event => phrase(hole, event)).join(", ")
+  }
+
+  match Forecast(hole, arc.start).heights(hole) {
+    some((near, far)) => "Set up an orbit {span(near, far)} m over {from}"
+    none => "Sped the ball up near {from}"
+  }
+}
+
+fn phrase(hole: Hole, event: Event) -> Text {
+  match event {
+    :handed(rock) => "over to {hole.rocks[rock].name}"
+    :dusted => "into dust"
+    :landed(_) => "landed"
+    :teed_up => "teed up"
+    :lost => "out of bounds"
+    :holed => "into the cup"
+  }
 }

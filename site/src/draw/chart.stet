@@ -1,0 +1,71 @@
+// Draws a hole in ink for a card, with the arc of every stroke.
+import ../rules/boundary
+import ../rules/hole { Hole }
+import ../rules/play { Play }
+import ../rules/vector { Vector }
+import ./asteroid
+import ./camera { Camera }
+import ./shapes { Pen }
+
+pub const paper = "#f7f1e1"
+pub const ink = "#26352f"
+
+const inks: List<Literal> = ["#c7372f", "#1d62b8", "#b25e00", "#7a3fb0", "#0b7a75", "#b8327f"]
+
+// Strokes are numbered from 1, and take the inks in turn.
+pub fn ink_of(stroke: Int) -> Literal { inks[(stroke - 1) % inks.size] }
+
+pub fn draw(pen: Pen, size: Vector, play: Play) {
+  camera = Camera(play.hole, size)
+  draw_ground(pen, camera, play.hole)
+  for index, arc in play.arcs {
+    for piece in arc.pieces {
+      shapes.line(pen, camera.place_all(piece), ink_of(index + 1), width: 1.0 + 1.5 * camera.scale)
+    }
+  }
+
+  draw_numbers(pen, camera, play)
+}
+
+fn draw_ground(pen: Pen, camera: Camera, hole: Hole) {
+  for index in 0..hole.rocks.size {
+    outline = camera.place_all(boundary.outline(hole, index))
+    shapes.polygon(pen, outline, "#e2e8cb")
+    shapes.border(pen, outline, "#a9b894")
+  }
+
+  for cloud in hole.clouds {
+    shapes.disc(pen, camera.place(cloud.center), cloud.radius * camera.scale, "#ecd29b")
+  }
+
+  for index, rock in hole.rocks {
+    center = camera.place(rock.center)
+    color = if index == hole.green_index() { "#6cb46a" } else { "#8d9189" }
+    shapes.ring(pen, center, rock.tee_radius() * camera.scale, "#c2cdac")
+    shapes.disc(pen, center, rock.radius * camera.scale, color)
+    below = center + Vector { y: 0.8 * rock.reach * camera.scale }
+    if camera.scale > 0.35 { shapes.label(pen, rock.name, below, "#66765c", size: 10.0) }
+  }
+
+  asteroid.draw_flag(pen, camera, hole, ink)
+}
+
+// Strokes are often taken at the same spot, so each number is moved outward until it's clear.
+fn draw_numbers(pen: Pen, camera: Camera, play: Play) {
+  radius = (14.0 * camera.scale).clamp(6.0, 10.0)
+  var places = List<Vector>()
+  for index, arc in play.arcs {
+    spot = camera.place(arc.start.position)
+    outward = (spot - camera.place(play.hole.rocks[arc.start.rock].center)).with_length(radius)
+    var place = spot + outward * 1.6
+    while places.any(other => other.distance_to(place) < 2.1 * radius) { place += outward * 0.55 }
+    places.push(place)
+    shapes.line(pen, [spot, place], ink_of(index + 1))
+    shapes.disc(pen, spot, 0.35 * radius, ink_of(index + 1))
+  }
+
+  for index, place in places {
+    shapes.disc(pen, place, radius, ink_of(index + 1))
+    shapes.label(pen, "{index + 1}", place + Vector { y: 0.5 }, paper, size: 1.25 * radius)
+  }
+}

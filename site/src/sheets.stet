@@ -1,0 +1,34 @@
+// The sheets of paper that open over the hole.
+import icons { Icon }
+import widgets/dialog
+import ./game
+import ./hole_card { HoleCard }
+import ./rules/course { HoleNumber }
+
+pub view Sheets() {
+  match game.sheet {
+    some(:hole_card(number)) => <HoleSheet number={number}/>
+    none => {}
+  }
+}
+
+view HoleSheet(number: HoleNumber) {
+  play = game.round.play_of(number) else return
+
+  <Paper label="Card for the hole">
+    <HoleCard number={number} play={play}/>
+    <footer>
+      <button on.click={game.restart_hole()}>"Replay the hole"</button>
+      <button class="primary" autofocus on.click={game.next_hole()}>"Next hole"</button>
+    </footer>
+  </Paper>
+}
+
+view Paper(label: Literal, children: view()) {
+  <dialog.Dialog class="paper light" aria-label={label} on.close={game.close_sheet()}>
+    <button class="ghost icon close" aria-label="Close" on.click={game.close_sheet()}>
+      <Icon name={icons.x}/>
+    </button>
+    children()
+  </dialog.Dialog>
+}
