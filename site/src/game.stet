@@ -1,8 +1,8 @@
 // The game that's being played, and the clock that drives it.
 import ./rules/ball { step, ticks_per_second }
 import ./rules/course { HoleNumber }
-import ./rules/round { Round }
 import ./rules/vector { Vector }
+import ./saving
 
 // A hidden tab gets no frames, so a longer gap than this, in milliseconds, counts as this.
 const longest_frame = 100.0
@@ -16,7 +16,7 @@ pub table Pace | rate: F64 {
 
 pub type Sheet = | hole_card(HoleNumber)
 
-pub var round = Round(1)
+pub var round = saving.load(1)
 pub var pace = Pace.normal
 
 // The game stands still while a sheet is open.
@@ -30,15 +30,20 @@ pub live hole = @play.hole
 pub live preview = @play.preview()
 pub live preview_of_press = @play.preview_of_press()
 
-pub fn press() { @round.press() }
+pub fn press() {
+  @round.press()
+  saving.save(@round)
+}
 
 pub fn restart_hole() {
   @round.restart_hole()
+  saving.save(@round)
   close_sheet()
 }
 
 pub fn next_hole() {
   @round.next_hole()
+  saving.save(@round)
   close_sheet()
 }
 
@@ -73,7 +78,7 @@ fn pass(seconds: F64) {
   @spare_time += seconds * @pace.rate * F64(ticks_per_second)
   while @spare_time >= 1.0 {
     @spare_time -= 1.0
-    @round.advance()
+    if @round.advance().has(:holed) { saving.save(@round) }
   }
 }
 

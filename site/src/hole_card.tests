@@ -1,5 +1,7 @@
 import test_tabs { becomes_true, css, role, wait }
-import ./player { follow_caddie, hole_out, open_course, reading }
+import ./draw/camera { Camera }
+import ./player { follow_caddie, hole_out, open_course, open_saved, played_by_caddie, reading }
+import ./rules/forecast { Forecast }
 
 with test_tabs
 
@@ -38,4 +40,17 @@ test "no card comes up if the hole is restarted as the ball drops" {
   tab.press("r")
   wait(3s)
   expect not tab.is_visible(role(:dialog))
+}
+
+test "the chart has each arc where the ball went, in that stroke's ink" {
+  play = played_by_caddie(1)[0]
+  tab = open_saved([play])
+  wait(2s)
+  box = tab.bounding_box(css("dialog canvas"))
+  camera = Camera(play.hole, Vector { x: box.width, y: box.height })
+  for index, ink in ["c7372f", "1d62b8", "b25e00"] {
+    at = camera.place(Forecast(play.hole, play.arcs[index].start).path[150].position)
+    color = tab.color_at(css("dialog canvas"), at.x, at.y)
+    expect color.r.hex(2) + color.g.hex(2) + color.b.hex(2) == ink
+  }
 }

@@ -1,5 +1,10 @@
 // What the page tests do and see, as a player would.
+import json
 import test_tabs { BrowserTab, becomes_true, css, open_blank_tab, wait }
+import ./rules/caddie
+import ./rules/course
+import ./rules/play { Play }
+import ./rules/replay
 
 pub fn open_course(seed: Int = 1) -> BrowserTab {
   tab = open_blank_tab()
@@ -33,4 +38,21 @@ pub fn follow_caddie(tab: BrowserTab) {
 pub fn hole_out(tab: BrowserTab) {
   for _ in 0..3 { follow_caddie(tab) }
   expect becomes_true(15s, () => tab.is_visible("In the cup!"))
+}
+
+// The first few holes of course 1, each played to the end.
+pub fn played_by_caddie(count: Int) -> List<Play> {
+  List.filled_by(
+    count,
+    index => caddie.play_out(course.lay_out(1, index + 1), 9) else panic("it can't be finished"),
+  )
+}
+
+// Opens course 1 as someone who has already played these holes.
+pub fn open_saved(plays: [Play]) -> BrowserTab {
+  tab = open_course()
+  rounds = Map.of([1], seed => (seed, plays.map(replay.of_play)))
+  tab.store(:local, "rounds", json.encode(rounds))
+  tab.reload()
+  tab
 }

@@ -1,0 +1,32 @@
+import test_tabs { css, wait }
+import ./player { open_course, open_saved, played_by_caddie, reading, tap }
+
+with test_tabs
+
+test "a reload goes on from the latest stroke, and doesn't undo a restart" {
+  tab = open_course()
+  wait(1s)
+  tap(tab)
+  tab.reload()
+  expect reading(tab, "Strokes") == "1" and reading(tab, "Left alone") == "Orbits 26–61 m up"
+  tab.press("r")
+  tab.reload()
+  expect reading(tab, "Strokes") == "0"
+}
+
+test "a reload remembers which hole the player is on" {
+  tab = open_saved(played_by_caddie(1))
+  wait(2s)
+  tab.click("Next hole")
+  tab.reload()
+  expect tab.texts(css(".score dd")) == ["2/6", "5", "0", "E"]
+}
+
+test "the game can be played with storage that's damaged and full" {
+  tab = open_course()
+  tab.store(:local, "rounds", "[what")
+  tab.set_storage_full(true)
+  tab.reload()
+  tap(tab)
+  expect reading(tab, "Strokes") == "1"
+}
