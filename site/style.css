@@ -26,7 +26,14 @@
   padding: 0.75rem clamp(0.75rem, 2.5vw, 2rem);
 }
 
+nav {
+  display: flex;
+  flex: 1;
+  justify-content: end;
+}
+
 h1 {
+  flex: 1;
   margin: 0;
   font-size: clamp(1.2rem, 2.4vw, 1.75rem);
   white-space: nowrap;

@@ -1,4 +1,6 @@
 // Golf Among the Asteroids: a game of golf in which the ball is in orbit.
+import widgets/dialog
+import widgets/toasts
 import widgets/tooltips
 import ./coaching
 import ./commands
@@ -10,11 +12,15 @@ import ./sheets { Sheets }
 import ./stage { Stage }
 import ./wording
 
+// A round is never erased unless the player has just agreed to that.
+claim before game.restart_round() { dialog.confirm returned true }
+
 view Page() {
   <main class="game dark" on.keydown={commands.hear(event)}>
     <header>
       <h1>"Golf " <em>"among the"</em> " Asteroids"</h1>
       <Score/>
+      <Menu/>
     </header>
     <Stage/>
     <footer>
@@ -23,8 +29,18 @@ view Page() {
       <Controls/>
     </footer>
     <Sheets/>
+    <dialog.ConfirmDialog/>
+    <toasts.ToastList/>
     <tooltips.Tooltips/>
   </main>
+}
+
+view Menu() {
+  <nav>
+    <button class="ghost course" on.click={game.open_sheet(:courses)}>
+      "Course {game.round.seed}"
+    </button>
+  </nav>
 }
 
 view Score() {

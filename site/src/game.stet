@@ -1,6 +1,8 @@
 // The game that's being played, and the clock that drives it.
+import ./address
 import ./rules/ball { step, ticks_per_second }
 import ./rules/course { HoleNumber }
+import ./rules/round { Round }
 import ./rules/vector { Vector }
 import ./saving
 
@@ -14,9 +16,9 @@ pub table Pace | rate: F64 {
   fast         | 3.0
 }
 
-pub type Sheet = | hole_card(HoleNumber)
+pub type Sheet = hole_card(HoleNumber) | courses
 
-pub var round = saving.load(1)
+pub var round = saving.load(address.seed)
 pub var pace = Pace.normal
 
 // The game stands still while a sheet is open.
@@ -44,6 +46,20 @@ pub fn restart_hole() {
 pub fn next_hole() {
   @round.next_hole()
   saving.save(@round)
+  close_sheet()
+}
+
+pub fn restart_round() {
+  @round = Round(@round.seed)
+  saving.save(@round)
+  close_sheet()
+}
+
+task follow_address {
+  restart on address.seed
+
+  if address.seed == @round.seed { return }
+  @round = saving.load(address.seed)
   close_sheet()
 }
 

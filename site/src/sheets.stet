@@ -1,6 +1,7 @@
 // The sheets of paper that open over the hole.
 import icons { Icon }
 import widgets/dialog
+import ./courses { Courses }
 import ./game
 import ./hole_card { HoleCard }
 import ./rules/course { HoleNumber }
@@ -8,6 +9,7 @@ import ./rules/course { HoleNumber }
 pub view Sheets() {
   match game.sheet {
     some(:hole_card(number)) => <HoleSheet number={number}/>
+    some(:courses) => <Paper label="Courses"><Courses/></Paper>
     none => {}
   }
 }

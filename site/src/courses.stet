@@ -1,0 +1,71 @@
+// The sheet for choosing a course.
+import widgets/dialog
+import widgets/toasts
+import ./address
+import ./game
+import ./rules/course { Seed }
+
+pub view Courses() {
+  var wanted: Seed? = none
+
+  <hgroup>
+    <p>
+      if address.seed == address.today { "Today's course" } else { "You're playing" }
+    </p>
+    <h2>"Course {address.seed}"</h2>
+  </hgroup>
+  <p>"Each number is a course of six holes, the same for everyone. Your round on each is kept."</p>
+  <form class="row" on.submit={if @wanted is some(seed) { visit(seed) }}>
+    <input
+      aria-label="Course number"
+      placeholder="Course number"
+      inputmode="numeric"
+      value={edit @wanted}
+    />
+    <button disabled={@wanted is none}>"Play it"</button>
+  </form>
+  <footer>
+    <button disabled={game.round.strokes() == 0} on.click={start_over()}>
+      "Start this one over"
+    </button>
+    <CopyLink/>
+    <button disabled={address.seed == address.today} on.click={visit(address.today)}>
+      "Play today's"
+    </button>
+    <NewCourse/>
+  </footer>
+}
+
+pub view CopyLink() { <button on.click={copy_link()}>"Copy link"</button> }
+
+// The number is kept short, so that it's easy to tell someone.
+pub view NewCourse() {
+  <button class="primary" on.click={visit(1 + Random.below(99_999))}>"New course"</button>
+}
+
+fn visit(seed: Seed) {
+  address.go_to(seed)
+  game.close_sheet()
+}
+
+action copy_link() {
+  skip if running
+
+  if await Clipboard.write(address.link()) {
+    toasts.show("The link to this course is copied.", kind: :success)
+  } else {
+    toasts.show("This browser wouldn't copy the link, which is {address.link()}", kind: :error)
+  }
+}
+
+action start_over() {
+  skip if running
+
+  if await dialog.confirm(
+    "Erase your round on this course?",
+    accept: "Erase it",
+    is_destructive: true,
+  ) {
+    game.restart_round()
+  }
+}
