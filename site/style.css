@@ -97,19 +97,31 @@ dialog.paper {
   width: min(46rem, 100vw - 1rem);
   max-width: none;
   max-height: calc(100dvh - 1.5rem);
-  padding: clamp(1rem, 3vw, 1.75rem);
+  padding: 1rem clamp(1rem, 3vw, 1.75rem) 0;
   border: 0;
   border-top: 0.5rem solid #17705a;
   background: var(--background);
   color: #26352f;
 }
 
+dialog.paper:has(.holes) { width: min(64rem, 100vw - 1rem) }
 dialog.paper::backdrop { background: #04061299 }
+
+/* The buttons stay in view while a long card scrolls. */
+.paper > footer {
+  position: sticky;
+  bottom: 0;
+  z-index: 3;
+  margin-block: 0;
+  padding-block: 1.5rem 1rem;
+  background: linear-gradient(transparent, var(--background) 1.25rem);
+}
 
 .paper .close {
   position: absolute;
   inset: 0.75rem 0.75rem auto auto;
 }
 
-.paper hgroup { margin: 0 2rem 0 0 }
+.paper hgroup { margin: 0 2rem 0.75rem 0 }
+.paper td { height: auto; padding-block: 0.25rem }
 .paper hgroup h2 { margin: 0; font: 700 clamp(1.7rem, 5vw, 2.4rem) / 1.15 var(--font-heading) }

@@ -1,10 +1,11 @@
 // Golf Among the Asteroids: a game of golf in which the ball is in orbit.
+import icons { Icon }
 import widgets/dialog
 import widgets/toasts
 import widgets/tooltips
 import ./coaching
 import ./commands
-import ./controls { Controls }
+import ./controls { Controls, IconButton }
 import ./game
 import ./instruments { Instruments }
 import ./rules/course
@@ -40,6 +41,9 @@ view Menu() {
     <button class="ghost course" on.click={game.open_sheet(:courses)}>
       "Course {game.round.seed}"
     </button>
+    <IconButton label="Scorecard" on.click={game.open_sheet(:round_card)}>
+      <Icon name={icons.clipboard_list}/>
+    </IconButton>
   </nav>
 }
 

@@ -16,7 +16,7 @@ pub table Pace | rate: F64 {
   fast         | 3.0
 }
 
-pub type Sheet = hole_card(HoleNumber) | courses
+pub type Sheet = hole_card(HoleNumber) | round_card | courses
 
 pub var round = saving.load(address.seed)
 pub var pace = Pace.normal

@@ -2,7 +2,7 @@ canvas {
   display: block;
   width: 100%;
   height: auto;
-  aspect-ratio: 2.2;
+  aspect-ratio: var(--chart-ratio, 2.2);
 }
 
 b {

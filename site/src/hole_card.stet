@@ -17,7 +17,7 @@ pub view HoleCard(number: HoleNumber, play: Play) {
   live title = if play.is_holed() { wording.score_name(play.strokes(), @par) } else { "In play" }
 
   <hgroup>
-    <p>"Hole {number} · Par {@par} · {play.strokes().with_noun("stroke", "strokes")}"</p>
+    <p>{wording.hole_facts(number, play)}</p>
     <h2>{@title}</h2>
   </hgroup>
   <Chart play={play}/>

@@ -4,11 +4,13 @@ import widgets/dialog
 import ./courses { Courses }
 import ./game
 import ./hole_card { HoleCard }
+import ./round_card { RoundCard }
 import ./rules/course { HoleNumber }
 
 pub view Sheets() {
   match game.sheet {
     some(:hole_card(number)) => <HoleSheet number={number}/>
+    some(:round_card) => <Paper label="Card for the round"><RoundCard/></Paper>
     some(:courses) => <Paper label="Courses"><Courses/></Paper>
     none => {}
   }
@@ -17,11 +19,21 @@ pub view Sheets() {
 view HoleSheet(number: HoleNumber) {
   play = game.round.play_of(number) else return
 
+  is_just_finished = number == game.round.number() and play.is_holed()
+
   <Paper label="Card for the hole">
     <HoleCard number={number} play={play}/>
     <footer>
-      <button on.click={game.restart_hole()}>"Replay the hole"</button>
-      <button class="primary" autofocus on.click={game.next_hole()}>"Next hole"</button>
+      if is_just_finished {
+        <button on.click={game.restart_hole()}>"Replay the hole"</button>
+      }
+      if is_just_finished and not game.round.is_over() {
+        <button class="primary" autofocus on.click={game.next_hole()}>"Next hole"</button>
+      } else {
+        <button class="primary" autofocus on.click={game.open_sheet(:round_card)}>
+          "See the whole round"
+        </button>
+      }
     </footer>
   </Paper>
 }

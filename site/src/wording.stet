@@ -1,8 +1,11 @@
 // Puts flights and scores into words.
 import ./rules/arc { Arc }
+import ./rules/course { HoleNumber }
 import ./rules/event { Event }
 import ./rules/forecast { Forecast }
 import ./rules/hole { Hole }
+import ./rules/play { Play }
+import ./rules/round { Round }
 
 // A few words on how a flight will end.
 pub fn outcome(hole: Hole, forecast: Forecast) -> Text {
@@ -41,7 +44,7 @@ pub fn score_name(strokes: Int, par: Int) -> Text {
 }
 
 pub fn against_par(over: Int) -> Text {
-  if over == 0 { "Even par" } else if over > 0 { "{over} over par" } else { "{-over} under par!" }
+  if over == 0 { "Even par" } else if over > 0 { "{over} over par" } else { "{-over} under par" }
 }
 
 // What a stroke did, for its line on the card.
@@ -66,4 +69,19 @@ fn phrase(hole: Hole, event: Event) -> Text {
     :lost => "out of bounds"
     :holed => "into the cup"
   }
+}
+
+pub fn hole_facts(number: HoleNumber, play: Play) -> Text {
+  "Hole {number} · Par {course.par(number)} · {play.strokes().with_noun("stroke", "strokes")}"
+}
+
+pub fn round_facts(round: Round) -> Text {
+  "Course {round.seed} · {round.strokes().with_noun("stroke", "strokes")}"
+}
+
+pub fn round_title(round: Round) -> Text {
+  if round.is_over() { return against_par(round.over_par()) }
+  finished = if round.play.is_holed() { round.number() } else { round.number() - 1 }
+  if finished == 0 { return "Your card" }
+  "{against_par(round.over_par())} after {finished.with_noun("hole", "holes")}"
 }

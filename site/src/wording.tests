@@ -1,5 +1,4 @@
 import ./rules/ball { Ball, teed_up }
-import ./rules/play { Play }
 import ./rules/samples { at, two_rocks }
 
 fn outcome_of(ball: Ball) -> Text { outcome(two_rocks(), Forecast(two_rocks(), ball)) }
@@ -12,7 +11,7 @@ expect outcome_of(Ball { position: at(0.0, 140.0), velocity: at(0.0, 90.0) }) ==
 expect [-2, 0, 3].map(over_par) == ["−2", "E", "+3"]
 
 expect [1, 5, 6, 7, 8, 9, 10, 13].map(strokes => score_name(strokes, 9)) == [
-  "Hole in one!", "4 under par!", "Albatross!", "Eagle!", "Birdie!", "Par", "Bogey", "4 over par",
+  "Hole in one!", "4 under par", "Albatross!", "Eagle!", "Birdie!", "Par", "Bogey", "4 over par",
 ]
 
 test "each of three quick strokes has its own story" {

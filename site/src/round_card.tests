@@ -1,0 +1,68 @@
+import test_tabs { becomes_true, css, role, wait }
+import ./player { open_course, open_saved, played_by_caddie, reading, tap }
+import ./rules/caddie
+import ./rules/play { Play }
+
+with test_tabs
+
+// The first hole in six: three strokes out of bounds, and then three on the caddie's advice.
+fn triple_bogey() -> Play {
+  var play = Play(course.lay_out(1, 1))
+  for _ in 0..3 { play.press() }
+  for _ in 0..3 {
+    play.wait(1200)
+    advice = caddie.advise(play.hole, play.ball) else panic("there's no advice")
+    play.wait(advice.wait + advice.stretch.size / 2)
+    play.press()
+  }
+
+  play.wait(1200)
+  play
+}
+
+test "before the first stroke, the card has only the pars" {
+  tab = open_course()
+  tab.click("Scorecard")
+  expect tab.texts(css("hgroup > *")) == ["Course 1 · 0 strokes", "Your card"]
+  expect tab.texts(css(".tile:disabled"))
+    == ["Hole 2 Par 5", "Hole 3 Par 5", "Hole 4 Par 7", "Hole 5 Par 7", "Hole 6 Par 9"]
+  tab.click(css(".tile:enabled"))
+  expect tab.is_visible("No strokes yet.") and not tab.is_visible("Next hole")
+}
+
+test "in mid-round, an earlier hole's card can be looked at without losing one's place" {
+  tab = open_saved([triple_bogey()])
+  tab.click("Scorecard")
+  tab.click("Play on")
+  tap(tab)
+  tab.click("Scorecard")
+  expect tab.texts(css("hgroup > *")) == ["Course 1 · 7 strokes", "3 over par after 1 hole"]
+  tab.click(css(".tile", showing: "Hole 1"))
+  expect tab.texts(css("hgroup > *")) == ["Hole 1 · Par 3 · 6 strokes", "Triple bogey"]
+  expect tab.texts(css("dialog > footer button")) == ["See the whole round"]
+  tab.click("See the whole round")
+  tab.click("Play on")
+  expect tab.texts(css(".score dd")) == ["2/6", "5", "1", "+3"]
+}
+
+test "the last hole leads to the round's card, which adds up and can be saved" {
+  set_time_limit(120s)
+  var plays = played_by_caddie(6)
+  plays[0] = triple_bogey()
+  expect plays.map(play => play.strokes()) == [6, 5, 4, 6, 7, 9]
+  tab = open_saved(plays)
+  wait(2s)
+  expect not tab.is_visible("Next hole")
+  tab.click("See the whole round")
+  expect tab.texts(css(".tile .strokes")) == ["6", "5", "4", "6", "7", "9"]
+  expect tab.texts(css(".tile .over")) == ["6"] and tab.texts(css(".tile .under")) == ["4", "6"]
+  expect tab.texts(css("hgroup > *")) == ["Course 1 · 37 strokes", "1 over par"]
+
+  tab.click("Save as a picture")
+  expect becomes_true(10s, () => tab.downloads().size == 1)
+  file = tab.downloads()[0]
+  expect file.name == "golf-course-1.png" and file.body[1..4] == "PNG".bytes
+
+  tab.click("New course")
+  expect reading(tab, "Hole") == "1/6" and not tab.is_visible(role(:dialog))
+}
