@@ -1,5 +1,6 @@
 // The game that's being played, and the clock that drives it.
 import ./address
+import ./draw/effects { Effects }
 import ./rules/ball { step, ticks_per_second }
 import ./rules/course { HoleNumber }
 import ./rules/round { Round }
@@ -20,6 +21,7 @@ pub type Sheet = hole_card(HoleNumber) | round_card | courses
 
 pub var round = saving.load(address.seed)
 pub var pace = Pace.normal
+pub var effects = Effects()
 
 // The game stands still while a sheet is open.
 pub var sheet: Sheet? = none
@@ -33,26 +35,28 @@ pub live preview = @play.preview()
 pub live preview_of_press = @play.preview_of_press()
 
 pub fn press() {
+  if @play.is_holed() { return }
   @round.press()
+  @effects.mark_stroke(@play.ball.position, @play.strokes())
   saving.save(@round)
 }
 
 pub fn restart_hole() {
   @round.restart_hole()
   saving.save(@round)
-  close_sheet()
+  return_to_play()
 }
 
 pub fn next_hole() {
   @round.next_hole()
   saving.save(@round)
-  close_sheet()
+  return_to_play()
 }
 
 pub fn restart_round() {
   @round = Round(@round.seed)
   saving.save(@round)
-  close_sheet()
+  return_to_play()
 }
 
 task follow_address {
@@ -60,6 +64,11 @@ task follow_address {
 
   if address.seed == @round.seed { return }
   @round = saving.load(address.seed)
+  return_to_play()
+}
+
+fn return_to_play() {
+  @effects = Effects()
   close_sheet()
 }
 
@@ -91,11 +100,19 @@ task keep_time {
 }
 
 fn pass(seconds: F64) {
+  @effects.fade(seconds)
   @spare_time += seconds * @pace.rate * F64(ticks_per_second)
   while @spare_time >= 1.0 {
     @spare_time -= 1.0
-    if @round.advance().has(:holed) { saving.save(@round) }
+    tick()
   }
+}
+
+fn tick() {
+  from = @play.ball
+  events = @round.advance()
+  @effects.follow(from, events)
+  if events.has(:holed) { saving.save(@round) }
 }
 
 // Where to draw the ball. That's part of the way to its next tick, so that it moves smoothly.

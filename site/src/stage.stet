@@ -35,6 +35,7 @@ task paint {
 
 fn draw_action(pen: Pen) {
   pen.clear_rect(0, 0, @size.x, @size.y)
+  game.effects.draw(pen, @camera, Window.matches_media("(prefers-reduced-motion: reduce)"))
   if game.play.is_holed() { return }
   ball = game.ball_position()
   flight.draw_pull(pen, @camera, game.hole, ball)
