@@ -10,6 +10,7 @@ import ./game
 import ./instruments { Instruments }
 import ./rules/course
 import ./sheets { Sheets }
+import ./sound
 import ./stage { Stage }
 import ./wording
 
@@ -43,6 +44,12 @@ view Menu() {
     </button>
     <IconButton label="Scorecard" on.click={game.open_sheet(:round_card)}>
       <Icon name={icons.clipboard_list}/>
+    </IconButton>
+    <IconButton
+      label={if sound.is_on { "Turn sound off" } else { "Turn sound on" }}
+      on.click={sound.toggle()}
+    >
+      <Icon name={if sound.is_on { icons.volume_2 } else { icons.volume_x }}/>
     </IconButton>
   </nav>
 }

@@ -2,8 +2,9 @@
 import widgets/shortcuts { Command }
 import ./game
 import ./hints
+import ./sound
 
-pub type Order = stroke | pause | slow | fast | caddie | restart
+pub type Order = stroke | pause | slow | fast | caddie | restart | mute
 
 pub const all: List<Command<Order>> = [
   Command { id: :stroke, label: "Take a stroke", keys: "space" },
@@ -12,6 +13,7 @@ pub const all: List<Command<Order>> = [
   Command { id: :fast, label: "Fast forward", keys: "f" },
   Command { id: :caddie, label: "Call or send away the caddie", keys: "c" },
   Command { id: :restart, label: "Restart the hole", keys: "r" },
+  Command { id: :mute, label: "Turn sound on or off", keys: "m" },
 ]
 
 var listener = shortcuts.Listener()
@@ -28,5 +30,6 @@ pub fn hear(event: KeyEvent) {
     :fast => game.toggle_pace(:fast)
     :caddie => hints.toggle()
     :restart => game.restart_hole()
+    :mute => sound.toggle()
   }
 }

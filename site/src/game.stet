@@ -6,6 +6,7 @@ import ./rules/course { HoleNumber }
 import ./rules/round { Round }
 import ./rules/vector { Vector }
 import ./saving
+import ./sound
 
 // A hidden tab gets no frames, so a longer gap than this, in milliseconds, counts as this.
 const longest_frame = 100.0
@@ -37,6 +38,7 @@ pub live preview_of_press = @play.preview_of_press()
 pub fn press() {
   if @play.is_holed() { return }
   @round.press()
+  sound.play_stroke()
   @effects.mark_stroke(@play.ball.position, @play.strokes())
   saving.save(@round)
 }
@@ -112,6 +114,7 @@ fn tick() {
   from = @play.ball
   events = @round.advance()
   @effects.follow(from, events)
+  for event in events { sound.play_event(event) }
   if events.has(:holed) { saving.save(@round) }
 }
 
