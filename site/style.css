@@ -81,10 +81,6 @@ h1 em {
   text-align: center;
 }
 
-@media (max-width: 48rem) {
-  .tip { min-height: 2lh; font-size: 1rem }
-}
-
 dialog.paper {
   --background: #f7f1e1;
   --card: #f7f1e1;
@@ -123,5 +119,25 @@ dialog.paper::backdrop { background: #04061299 }
 }
 
 .paper hgroup { margin: 0 2rem 0.75rem 0 }
-.paper td { height: auto; padding-block: 0.25rem }
+.paper :is(td, th) { height: auto; padding: 0.25rem 0.5rem }
 .paper hgroup h2 { margin: 0; font: 700 clamp(1.7rem, 5vw, 2.4rem) / 1.15 var(--font-heading) }
+
+@media (max-width: 48rem) {
+  .game > header { gap: 0.25rem 0 }
+  .score { order: 1; justify-content: space-evenly; width: 100% }
+  .tip { min-height: 2lh; font-size: 1rem }
+}
+
+@media (max-width: 34rem) {
+  h1 { font-size: clamp(0.95rem, 4.8vw, 1.2rem) }
+  .course { padding-inline: 0.5rem }
+  .course span { display: none }
+}
+
+/* This is for a phone on its side. */
+@media (max-height: 30rem) {
+  .game > header, .game > footer { gap: 0.15rem 0.5rem; padding-block: 0.25rem }
+  .score { order: 0; gap: 1rem; width: auto }
+  .score dd { font-size: 1.1rem }
+  .tip { min-height: 1lh; font-size: 0.95rem }
+}

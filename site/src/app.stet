@@ -39,8 +39,13 @@ view Page() {
 
 view Menu() {
   <nav>
-    <button class="ghost course" on.click={game.open_sheet(:courses)}>
-      "Course {game.round.seed}"
+    <button
+      class="ghost course"
+      aria-label="Course {game.round.seed}"
+      on.click={game.open_sheet(:courses)}
+    >
+      <Icon name={icons.land_plot}/>
+      <span>"Course {game.round.seed}"</span>
     </button>
     <IconButton label="Scorecard" on.click={game.open_sheet(:round_card)}>
       <Icon name={icons.clipboard_list}/>
@@ -50,6 +55,9 @@ view Menu() {
       on.click={sound.toggle()}
     >
       <Icon name={if sound.is_on { icons.volume_2 } else { icons.volume_x }}/>
+    </IconButton>
+    <IconButton label="How to play" on.click={game.open_sheet(:help)}>
+      <Icon name={icons.circle_question_mark}/>
     </IconButton>
   </nav>
 }

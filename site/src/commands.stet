@@ -4,7 +4,7 @@ import ./game
 import ./hints
 import ./sound
 
-pub type Order = stroke | pause | slow | fast | caddie | restart | mute
+pub type Order = stroke | pause | slow | fast | caddie | restart | mute | help
 
 pub const all: List<Command<Order>> = [
   Command { id: :stroke, label: "Take a stroke", keys: "space" },
@@ -14,6 +14,7 @@ pub const all: List<Command<Order>> = [
   Command { id: :caddie, label: "Call or send away the caddie", keys: "c" },
   Command { id: :restart, label: "Restart the hole", keys: "r" },
   Command { id: :mute, label: "Turn sound on or off", keys: "m" },
+  Command { id: :help, label: "Show this help", keys: "?" },
 ]
 
 var listener = shortcuts.Listener()
@@ -31,5 +32,6 @@ pub fn hear(event: KeyEvent) {
     :caddie => hints.toggle()
     :restart => game.restart_hole()
     :mute => sound.toggle()
+    :help => game.open_sheet(:help)
   }
 }

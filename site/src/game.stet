@@ -18,7 +18,7 @@ pub table Pace | rate: F64 {
   fast         | 3.0
 }
 
-pub type Sheet = hole_card(HoleNumber) | round_card | courses
+pub type Sheet = hole_card(HoleNumber) | round_card | courses | help
 
 pub var round = saving.load(address.seed)
 pub var pace = Pace.normal

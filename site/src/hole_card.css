@@ -5,6 +5,10 @@ canvas {
   aspect-ratio: var(--chart-ratio, 2.2);
 }
 
+@media (max-width: 34rem) {
+  canvas { aspect-ratio: var(--chart-ratio, 1.5) }
+}
+
 b {
   display: inline-block;
   min-width: 1.35rem;

@@ -3,6 +3,7 @@ import icons { Icon }
 import widgets/dialog
 import ./courses { Courses }
 import ./game
+import ./help { Help }
 import ./hole_card { HoleCard }
 import ./round_card { RoundCard }
 import ./rules/course { HoleNumber }
@@ -12,6 +13,7 @@ pub view Sheets() {
     some(:hole_card(number)) => <HoleSheet number={number}/>
     some(:round_card) => <Paper label="Card for the round"><RoundCard/></Paper>
     some(:courses) => <Paper label="Courses"><Courses/></Paper>
+    some(:help) => <Paper label="Help"><Help/></Paper>
     none => {}
   }
 }

@@ -1,0 +1,30 @@
+import test_tabs { css, role }
+import ./player { open_course, reading }
+
+with test_tabs
+
+test "the help opens and lists the keys, and Space is a stroke again once it's closed" {
+  tab = open_course()
+  tab.click("How to play")
+  tab.click("Keys")
+  expect tab.is_visible("Take a stroke")
+  tab.click("Play on")
+  tab.press("space")
+  expect reading(tab, "Strokes") == "1" and not tab.is_visible(role(:dialog))
+}
+
+test "everything fits a small screen, and the hole gets at least half of it" {
+  (width, height) = each((340, 640), (390, 800), (800, 380), (768, 1024))
+  tab = open_course(20270301)
+  tab.resize(width, height)
+  for box in tab.bounding_boxes(css("button, dd, h1, .tip")) {
+    expect box.x + box.width <= F64(width) and box.y + box.height <= F64(height)
+  }
+
+  expect tab.bounding_box(css(".stage")).height >= F64(height) / 2.0
+}
+
+test "random use breaks nothing" {
+  set_time_limit(3m)
+  open_course().run_random_steps(40)
+}
