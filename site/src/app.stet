@@ -26,7 +26,7 @@ view Page() {
     </header>
     <Stage/>
     <footer>
-      <p class="tip" role="status">{coaching.tip(game.play, game.preview)}</p>
+      <Tip/>
       <Instruments/>
       <Controls/>
     </footer>
@@ -35,6 +35,16 @@ view Page() {
     <toasts.ToastList/>
     <tooltips.Tooltips/>
   </main>
+}
+
+view Tip() {
+  <p class="tip" role="status">
+    if game.pace == :paused {
+      "The game is paused, but a tap is still a stroke."
+    } else {
+      "{coaching.tip(game.round.number(), game.play, game.preview)}"
+    }
+  </p>
 }
 
 view Menu() {

@@ -1,12 +1,22 @@
 // A sentence or two on what the player might do next.
+import ./rules/course { HoleNumber }
 import ./rules/forecast { Forecast }
 import ./rules/hole { tee_height }
 import ./rules/play { Play }
 
-pub fn tip(play: Play, preview: Forecast) -> Text {
+// Each hole begins with one new thing to know.
+table lesson(number: HoleNumber) -> Str {
+  1    => "Tap anywhere to kick the ball forward. That raises the far side of its orbit."
+  2    => "The thin line shows what a tap would do. The caddie is there if you want a hint."
+  3    => "Dust is a sand trap. It slows the ball, and drops it toward a rock."
+  4    => "A kick does most where the ball is fastest. Try two quick taps in a row."
+  5    => "You needn't land on every rock. A tap in mid-flight may swing you past one."
+  else => "This is the last hole. Slow motion helps with a narrow shot."
+}
+
+pub fn tip(number: HoleNumber, play: Play, preview: Forecast) -> Text {
   if play.is_holed() { return "In the cup!" }
-  latest = play.arcs.last()
-    else return "Tap anywhere to kick the ball forward. That raises the far side of its orbit."
+  latest = play.arcs.last() else return lesson(number)
   rock = play.hole.rocks[play.ball.rock]
   if latest.events.has(:lost) {
     return "That went out of bounds, so you're back at {rock.name}. There's no penalty."
@@ -14,7 +24,7 @@ pub fn tip(play: Play, preview: Forecast) -> Text {
 
   (_, far) = preview.heights(play.hole) else return in_flight(play, preview)
   next = play.hole.rocks.get(play.ball.rock + 1)
-    else return "A kick can't lower an orbit, but dust can. Raise the far side into the cloud."
+    else return "A kick can't lower an orbit, but dust can. Raise the far side into the nearest cloud."
   if far < tee_height + 1.0 {
     "Tap on the side of {rock.name} that faces away from {next.name}."
   } else {

@@ -64,3 +64,11 @@ test "the ball waits while the tab is hidden" {
   wait(200ms)
   expect reading(tab, "Left alone") == "Out of bounds"
 }
+
+test "a paused game says so, and still takes strokes" {
+  tab = open_course()
+  tab.press("p")
+  expect tab.is_visible("The game is paused, but a tap is still a stroke.")
+  tap(tab)
+  expect reading(tab, "Strokes") == "1"
+}

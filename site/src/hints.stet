@@ -3,7 +3,10 @@ import ./game
 import ./rules/ball { ticks_per_second }
 import ./rules/caddie { Advice }
 
-pub var is_on = true
+// Until the player chooses, the caddie comes along for the first hole only.
+var choice: Bool? = none
+pub live is_on = @choice else (game.round.number() == 1)
+
 pub var advice: Advice? = none
 
 pub live is_time_to_press = @advice is some(advice) and advice.covers(game.play.ball)
@@ -11,7 +14,7 @@ pub live is_time_to_press = @advice is some(advice) and advice.covers(game.play.
 live is_steady = game.preview.is_steady()
 live minute = game.play.ticks / (60 * ticks_per_second)
 
-pub fn toggle() { @is_on = not @is_on }
+pub fn toggle() { @choice = not @is_on }
 
 // The search is too slow for every frame, and its answer holds for as long as the orbit does. An
 // orbit does turn very slowly, from the size of the ticks, so the caddie looks again each minute.

@@ -1,5 +1,7 @@
 import test_tabs { becomes_true, css, wait }
-import ./player { follow_caddie, is_time_to_tap, open_course, reading }
+import ./player {
+  follow_caddie, is_time_to_tap, open_course, open_saved, played_by_caddie, reading,
+}
 
 with test_tabs
 
@@ -27,5 +29,15 @@ test "a caddie who's been sent away gives no sign" {
   tab.click("Caddie")
   expect not becomes_true(5s, () => is_time_to_tap(tab))
   tab.press("c")
+  expect becomes_true(5s, () => is_time_to_tap(tab))
+}
+
+test "the caddie steps back after the first hole, and can be called again" {
+  tab = open_saved(played_by_caddie(1))
+  wait(2s)
+  tab.click("Next hole")
+  expect tab.has_text(css(".tip"), "The caddie is there if you want a hint.")
+  expect not becomes_true(5s, () => is_time_to_tap(tab))
+  tab.click("Caddie")
   expect becomes_true(5s, () => is_time_to_tap(tab))
 }
