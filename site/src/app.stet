@@ -7,6 +7,7 @@ import ./coaching
 import ./commands
 import ./controls { Controls, IconButton }
 import ./game
+import ./hints
 import ./instruments { Instruments }
 import ./rules/course
 import ./sheets { Sheets }
@@ -42,7 +43,7 @@ view Tip() {
     if game.pace == :paused {
       "The game is paused, but a tap is still a stroke."
     } else {
-      "{coaching.tip(game.round.number(), game.play, game.preview)}"
+      "{coaching.tip(game.round.number(), game.play, game.preview, hints.best_shot)}"
     }
   </p>
 }

@@ -1,7 +1,7 @@
 // A sentence or two on what the player might do next.
+import ./rules/caddie { Advice }
 import ./rules/course { HoleNumber }
 import ./rules/forecast { Forecast }
-import ./rules/hole { tee_height }
 import ./rules/play { Play }
 
 // Each hole begins with one new thing to know.
@@ -14,7 +14,7 @@ table lesson(number: HoleNumber) -> Str {
   else => "This is the last hole. Slow motion helps with a narrow shot."
 }
 
-pub fn tip(number: HoleNumber, play: Play, preview: Forecast) -> Text {
+pub fn tip(number: HoleNumber, play: Play, preview: Forecast, advice: Advice?) -> Text {
   if play.is_holed() { return "In the cup!" }
   latest = play.arcs.last() else return lesson(number)
   rock = play.hole.rocks[play.ball.rock]
@@ -22,13 +22,13 @@ pub fn tip(number: HoleNumber, play: Play, preview: Forecast) -> Text {
     return "That went out of bounds, so you're back at {rock.name}. There's no penalty."
   }
 
-  (_, far) = preview.heights(play.hole) else return in_flight(play, preview)
-  next = play.hole.rocks.get(play.ball.rock + 1)
-    else return "A kick can't lower an orbit, but dust can. Raise the far side into the nearest cloud."
-  if far < tee_height + 1.0 {
-    "Tap on the side of {rock.name} that faces away from {next.name}."
-  } else {
-    "Watch the thin line, and tap again when it lands on {next.name}."
+  if not preview.is_steady() { return in_flight(play, preview) }
+  shot = advice
+    else return "There's no easy shot from this orbit. Try your luck: a lost ball comes back."
+  match play.hole.rocks.get(play.ball.rock + 1) {
+    none => "A kick can't lower an orbit, but dust can. Raise the far side into a cloud."
+    some(_) if shot.presses == 1 => "Watch the thin line, and tap when it turns green."
+    some(next) => "Tap where it will stretch the orbit toward {next.name}."
   }
 }
 

@@ -7,7 +7,9 @@ import ./rules/caddie { Advice }
 var choice: Bool? = none
 pub live is_on = @choice else (game.round.number() == 1)
 
-pub var advice: Advice? = none
+// The tips go by the best shot even while the caddie is away, but it isn't drawn then.
+pub var best_shot: Advice? = none
+pub live advice = if @is_on { @best_shot } else { none }
 
 pub live is_time_to_press = @advice is some(advice) and advice.covers(game.play.ball)
 
@@ -19,7 +21,7 @@ pub fn toggle() { @choice = not @is_on }
 // The search is too slow for every frame, and its answer holds for as long as the orbit does. An
 // orbit does turn very slowly, from the size of the ticks, so the caddie looks again each minute.
 task consult {
-  restart on @is_on, @is_steady, @minute, game.hole, game.play.strokes()
+  restart on @is_steady, @minute, game.hole, game.play.strokes()
 
-  @advice = if @is_on { caddie.advise(game.hole, game.play.ball) } else { none }
+  @best_shot = caddie.advise(game.hole, game.play.ball)
 }
