@@ -61,10 +61,11 @@ pub fn restart_round() {
   return_to_play()
 }
 
-task follow_address {
-  restart on address.seed
+// Keeping up with other tabs stops one that was left open from saving over a longer round.
+task load_round {
+  restart on address.seed, saving.outside_changes
 
-  if address.seed == @round.seed { return }
+  if address.seed == @round.seed and saving.agrees_with(@round) { return }
   @round = saving.load(address.seed)
   return_to_play()
 }

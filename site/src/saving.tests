@@ -30,3 +30,12 @@ test "the game can be played with storage that's damaged and full" {
   tap(tab)
   expect reading(tab, "Strokes") == "1"
 }
+
+test "tabs on one course share its round, and leave another course's alone" {
+  set_time_limit(120s)
+  (first, second, elsewhere) = (open_course(), open_course(), open_course(2))
+  for tab in [first, elsewhere, second, first] { tap(tab) }
+  expect reading(first, "Strokes") == "3" and reading(second, "Strokes") == "3"
+  elsewhere.reload()
+  expect reading(elsewhere, "Strokes") == "1"
+}
