@@ -30,8 +30,14 @@ dd {
 .dotted::after { border-top: 3px dotted white }
 .solid::after { border-top: 1.5px solid #7cc8ff }
 
+@media (max-width: 60rem) {
+  dl { font-size: 0.8rem }
+  div { width: 4rem }
+  .path { width: 8rem }
+}
+
 @media (max-width: 34rem) {
-  dl { width: 100%; font-size: 0.8rem }
+  dl { width: 100% }
   div { width: 22% }
   .path { width: 39% }
   .speed { display: none }

@@ -67,7 +67,7 @@ pub fn Effects.draw(self, pen: Pen, camera: Camera, is_calm: Bool) {
       draw_splash(pen, burst.look, center, (1.0 - left.powi(3)) * camera.scale.sqrt())
     }
 
-    shapes.label(pen, burst.caption, center - Vector { y: 16.0 }, burst.look.color, size: 16.0)
+    shapes.label(pen, burst.caption, center, burst.look.color, size: 16.0)
   }
 
   pen.global_alpha = 1.0

@@ -42,18 +42,11 @@ pub fn draw_preview(pen: Pen, camera: Camera, preview: Forecast, now: Int) {
 
 // The path that a press would give is a thin, unbroken line, so it can't be taken for the preview.
 pub fn draw_aim(pen: Pen, camera: Camera, aim: Forecast) {
-  color = if aim.ending == :lost {
-    danger
-  } else if caddie.is_progress(aim.path[0], aim.ending) {
-    "#c4ff70"
-  } else {
-    "#7cc8ff"
-  }
-
-  pen.global_alpha = 0.6
-  shapes.line(pen, aim.path.map(ball => camera.place(ball.position)), color, width: 1.25)
+  is_good = caddie.is_progress(aim.path[0], aim.ending)
+  color = if is_good { "#b8ff5c" } else if aim.ending == :lost { "#ff8073a0" } else { "#7cc8ffa0" }
+  width = if is_good { 2.25 } else { 1.25 }
+  shapes.line(pen, aim.path.map(ball => camera.place(ball.position)), color, width: width)
   draw_ending(pen, camera, aim, color)
-  pen.global_alpha = 1.0
 }
 
 fn draw_ending(pen: Pen, camera: Camera, forecast: Forecast, color: Str) {
