@@ -17,7 +17,16 @@ pub fn toggle() { @choice.set(not @is_on) }
 pub fn play_stroke() {
   if not @is_on or not window.supports("AudioContext") { return }
   if @audio is none { @audio = AudioContext() }
+  if @audio is some(context) and context.state != :running { wake(context) }
   tone(1100.0, 0.07, slide: 0.3, volume: 0.3)
+}
+
+// A phone keeps sound suspended until a finger has been lifted, which is after the first stroke.
+action wake(context: AudioContext) {
+  restart if running
+
+  // If the browser refuses, the game is silent until the next stroke asks again.
+  await context.resume() catch _ { return }
 }
 
 pub fn play_event(happening: event.Event) {
