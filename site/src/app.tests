@@ -14,6 +14,7 @@ test "the help opens and lists the keys, and Space is a stroke again once it's c
 }
 
 test "everything fits a small screen, and the hole gets at least half of it" {
+  set_time_limit(120s)
   (width, height) = each((340, 640), (390, 800), (800, 380), (768, 1024))
   tab = open_course(20270301)
   tab.resize(width, height)

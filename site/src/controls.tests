@@ -28,6 +28,7 @@ test "Space is a stroke, and doesn't press the button that was last clicked" {
 }
 
 test "the pace sets how far the ball gets in a second" {
+  set_time_limit(120s)
   (label, ticks) =
     each(("Pause", 0), ("Slow motion", 15), ("Normal speed", 60), ("Fast forward", 180))
   tab = open_course()

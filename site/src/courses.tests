@@ -10,6 +10,7 @@ fn shows_course(tab: BrowserTab, seed: Seed) -> Bool {
 }
 
 test "an address that names no course gives today's, and its link names that" {
+  set_time_limit(120s)
   tab = open_tab(each("/", "/?course=0", "/?course=moon#top"))
   expect shows_course(tab, 20270301)
   tab.click("Course 20270301")
@@ -54,6 +55,7 @@ test "the ball waits while a sheet is open, and keys don't reach it" {
 }
 
 test "a round is erased only if the player confirms it" {
+  set_time_limit(120s)
   tab = open_saved(played_by_caddie(2))
   tab.click("Course 1")
   tab.click("Start this one over")

@@ -29,6 +29,11 @@ test "the card comes up once the ball drops, and tells of every stroke" {
   wait(3s)
   expect not tab.is_visible(role(:dialog))
   tab.click("See the card")
+  expect tab.is_visible(role(:dialog))
+
+  // The ball is still in the cup after a reload.
+  tab.reload()
+  tab.click("See the card")
   tab.click("Replay the hole")
   expect reading(tab, "Hole") == "1/6" and reading(tab, "Strokes") == "0"
 }

@@ -1,5 +1,6 @@
 import test_tabs { BrowserTab, TestColor, becomes_true, css, wait }
-import ./player { open_course, reading, tap }
+import ./player { follow_caddie, open_course, reading, tap }
+import ./rules/caddie
 import ./rules/course
 import ./rules/play { Play }
 
@@ -85,5 +86,33 @@ test "the dots are drawn where the ball then goes" {
     beside = dot + model.ball.velocity.turned().with_length(2.2)
     expect color_at(tab, ".action", beside).a < 255
     expect becomes_true(1200ms, () => color_at(tab, ".action", beside).a == 255)
+  }
+}
+
+test "the dust, the cup and the caddie's gold are drawn where they are" {
+  tab = open_course()
+  wait(200ms)
+  model = Play(course.lay_out(1, 1))
+  dust = color_at(tab, ".scenery", model.hole.clouds[0].center)
+  expect dust.r > dust.g > dust.b
+
+  inward = (model.hole.green().center - model.hole.cup()).with_length(2.5)
+  expect color_at(tab, ".scenery", model.hole.cup() + inward).g < 30
+
+  stretch = caddie.advise(model.hole, model.ball)?.stretch else panic("there's no advice")
+  middle = stretch[stretch.size / 2]
+  gold = color_at(tab, ".action", middle.position + middle.velocity.turned().with_length(-3.0))
+  expect gold.r > 200 and gold.b < 100
+}
+
+test "the light moves to the next zone with the ball" {
+  set_time_limit(120s)
+  tab = open_course()
+  for _ in 0..2 { follow_caddie(tab) }
+  expect becomes_true(10s, () => reading(tab, "Pulled by") == "Icarus")
+  wait(200ms)
+  for index, rock in course.lay_out(1, 1).rocks {
+    is_lit = color_at(tab, ".action", rock.center - Vector { y: 0.9 * rock.reach }).a > 0
+    expect is_lit == (index == 1)
   }
 }

@@ -30,3 +30,8 @@ test "a damaged record can't skip a hole or hang the page" {
   expect round.number() == 1 and round.strokes() == 3 and round.play.ticks == 60
   expect resume(1, [Replay { presses: [1], ticks: Int.max_value() }]) == Round(1)
 }
+
+// If this fails, the physics or the layouts have changed, and so would everyone's saved rounds.
+test "a record from the first release still holes the ball" {
+  expect resume(1, [Replay { presses: [62, 347, 820], ticks: 1064 }]).play.is_holed()
+}
