@@ -33,6 +33,7 @@ test "the card comes up once the ball drops, and tells of every stroke" {
 
   // The ball is still in the cup after a reload.
   tab.reload()
+  expect tab.is_visible("In the cup!")
   tab.click("See the card")
   tab.click("Replay the hole")
   expect reading(tab, "Hole") == "1/6" and reading(tab, "Strokes") == "0"
