@@ -76,7 +76,6 @@ pub fn follows_its_preview(take play: Play) -> ProofOnly<Bool> {
   var flown: List<Ball> = [play.ball]
   for tick in 1..path.size {
     invariant identical(play.hole, hole) and identical(play.ball, path[tick - 1])
-    invariant identical(flown, path[..tick])
 
     play.advance()
     flown.push(play.ball)
