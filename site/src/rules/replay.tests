@@ -35,3 +35,19 @@ test "a damaged record can't skip a hole or hang the page" {
 test "a record from the first release still holes the ball" {
   expect resume(1, [Replay { presses: [62, 347, 820], ticks: 1064 }]).play.is_holed()
 }
+
+// A hole's clock stops as the ball drops, so this also pins the very tick at which each one does.
+test "a whole round from the first release plays out as it did" {
+  set_time_limit(120s)
+  record: List<Replay> = [
+    // This ball is lost, kicked as it rises, and later kicked as it rolls.
+    Replay { presses: [0, 0, 0, 147, 696, 983, 1279, 1656], ticks: 1905 },
+    Replay { presses: [68, 349, 903, 1199, 1713], ticks: 1967 },
+    Replay { presses: [141, 437, 1033, 1401], ticks: 2125 },
+    Replay { presses: [60, 371, 881, 1205, 1734, 2012], ticks: 2296 },
+    Replay { presses: [177, 470, 1001, 1289, 1848, 2187, 2762], ticks: 3025 },
+    Replay { presses: [147, 443, 811, 1180, 1654, 1953, 2477, 2783, 3300], ticks: 3606 },
+  ]
+  round = resume(1, record)
+  expect round.is_over() and of_round(round) == record
+}
