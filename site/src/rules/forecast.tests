@@ -1,4 +1,5 @@
 import ./ball { teed_up }
+import ./course
 import ./hole { Cloud }
 import ./samples { at, lone_rock, two_rocks }
 
@@ -33,4 +34,21 @@ test "an orbit through dust isn't steady, and is followed to its end" {
   hole = Hole { ..two_rocks(), clouds: [Cloud { center: at(0.0, 90.0), radius: 34.0 }] }
   forecast = Forecast(hole, teed_up(hole, 0).kicked())
   expect forecast.ending == :landing(0) and forecast.heights(hole) is none
+}
+
+// Presses count while the game is paused, so a player can give the ball any speed.
+test "a ball that's kicked 154 times at once isn't said to orbit the rock that it flashes past" {
+  hole = course.lay_out(1, 1)
+  var ball = Forecast(hole, teed_up(hole, 0)).path[108]
+  for _ in 0..154 { ball = ball.kicked() }
+  expect Forecast(hole, ball).ending == :lost
+}
+
+test "a ball that's far too fast to orbit is never said to" {
+  for speed in 500..6000 by 37 {
+    for miss in 1..60 by 4 {
+      ball = Ball { position: at(-160.0, F64(miss)), velocity: at(F64(speed), 0.0) }
+      expect Forecast(lone_rock(), ball).ending is not :orbiting(_)
+    }
+  }
 }

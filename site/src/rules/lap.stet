@@ -18,8 +18,9 @@ pub fn Lap.follow(edit self, hole: Hole, from: Ball, to: Ball) {
   center = hole.rocks[to.rock].center
   (start, end) = (from.position - center, to.position - center)
 
-  // One tick's angle is so small that its tangent will do.
-  @angle += (start.cross(end) / start.dot(end)).abs()
+  // In an orbit, one tick's angle is so small that its tangent will do. The limit is for a very
+  // fast ball, which can sweep a right angle in a tick, and the tangent of that is endless.
+  @angle += min((start.cross(end) / start.dot(end)).abs(), 1.0)
 }
 
 // Whether the ball only coasted round one rock between these two ticks.
