@@ -48,8 +48,16 @@ pub fn Ball.speed(self) -> F64 { @velocity.length() }
 
 // The ball just after a stroke. One that was still rising flies free from where it is.
 pub fn Ball.kicked(self) -> Ball {
-  claim identical(result.position, @position)
-  claim (result.motion == :holed) == (@motion == :holed)
+  // Whether it's flying, rolling or rising, the ball gains 12 m/s, straight ahead.
+  claim if 1e-6 <= @speed() <= 1e6 { (result.speed() - @speed() - 12.0).abs() <= 1e-6 }
+  claim if 1e-6 <= @speed() <= 1e6 {
+    (gain, ahead) = (result.velocity - @velocity, @velocity / @speed())
+    (gain.x - 12.0 * ahead.x).abs() <= 1e-6 and (gain.y - 12.0 * ahead.y).abs() <= 1e-6
+  }
+
+  // Nothing else changes, except that it stops rising.
+  claim identical(result, Ball { ..self, velocity: result.velocity, motion: result.motion })
+  claim result.motion == (if @motion is :rising(_) { :flying } else { @motion })
 
   Ball {
     ..self,

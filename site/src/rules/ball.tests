@@ -88,3 +88,19 @@ test "a ball that falls straight down can still be kicked as it lands" {
   expect ball.position == at(0.0, -24.0)
   expect ball.kicked().speed() == ball.speed() + 12.0
 }
+
+test "a kick adds 12 m/s at every tick of a flight, a roll, a rise and a return from out of bounds" {
+  start = Ball { position: at(200.0, 0.0), velocity: each(at(40.0, 10.0), at(0.0, 200.0)) }
+  path = follow(two_rocks(), start, 4)
+  expect path.any(ball => ball.motion == :rolling) == (start.velocity.x > 0.0)
+  expect path.any(ball => ball.motion == :rising(0))
+  for ball in path {
+    expect (ball.kicked().speed() - ball.speed() - 12.0).abs() < 1e-9
+  }
+}
+
+test "a kick carries a rolling ball into a cup that it would have stopped short of" {
+  ball = Ball { position: at(300.0, -24.0), velocity: at(90.0, 0.0), motion: :rolling, rock: 1 }
+  expect follow(two_rocks(), ball, 3)[180].motion == :flying
+  expect follow(two_rocks(), ball.kicked(), 3)[180].motion == :holed
+}
