@@ -20,6 +20,15 @@ pub fn Arc.new(tick: Int, start: Ball) -> Arc { Arc { tick, start, pieces: [[sta
 
 // Records one tick of the ball's travel.
 pub fn Arc.follow(edit self, hole: Hole, from: Ball, to: Ball, events: [Event]) {
+  // Nothing that the ball does later changes when the stroke was taken, or its kick.
+  claim @tick == old @tick and identical(@start, old @start)
+
+  // The track only grows.
+  claim @pieces.size >= (old @pieces).size
+  claim every index, piece in old @pieces {
+    piece.size <= @pieces[index].size and identical(@pieces[index][..piece.size], piece[..])
+  }
+
   if @is_over { return }
   @events.extend(events)
   @is_over = to.motion is :rising(_)

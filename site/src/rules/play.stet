@@ -13,7 +13,8 @@ pub type Play {
 }
 
 pub fn Play.new(take hole: Hole) -> Play {
-  claim result.strokes() == 0
+  claim result.strokes() == 0 and result.ticks == 0
+  claim identical(result.hole, hole) and identical(result.ball, teed_up(hole, 0))
 
   ball = teed_up(hole, 0)
   Play { hole, ball }
@@ -30,6 +31,13 @@ pub fn Play.press(edit self) {
     @strokes() == (old self).strokes() + 1 and identical(@ball, (old @ball).kicked())
   }
 
+  // The new arc starts with that kick, at this tick. A press takes no time, and moves no rock.
+  claim if not (old self).is_holed() {
+    @arcs.last() is some(arc) and arc.tick == @ticks and identical(arc.start, @ball)
+  }
+
+  claim @ticks == old @ticks and identical(@hole, old @hole)
+
   // A press can't spoil a finished hole, or change an earlier stroke's arc.
   claim if (old self).is_holed() { identical(self, old self) }
   claim every index, arc in old @arcs { identical(@arcs[index], arc) }
@@ -44,7 +52,13 @@ pub fn Play.advance(edit self) -> ignorable List<Event> {
   // Nothing but a press costs a stroke, not even going out of bounds.
   claim @strokes() == (old self).strokes()
   claim identical(@hole, old @hole) and identical(@ball, step(@hole, old @ball))
-  claim if (old self).is_holed() { identical(self, old self) }
+  claim if (old self).is_holed() { identical(self, old self) } else { @ticks == old @ticks + 1 }
+
+  // Only the latest arc can change, and even that keeps its time and its kick.
+  claim every index in 0..@arcs.size - 1 { identical(@arcs[index], (old @arcs)[index]) }
+  claim every index, arc in old @arcs {
+    @arcs[index].tick == arc.tick and identical(@arcs[index].start, arc.start)
+  }
 
   if @is_holed() { return [] }
   from = @ball
@@ -56,7 +70,7 @@ pub fn Play.advance(edit self) -> ignorable List<Event> {
 }
 
 pub fn Play.wait(edit self, ticks: Int) {
-  claim @strokes() == (old self).strokes()
+  claim @strokes() == (old self).strokes() and identical(@hole, old @hole)
 
   for _ in 0..ticks { @advance() }
 }

@@ -1,5 +1,7 @@
+import ./course
 import ./hole { Cloud }
 import ./samples { at, lone_rock, two_rocks }
+import ./vector { Vector }
 
 test "the score counts presses, and the ball then follows its preview" (waits: List<u8>) {
   var play = Play(Hole { ..two_rocks(), clouds: [Cloud { center: at(90.0, 60.0), radius: 30.0 }] })
@@ -56,4 +58,23 @@ test "an arc lists what happened to the ball, in order" {
 
   play.press()
   expect play.strokes() == 1
+}
+
+// This orbit turns very slowly, and after many laps it grazes a cloud and comes down.
+test "an arc has all of the ball's flight but the repeated laps, even if it's disturbed late" {
+  var play = Play(course.lay_out(1, 3))
+  play.wait(71)
+  play.press()
+  lap_size = play.preview().path.size
+  var flown = List<Vector>(), before_dust: Int? = none
+  while play.ball.motion is not :rising(_) {
+    if play.ball.is_dusty and before_dust is none { before_dust = flown.size - 1 }
+    flown.push(play.ball.position)
+    play.advance()
+  }
+
+  play.wait(600)
+  resumed = before_dust else panic("it met no dust")
+  expect resumed > 2 * lap_size
+  expect play.arcs[0].pieces == [flown[..lap_size], flown[resumed..]]
 }

@@ -1,4 +1,5 @@
 // A round of golf: the holes of one course, played in order.
+import ./ball { step }
 import ./course { HoleNumber, Seed, hole_count }
 import ./event { Event }
 import ./play { Play }
@@ -35,21 +36,42 @@ pub fn Round.over_par(self) -> Int {
   total
 }
 
+// Whether two rounds have the same course, the same earlier holes and the same ground in play.
+spec fn is_on_same_hole(round: Round, other: Round) -> Bool {
+  round.seed == other.seed
+    and identical(round.earlier, other.earlier)
+    and identical(round.play.hole, other.play.hole)
+}
+
 pub fn Round.press(edit self) {
   claim @strokes() == (old self).strokes() + (if (old @play).is_holed() { 0 } else { 1 })
+  claim if not (old @play).is_holed() { identical(@play.ball, (old @play).ball.kicked()) }
+  claim every index, arc in (old @play).arcs { identical(@play.arcs[index], arc) }
+  claim is_on_same_hole(self, old self)
 
   @play.press()
 }
 
 pub fn Round.advance(edit self) -> ignorable List<Event> {
   claim @strokes() == (old self).strokes()
+  claim identical(@play.ball, step(@play.hole, (old @play).ball))
+  claim every index in 0..@play.strokes() - 1 {
+    identical(@play.arcs[index], (old @play).arcs[index])
+  }
+
+  claim is_on_same_hole(self, old self)
 
   @play.advance()
 }
 
 // This does nothing until the ball is in the cup.
 pub fn Round.next_hole(edit self) {
-  claim @strokes() == (old self).strokes()
+  claim @strokes() == (old self).strokes() and @seed == old @seed
+  claim if (old @play).is_holed() and (old self).number() < 6 {
+    identical(@earlier, old @earlier + [old @play])
+  } else {
+    identical(self, old self)
+  }
 
   if not @play.is_holed() or @is_over() { return }
   next = Play(course.lay_out(@seed, @number() + 1))
@@ -57,7 +79,7 @@ pub fn Round.next_hole(edit self) {
 }
 
 pub fn Round.restart_hole(edit self) {
-  claim identical(@earlier, old @earlier) and @play.strokes() == 0
+  claim is_on_same_hole(self, old self) and @play.strokes() == 0
 
   @play = Play(@play.hole)
 }
