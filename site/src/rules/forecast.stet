@@ -18,6 +18,8 @@ pub fn Forecast.new(hole: Hole, start: Ball) -> Forecast {
     identical(result.path[tick], step(hole, result.path[tick - 1]))
   }
 
+  claim is_whole(hole, result)
+
   var path: List<Ball> = [start], lap = Lap {}
   for now in 0..horizon {
     (from, to) = (path[now], step(hole, path[now]))
@@ -32,6 +34,20 @@ pub fn Forecast.new(hole: Hole, start: Ball) -> Forecast {
   }
 
   Forecast { path, ending: :wandering }
+}
+
+// Whether a forecast stops only for the reason that it gives, and within 30 seconds.
+pub spec fn is_whole(hole: Hole, forecast: Forecast) -> Bool {
+  last = forecast.path.last() else return false
+  (next, ticks) = (step(hole, last), forecast.path.size - 1)
+  is_in_bounds = hole.owner(last.position) is not none
+  ticks <= 30 * ticks_per_second and match forecast.ending {
+    :holed => last.motion == :holed
+    :landing(rock) => is_in_bounds and next.motion == :rising(0) and next.rock == rock
+    :lost => not is_in_bounds and next.motion == :rising(0)
+    :orbiting(rock) => last.motion == :flying and last.rock == rock and not last.is_dusty
+    :wandering => ticks == 30 * ticks_per_second
+  }
 }
 
 pub fn is_lost(hole: Hole, ball: Ball) -> Bool { hole.owner(ball.position) is none }

@@ -1,3 +1,4 @@
+import math { tau }
 import ./ball { teed_up }
 import ./course
 import ./hole { Cloud }
@@ -51,4 +52,42 @@ test "a ball that's far too fast to orbit is never said to" {
       expect Forecast(lone_rock(), ball).ending is not :orbiting(_)
     }
   }
+}
+
+test "a ball that's still going from rock to rock is followed for 30 seconds" {
+  hole = course.lay_out(1, 1)
+  forecast = Forecast(hole, Forecast(hole, teed_up(hole, 0)).path[90].kicked().kicked())
+  expect forecast.ending == :wandering and forecast.path.size == 1 + 1800
+}
+
+// The true angle round its last rock that a path sweeps after its last gate or dust, in turns.
+fn final_turns(hole: Hole, path: [Ball]) -> F64 {
+  rock = path[path.size - 1].rock
+  center = hole.rocks[rock].center
+  var angle = 0.0
+  for tick in reverse 1..path.size {
+    if path[tick].is_dusty or path[tick - 1].rock != rock { break }
+    (from, to) = (path[tick - 1].position - center, path[tick].position - center)
+    angle += from.cross(to).atan2(from.dot(to))
+  }
+
+  angle.abs() / tau
+}
+
+test "a forecast that ends in an orbit goes once round it, whatever came before" {
+  set_time_limit(120s)
+  hole = course.lay_out(1, 3)
+  tee_orbit = Forecast(hole, teed_up(hole, 0)).path
+  var steady = 0, disturbed = 0
+  for first in 0..tee_orbit.size by 2 {
+    flight = Forecast(hole, tee_orbit[first].kicked()).path
+    for second in 0..flight.size by 10 {
+      forecast = Forecast(hole, flight[second].kicked())
+      if forecast.ending is not :orbiting(_) { continue }
+      expect 0.995 < final_turns(hole, forecast.path) < 1.02
+      if forecast.is_steady() { steady += 1 } else { disturbed += 1 }
+    }
+  }
+
+  expect steady > 0 and disturbed > 0
 }

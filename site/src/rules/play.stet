@@ -75,7 +75,11 @@ pub fn Play.wait(edit self, ticks: Int) {
   for _ in 0..ticks { @advance() }
 }
 
-pub fn Play.preview(self) -> Forecast { Forecast(@hole, @ball) }
+pub fn Play.preview(self) -> Forecast {
+  claim forecast.is_whole(@hole, result)
+
+  Forecast(@hole, @ball)
+}
 
 // What the preview would become if the player pressed now.
 pub fn Play.preview_of_press(self) -> Forecast { Forecast(@hole, @ball.kicked()) }
@@ -96,4 +100,16 @@ pub fn follows_its_preview(take play: Play) -> ProofOnly<Bool> {
   }
 
   proof_only(identical(flown, path))
+}
+
+// Nor does anything call this. Its claim says that a press does just what the thin line showed.
+pub fn follows_its_aim(take play: Play) -> ProofOnly<Bool> {
+  require not play.is_holed()
+
+  claim result
+
+  aim = play.preview_of_press()
+  play.press()
+  preview = play.preview()
+  proof_only(identical(preview, aim))
 }
