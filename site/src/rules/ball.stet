@@ -2,6 +2,7 @@
 // the game, the preview and the caddie can't disagree about where a ball goes.
 import math { pi }
 import ./hole { Hole, Rock, tee_height, tee_speed }
+import ./spacing { is_near, is_spaced, is_within_limits, low_is_near, owns_what_is_near }
 import ./vector { Vector }
 
 pub const ticks_per_second = 60
@@ -18,8 +19,10 @@ const kept_in_dust = 0.992
 const friction = 2.5
 const ticks_to_rise = 48
 
+pub type RiseTicks = Int where 0 <= it < ticks_to_rise
+
 // A ball that lands rolls to a stop, and then rises to its rock's tee orbit.
-pub type Motion = flying | rolling | rising(ticks: Int) | holed
+pub type Motion = flying | rolling | rising(ticks: RiseTicks) | holed
 
 // `rock` is the index of the rock that pulled or carried the ball in its latest tick, and
 // `is_dusty` says whether dust slowed it then. `tee` is the rock that it last touched.
@@ -68,12 +71,22 @@ pub fn Ball.kicked(self) -> Ball {
 
 // The ball one tick later.
 pub fn step(hole: Hole, ball: Ball) -> Ball {
-  match ball.motion {
+  // Wherever a ball was, if it's now rolling or rising, it's in the zone of the rock that carries
+  // it.
+  claim is_in_its_zone(hole, result)
+
+  next = match ball.motion {
     :flying => fly(hole, ball)
     :rolling => roll(hole, ball)
     :rising(ticks) => rise(hole.rocks[ball.rock], ball, ticks + 1)
     :holed => ball
   }
+
+  prove is_in_its_zone(hole, next) by {
+    if is_spaced(hole) and is_carried(next) { owns_what_is_near(hole, next.rock, next.position) }
+  }
+
+  next
 }
 
 // A ball in flight feels only the rock whose zone it's in. The other rocks could be anywhere, and
@@ -86,6 +99,13 @@ pub proof fn only_the_owner_pulls(hole: Hole, other: Hole, ball: Ball, index: In
 
   claim identical(step(hole, ball), step(other, ball))
   claim step(hole, ball).rock == index
+}
+
+// Whether a rock is carrying the ball, along its ground or up to its tee.
+pub spec fn is_carried(ball: Ball) -> Bool { ball.motion is :rolling | :rising(_) }
+
+pub spec fn is_in_its_zone(hole: Hole, ball: Ball) -> Bool {
+  if is_spaced(hole) and is_carried(ball) { hole.owner(ball.position) == ball.rock }
 }
 
 fn fly(hole: Hole, ball: Ball) -> Ball {
@@ -111,13 +131,19 @@ fn gravity(rock: Rock, point: Vector) -> Vector {
 
 // The ground stops the ball's fall, and leaves it the speed that it had along the surface.
 fn landed(rock: Rock, ball: Ball) -> Ball {
-  up = (ball.position - rock.center).with_length(1.0)
+  up = rock.up_at(ball.position)
   grounded(rock, ball.rock, up, up.cross(ball.velocity))
 }
 
 // A ball on the ground of the rock at `index`, going clockwise at `speed`. One that has stopped
 // starts to rise at once, so a kick always has a direction.
 fn grounded(rock: Rock, index: Int, up: Vector, speed: F64) -> Ball {
+  // This is checked as a lost ball comes back, since the prover can't follow a sine or a cosine.
+  require up.is_unit()
+
+  claim if is_within_limits(rock) { is_near(rock, result.position) }
+
+  proof low_is_near(rock, up, rock.radius)
   Ball {
     position: rock.center + up * rock.radius,
     velocity: if speed == 0.0 { up } else { up.turned() * speed },
@@ -128,14 +154,19 @@ fn grounded(rock: Rock, index: Int, up: Vector, speed: F64) -> Ball {
 }
 
 fn roll(hole: Hole, ball: Ball) -> Ball {
+  claim if is_carried(result) and is_within_limits(hole.rocks[ball.rock]) {
+    is_near(hole.rocks[ball.rock], result.position)
+  }
+
   if ball.rock == hole.green_index() and ball.position.distance_to(hole.cup()) < cup_radius {
     return Ball { ..ball, position: hole.cup(), velocity: Vector {}, motion: :holed }
   }
 
   rock = hole.rocks[ball.rock]
   speed = max(ball.speed() - friction, 0.0)
-  up = (ball.position + ball.velocity * tick_seconds - rock.center).with_length(1.0)
+  up = rock.up_at(ball.position + ball.velocity * tick_seconds)
   position = rock.center + up * rock.radius
+  proof low_is_near(rock, up, rock.radius)
   if speed <= 0.0 {
     return Ball { ..ball, position, velocity: up, motion: :rising(0) }
   }
@@ -150,10 +181,15 @@ fn brought_back(hole: Hole, ball: Ball) -> Ball {
 
 // The ball spirals outward, and levels off at the tee orbit's height and speed.
 fn rise(rock: Rock, ball: Ball, ticks: Int) -> Ball {
+  require 1 <= ticks <= ticks_to_rise
+
+  claim if is_within_limits(rock) { is_near(rock, result.position) }
+
   left = 1.0 - F64(ticks) / F64(ticks_to_rise)
   done = 1.0 - left * left
   climb = tee_height * 2.0 * left / (F64(ticks_to_rise) * tick_seconds)
-  up = (ball.position + ball.velocity * tick_seconds - rock.center).with_length(1.0)
+  up = rock.up_at(ball.position + ball.velocity * tick_seconds)
+  proof low_is_near(rock, up, rock.radius + tee_height * done)
   Ball {
     ..ball,
     position: rock.center + up * (rock.radius + tee_height * done),

@@ -5,6 +5,7 @@ import ./boundary
 import ./caddie
 import ./hole { Hole }
 import ./layout
+import ./spacing { is_spaced }
 
 pub const hole_count = 6
 
@@ -27,6 +28,8 @@ pub fn par(number: HoleNumber) -> Int { 2 * (plan(number).rocks - 1) + 1 }
 
 // Proposes holes until one is fair.
 pub fn lay_out(seed: Seed, number: HoleNumber) -> Hole {
+  claim is_spaced(result)
+
   var rng = random.stream(seed, number)
   loop {
     hole = layout.propose(edit rng, plan(number).rocks, plan(number).traps) else continue
@@ -36,7 +39,7 @@ pub fn lay_out(seed: Seed, number: HoleNumber) -> Hole {
 
 // A hole is fair if the caddie has a shot from every tee, and can make par.
 fn is_fair(hole: Hole, strokes: Int) -> Bool {
-  if not boundary.is_chain(hole.rocks) { return false }
+  if not boundary.is_chain(hole.rocks) or not is_spaced(hole) { return false }
   for tee in 0..hole.rocks.size {
     if caddie.advise(hole, teed_up(hole, tee)) is none { return false }
   }

@@ -30,6 +30,15 @@ pub fn Rock.depth(self, point: Vector) -> F64 {
 
 pub fn Rock.height_of(self, point: Vector) -> F64 { point.distance_to(@center) - @radius }
 
+// The way that's up at this point, one meter long. At the very center, or too far off to measure,
+// there's no such way, and it's taken to be the top of the picture.
+pub fn Rock.up_at(self, point: Vector) -> Vector {
+  claim result.is_unit()
+
+  offset = point - @center
+  if 1e-9 < offset.length() < 1e20 { offset.with_length(1.0) } else { Vector { y: -1.0 } }
+}
+
 // A cloud of dust, which is this game's sand trap.
 pub data Cloud { center: Vector, radius: F64 }
 

@@ -15,3 +15,9 @@ test "nothing pulls on the rim or beyond it" {
 }
 
 expect two_rocks().cup() == at(324.0, 0.0)
+
+test "there's a way up everywhere, even at a rock's very center" {
+  rock = two_rocks().rocks[1]
+  expect rock.up_at(at(300.0, 8.0)) == at(0.0, 1.0)
+  expect rock.up_at(at(300.0, 0.0)) == at(0.0, -1.0)
+}

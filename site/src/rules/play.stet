@@ -1,6 +1,6 @@
 // One hole being played. Only two things can happen to it: a press, and the passing of a tick.
 import ./arc { Arc }
-import ./ball { Ball, step, teed_up }
+import ./ball { Ball, is_in_its_zone, step, teed_up }
 import ./event { Event, events_between }
 import ./forecast { Forecast }
 import ./hole { Hole }
@@ -11,6 +11,8 @@ pub type Play {
   pub readonly ticks: Int = 0,
   pub readonly arcs: List<Arc> = [],
 }
+  // A rolling or rising ball is in the zone of the rock that carries it, if the rocks are spaced.
+  claim is_in_its_zone(@hole, @ball)
 
 pub fn Play.new(take hole: Hole) -> Play {
   claim result.strokes() == 0 and result.ticks == 0

@@ -1,8 +1,9 @@
 // A round of golf: the holes of one course, played in order.
-import ./ball { step }
+import ./ball { is_carried, step }
 import ./course { HoleNumber, Seed, hole_count }
 import ./event { Event }
 import ./play { Play }
+import ./spacing { is_spaced }
 
 // `play` is the hole that the player is on, and `earlier` has those before it.
 pub type Round {
@@ -13,6 +14,9 @@ pub type Round {
   // No hole is skipped, and there's none after the last.
   claim every play in @earlier { play.is_holed() }
   claim @earlier.size < hole_count
+  // Its rocks are spaced, so a rolling or rising ball is in the zone of the rock that carries it.
+  claim is_spaced(@play.hole)
+  claim if is_carried(@play.ball) { @play.hole.owner(@play.ball.position) == @play.ball.rock }
 
 pub fn Round.new(seed: Seed) -> Round { Round { seed, play: Play(course.lay_out(seed, 1)) } }
 

@@ -15,6 +15,9 @@ pub fn Vector.length(self) -> F64 { @dot(self).sqrt() }
 pub fn Vector.distance_to(self, other: Vector) -> F64 { (self - other).length() }
 pub fn Vector.angle(self) -> F64 { @y.atan2(@x) }
 
+// Whether it's one unit long, give or take rounding.
+pub fn Vector.is_unit(self) -> Bool { (@dot(self) - 1.0).abs() <= 1e-9 }
+
 // A quarter turn clockwise on the screen.
 pub fn Vector.turned(self) -> Vector { Vector { x: -@y, y: @x } }
 
