@@ -10,6 +10,8 @@ import ./game
 import ./hints
 import ./instruments { Instruments }
 import ./rules/course
+import ./rules/round { Round }
+import ./saving
 import ./sheets { Sheets }
 import ./sound
 import ./stage { Stage }
@@ -17,6 +19,10 @@ import ./wording
 
 // A round is never erased unless the player has just agreed to that.
 claim before game.restart_round() { dialog.confirm returned true }
+claim never uses Round.new except [game.restart_round, saving.load]
+
+// Apart from replaying a saved round, there's one way to take a stroke.
+claim never uses Round.press except [game.press, saving.load]
 
 view Page() {
   <main class="game dark" on.keydown={commands.hear(event)}>

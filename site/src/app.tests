@@ -29,3 +29,14 @@ test "random use breaks nothing" {
   set_time_limit(3m)
   open_course().run_random_steps(40)
 }
+
+test "a click or a key is no stroke while any sheet is open" {
+  set_time_limit(120s)
+  tab = open_course()
+  tab.click(each("How to play", "Scorecard", "Course 1"))
+  tab.click(css("dialog h2"))
+  tab.press("space")
+  expect tab.is_visible(role(:dialog))
+  tab.press("escape")
+  expect reading(tab, "Strokes") == "0" and not tab.is_visible(role(:dialog))
+}

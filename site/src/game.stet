@@ -103,6 +103,9 @@ task keep_time {
 }
 
 fn pass(seconds: F64) {
+  // The clock never takes a stroke. The exception is for `round`'s first value, which is a replay.
+  claim never uses Round.press except [saving.load]
+
   @effects.fade(seconds)
   @spare_time += seconds * @pace.rate * F64(ticks_per_second)
   while @spare_time >= 1.0 {

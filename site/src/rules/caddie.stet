@@ -80,7 +80,9 @@ fn longest_run(flags: [Bool]) -> (Int, Int) {
 // Plays the hole by pressing in the middle of each stretch. It's none if that doesn't hole the ball
 // within so many strokes.
 pub fn play_out(hole: Hole, most_strokes: Int) -> Play? {
-  claim if result is some(play) { play.is_holed() and play.strokes() <= most_strokes }
+  claim if result is some(play) {
+    identical(play.hole, hole) and play.is_holed() and play.strokes() <= most_strokes
+  }
 
   var play = Play(hole)
   while play.strokes() < most_strokes {
@@ -96,7 +98,7 @@ pub fn play_out(hole: Hole, most_strokes: Int) -> Play? {
 
 // Waits for a flight to end, and for the ball to be teed up again if it lands.
 fn settle(edit play: Play) {
-  claim play.strokes() == (old play).strokes()
+  claim play.strokes() == (old play).strokes() and identical(play.hole, old play.hole)
 
   play.wait(play.preview().path.size)
   while play.ball.motion is :rising(_) { play.advance() }

@@ -28,7 +28,8 @@ pub fn par(number: HoleNumber) -> Int { 2 * (plan(number).rocks - 1) + 1 }
 
 // Proposes holes until one is fair.
 pub fn lay_out(seed: Seed, number: HoleNumber) -> Hole {
-  claim is_spaced(result)
+  claim is_spaced(result) and boundary.is_chain(result.rocks)
+  claim caddie.play_out(result, par(number)) is not none
 
   var rng = random.stream(seed, number)
   loop {
