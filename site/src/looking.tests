@@ -1,0 +1,77 @@
+// Reads pictures back, a pixel at a time.
+import test_tabs { BoundingBox, BrowserTab, TestColor, css, wait }
+import ./draw/camera { Camera }
+import ./player { open_saved, played_by_caddie }
+import ./rules/ball { Ball }
+import ./rules/course { HoleNumber }
+import ./rules/play { Play }
+import ./rules/vector { Vector }
+
+pub table Screen | width: Int | height: Int {
+  laptop         | 1280       | 800
+  phone          | 390        | 800
+}
+
+// A hole of course 1, after so many ticks and with a press at each of those given.
+pub fn played(number: HoleNumber, presses: [Int], ticks: Int) -> Play {
+  var play = Play(course.lay_out(1, number))
+  for tick in presses {
+    play.wait(tick - play.ticks)
+    play.press()
+  }
+
+  play.wait(ticks - play.ticks)
+  play
+}
+
+// Opens course 1 at that moment of a hole, and pauses it. The screen is so sharp that a pixel in
+// the middle of even the thinnest line has just that line's color.
+pub fn open_paused(number: HoleNumber, play: Play, screen: Screen = :laptop) -> BrowserTab {
+  tab = open_saved(played_by_caddie(number - 1) + [play])
+  tab.resize(screen.width, screen.height, pixel_ratio: 3.0)
+
+  // The stage reads the screen's sharpness only as it loads or changes size.
+  tab.reload()
+  tab.press("p")
+  wait(200ms)
+  tab
+}
+
+// A canvas that has a hole on it. It's drawn at a whole number of pixels, and stretched to its box.
+pub data Canvas { tab: BrowserTab, target: Text, box: BoundingBox, camera: Camera }
+
+pub fn Canvas.new(tab: BrowserTab, selector: Str, play: Play) -> Canvas {
+  box = tab.bounding_box(css(selector))
+  camera = Camera(play.hole, Vector { x: box.width.round(), y: box.height.round() })
+  Canvas { tab, target: css(selector), box, camera }
+}
+
+// The color at a point of the hole.
+pub fn Canvas.color_at(self, point: Vector) -> TestColor {
+  at = @camera.place(point)
+  @tab.color_at(@target, at.x * @box.width / @camera.size.x, at.y * @box.height / @camera.size.y)
+}
+
+// A color as CSS writes it, with its opacity only if it's less than full.
+pub fn hex(color: TestColor) -> Text {
+  opacity = if color.a == 255 { "" } else { color.a.hex(2) }
+  "#{color.r.hex(2)}{color.g.hex(2)}{color.b.hex(2)}{opacity}"
+}
+
+// Whether a point is drawn more than so many pixels from each of the others.
+pub fn is_clear(camera: Camera, point: Vector, others: [Vector], pixels: F64) -> Bool {
+  others.all(other => other.distance_to(point) * camera.scale > pixels)
+}
+
+// The ball at each tick until it stops, drops or is lost, or for 30 seconds. This plays the hole,
+// and doesn't ask for a preview.
+pub fn left_alone(take play: Play) -> List<Ball> {
+  var path: List<Ball> = [play.ball]
+  while path.size <= 1800 and not play.is_holed() {
+    play.advance()
+    if play.ball.motion == :rising(0) { break }
+    path.push(play.ball)
+  }
+
+  path
+}
