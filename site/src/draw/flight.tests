@@ -1,5 +1,7 @@
 import test_tabs { TestColor }
 import ../looking { Canvas, Screen, hex, is_clear, left_alone, open_paused, played }
+import ../player { reading, tap }
+import ../rules/ball { Motion }
 import ../rules/play { Play }
 
 with test_tabs
@@ -69,4 +71,23 @@ test "the thin line is where a tap sends the ball, in a color that says how it e
     .filter(point => is_clear(canvas.camera, point, dotted, 4.0))
   expect line.size > 60
   for tick in 0..line.size by 5 { expect tint(canvas.color_at(line[tick])) == expected }
+}
+
+test "a rolling or rising ball lights only the zone of the rock that carries it" {
+  set_time_limit(120s)
+  var play = played(1, [62, 347], 347)
+  motion = each(Motion.rolling, Motion.rising(24))
+  while play.ball.motion != motion { play.advance() }
+  tab = open_paused(1, play)
+  canvas = Canvas(tab, ".action", play)
+  expect hex(canvas.color_at(play.ball.position)) == "#ffffff"
+  expect reading(tab, "Pulled by") == "Icarus"
+  for index, rock in play.hole.rocks {
+    expect (canvas.color_at(rock.center - Vector { y: 0.9 * rock.reach }).a > 0) == (index == 1)
+  }
+
+  // A tap there is a stroke like any other.
+  tap(tab)
+  expect reading(tab, "Strokes") == "3"
+  expect reading(tab, "Speed") == "{(play.ball.speed() + 12.0).to_fixed(0)} m/s"
 }

@@ -1,0 +1,61 @@
+import test_tabs
+import ../looking { Canvas, Screen, hex, is_clear, open_paused, played }
+
+with test_tabs
+
+// Walks out from a rock, two centimeters at a time, to the first point where it doesn't pull.
+fn edge_of_zone(hole: Hole, index: Int, angle: F64) -> Vector {
+  var point = hole.rocks[index].center
+  while hole.owner(point) == index { point += Vector.polar(0.02, angle) }
+  point
+}
+
+// Whether a gate's post or the wisps of a cloud may be drawn over this point.
+fn is_covered(camera: Camera, hole: Hole, point: Vector) -> Bool {
+  for index in 1..hole.rocks.size {
+    (one, other) = boundary.gate(hole.rocks[index - 1], hole.rocks[index])
+    if not is_clear(camera, point, [one, other], 14.0) { return true }
+  }
+
+  hole.clouds.any(cloud => cloud.center.distance_to(point) < 1.5 * cloud.radius)
+}
+
+test "there's a line wherever the pull changes, round every zone and across every gate" {
+  set_time_limit(3m)
+  play = played(6, [], 0)
+  hole = play.hole
+  tab = open_paused(6, play, screen: each(Screen.laptop, Screen.phone))
+  (scenery, action) = (Canvas(tab, ".scenery", play), Canvas(tab, ".action", play))
+  var gates = Set<Int>(), rims = Set<Int>()
+  for index, rock in hole.rocks {
+    for turn in 0..24 {
+      edge = edge_of_zone(hole, index, tau * F64(turn) / 24.0)
+      if is_covered(scenery.camera, hole, edge) { continue }
+      inside = edge + (rock.center - edge).with_length(3.0 / scenery.camera.scale)
+      expect hex(scenery.color_at(edge)) == "#3d8577" and scenery.color_at(inside).g < 100
+      if index == 0 { expect hex(action.color_at(edge)) == "#8ff0c8" }
+      if hole.owner(edge) is some(other) { gates.add(max(index, other)) } else { rims.add(index) }
+    }
+  }
+
+  expect gates.size == 4 and rims.size == 5
+}
+
+test "every rock and every cloud is drawn where it is, and about as large" {
+  set_time_limit(3m)
+  play = played(6, [], 0)
+  scenery = Canvas(open_paused(6, play), ".scenery", play)
+
+  // These angles miss the rocks' names.
+  for angle in [0.0, 0.6, 3.14, 3.9] {
+    for rock in play.hole.rocks {
+      expect scenery.color_at(rock.center + Vector.polar(0.9 * rock.radius, angle)).a == 255
+      expect scenery.color_at(rock.center + Vector.polar(1.1 * rock.radius, angle)).a < 255
+    }
+
+    // The fairway has hardly any red in it, and dust has plenty.
+    for cloud in play.hole.clouds {
+      expect scenery.color_at(cloud.center + Vector.polar(0.7 * cloud.radius, angle)).r > 50
+    }
+  }
+}
