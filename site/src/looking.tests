@@ -1,4 +1,5 @@
 // Reads pictures back, a pixel at a time.
+import codec
 import test_tabs { BoundingBox, BrowserTab, TestColor, css, wait }
 import ./draw/camera { Camera }
 import ./player { open_saved, played_by_caddie }
@@ -74,4 +75,48 @@ pub fn left_alone(take play: Play) -> List<Ball> {
   }
 
   path
+}
+
+// A point that a chart should have in this ink. Strokes and pieces are counted from 0.
+pub data Mark { stroke: Int, piece: Int, point: Vector, ink: Text }
+
+const inks: List<Text> = ["#c7372f", "#1d62b8", "#b25e00", "#7a3fb0", "#0b7a75", "#b8327f"]
+
+// The ink that a color is, or else the color itself. Where an arc runs over itself, the canvas's
+// blending may round each part of the ink by a step or two.
+pub fn ink_in(color: TestColor) -> Text {
+  for ink in inks {
+    parts = codec.from_hex(ink[1..]) else panic("an ink isn't in hex")
+    errors = [color.r - parts[0], color.g - parts[1], color.b - parts[2], color.a - 255]
+    if errors.all(error => error.abs() <= 2) { return ink }
+  }
+
+  hex(color)
+}
+
+// Some points along each piece of each arc, from among those that no later arc or number covers.
+pub fn marks(camera: Camera, play: Play) -> List<Mark> {
+  var numbers = List<Vector>()
+  for arc in play.arcs {
+    outward = arc.start.position - play.hole.rocks[arc.start.rock].center
+    for pixels in 0..=40 by 4 {
+      numbers.push(arc.start.position + outward.with_length(F64(pixels) / camera.scale))
+    }
+  }
+
+  var found = List<Mark>(), later = List<Vector>()
+  for stroke, arc in reverse play.arcs {
+    for piece, track in arc.pieces {
+      showing = track.filter(point => is_clear(camera, point, numbers, 12.0))
+        .filter(point => is_clear(camera, point, later, 3.0))
+      for stretch in showing.chunks(showing.size / 8 + 1) {
+        point = stretch[stretch.size - 1]
+        found.push(Mark { stroke, piece, point, ink: inks[stroke % inks.size] })
+      }
+    }
+
+    for track in arc.pieces { later.extend(track) }
+  }
+
+  found
 }

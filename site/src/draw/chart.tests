@@ -1,0 +1,40 @@
+import test_tabs { BrowserTab, css, wait }
+import ../looking { Canvas, Mark, ink_in, marks, open_paused, played }
+import ../player { played_by_caddie }
+
+with test_tabs
+
+// Returns the marks that it looked at.
+fn expect_arcs(tab: BrowserTab, selector: Str, play: Play) -> List<Mark> {
+  wait(500ms)
+  canvas = Canvas(tab, selector, play)
+  expected = marks(canvas.camera, play)
+  for mark in expected { expect ink_in(canvas.color_at(mark.point)) == mark.ink }
+  expected
+}
+
+test "the chart has the rest of an arc that left its orbit after many laps" {
+  set_time_limit(120s)
+  play = played(3, [71], 6000)
+  tab = open_paused(3, play)
+  tab.click("Scorecard")
+  tab.click(css(".tile", showing: "Hole 3"))
+
+  // The second piece starts on top of the first, so it has to be seen where they've parted.
+  lap = play.arcs[0].pieces[0]
+  expect expect_arcs(tab, "dialog canvas", play)
+    .any(mark => mark.piece == 1 and lap.all(point => point.distance_to(mark.point) > 5.0))
+}
+
+test "each tile has its own hole's arcs, and a long hole's card has all nine" {
+  set_time_limit(3m)
+  plays = played_by_caddie(6)
+  tab = open_paused(6, plays[5])
+  tab.click("Scorecard")
+  for index, play in plays {
+    expect expect_arcs(tab, ".tile:nth-child({index + 1}) canvas", play).size >= 8
+  }
+
+  tab.click(css(".tile", showing: "Hole 6"))
+  expect Set.of(expect_arcs(tab, "dialog canvas", plays[5]).map(mark => mark.stroke)).size == 9
+}
