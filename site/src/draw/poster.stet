@@ -18,28 +18,53 @@ pub const size = Vector {
   y: F64(hole_count / columns) * panel.y + heading_height + margin,
 }
 
+data Label { text: Text, at: Vector, size: F64, color: Text = chart.ink }
+
 pub fn draw(pen: Pen, round: Round) {
   pen.fill_style = chart.paper
   pen.fill_rect(0, 0, size.x, size.y)
-  x = size.x / 2.0
-  shapes.label(pen, "Golf Among the Asteroids", Vector { x, y: 44.0 }, "#17705a", size: 20.0)
-  shapes.label(pen, wording.round_title(round), Vector { x, y: 88.0 }, chart.ink, size: 40.0)
-  shapes.label(pen, wording.round_facts(round), Vector { x, y: 128.0 }, chart.ink, size: 16.0)
-  for index in 0..hole_count {
+  for label in labels(round) {
+    shapes.label(pen, label.text, label.at, label.color, size: label.size)
+  }
+
+  for number in 1..=hole_count {
+    play = round.play_of(number) else break
     pen.save()
-    pen.translate(
-      margin + F64(index % columns) * panel.x,
-      heading_height + F64(index / columns) * panel.y,
-    )
-    draw_panel(pen, round, index + 1)
+    pen.translate(corner_of(number).x, corner_of(number).y + caption_height)
+    chart.draw(pen, panel - Vector { y: caption_height }, play)
     pen.restore()
   }
 }
 
-fn draw_panel(pen: Pen, round: Round, number: HoleNumber) {
-  reached = round.play_of(number)
-  caption = reached.map(play => wording.hole_facts(number, play)) else "Hole {number} · Not played"
-  shapes.label(pen, caption, Vector { x: panel.x / 2.0, y: 26.0 }, chart.ink, size: 15.0)
-  pen.translate(0, caption_height)
-  if reached is some(play) { chart.draw(pen, panel - Vector { y: caption_height }, play) }
+// The top left corner of a hole's panel.
+fn corner_of(number: HoleNumber) -> Vector {
+  Vector {
+    x: margin + F64((number - 1) % columns) * panel.x,
+    y: heading_height + F64((number - 1) / columns) * panel.y,
+  }
+}
+
+// The heading, and then each hole's caption.
+fn labels(round: Round) -> List<Label> {
+  x = size.x / 2.0
+  var all: List<Label> = [
+    Label {
+      text: "Golf Among the Asteroids",
+      at: Vector { x, y: 44.0 },
+      size: 20.0,
+      color: "#17705a",
+    },
+    Label { text: wording.round_title(round), at: Vector { x, y: 88.0 }, size: 40.0 },
+    Label { text: wording.round_facts(round), at: Vector { x, y: 128.0 }, size: 16.0 },
+  ]
+  for number in 1..=hole_count {
+    facts = round.play_of(number).map(play => wording.hole_facts(number, play))
+    all.push(Label {
+      text: facts else "Hole {number} · Not played",
+      at: corner_of(number) + Vector { x: panel.x / 2.0, y: 26.0 },
+      size: 15.0,
+    })
+  }
+
+  all
 }

@@ -1,7 +1,8 @@
 import test_tabs { TestColor, becomes_true }
-import ../looking { hex, ink_in, marks }
+import ../looking { hex, ink_in, marks, played }
 import ../player { open_saved, played_by_caddie }
 import ../rules/play { Play }
+import ../rules/replay
 import ../rules/samples { at }
 import ./camera { Camera }
 import ./png { Picture }
@@ -45,5 +46,42 @@ test "the saved picture has each hole in its place, with the arc of every stroke
     for mark in expected {
       expect ink_in(color_at(picture, corner + camera.place(mark.point))) == mark.ink
     }
+  }
+}
+
+// Each x at which this color is found, on a line as wide as a panel that has this point as its
+// middle.
+fn places_of(picture: Picture, color: Str, middle: Vector) -> List<F64> {
+  List
+    .filled_by(1120, half => middle.x - 280.0 + F64(half) / 2.0)
+    .filter(x => hex(color_at(picture, at(x, middle.y))) == color)
+}
+
+// A test can't read letters, so it reads the words before they're drawn, and then measures them.
+test "a picture from mid-round has the score so far, and no chart of a later hole" with test_tabs {
+  set_time_limit(3m)
+  plays = played_by_caddie(3) + [played(4, [60], 60)]
+  words = labels(replay.resume(1, plays.map(replay.of_play)))
+  expect words.map(label => label.text) == [
+    "Golf Among the Asteroids", "1 under par after 3 holes", "Course 1 · 13 strokes",
+    "Hole 1 · Par 3 · 3 strokes", "Hole 2 · Par 5 · 5 strokes", "Hole 3 · Par 5 · 4 strokes",
+    "Hole 4 · Par 7 · 1 stroke", "Hole 5 · Not played", "Hole 6 · Not played",
+  ]
+
+  picture = saved_picture(plays)
+  for label in words {
+    places = places_of(picture, label.color, label.at)
+    expect places.size > label.text.size
+    (left, right) = (places[0], places[places.size - 1])
+    expect ((left + right) / 2.0 - label.at.x).abs() < 0.5 * label.size
+
+    // In any sans-serif font, the average letter is about half as wide as the type's size.
+    expect 0.4 < (right - left) / label.size / F64(label.text.char_count()) < 0.7
+  }
+
+  for index, corner in corners {
+    expect words[3 + index].at == corner + at(280.0, -14.0)
+    is_blank = places_of(picture, "#f7f1e1", corner + at(280.0, 150.0)).size == 1120
+    expect is_blank == (index >= 4)
   }
 }
