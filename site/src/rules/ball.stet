@@ -143,7 +143,6 @@ fn grounded(rock: Rock, index: Int, up: Vector, speed: F64) -> Ball {
 
   claim if is_within_limits(rock) { is_near(rock, result.position) }
 
-  proof low_is_near(rock, up, rock.radius)
   Ball {
     position: rock.center + up * rock.radius,
     velocity: if speed == 0.0 { up } else { up.turned() * speed },

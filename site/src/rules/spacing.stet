@@ -82,5 +82,7 @@ proof fn square_of_gap(own: F64, far: F64, gap: F64) {
   claim gap * gap <= 2.0 * (own * own) + 2.0 * (far * far) + 1.0
 
   prove (own + far) * (own + far) >= 0.0
+
+  // The squares of a difference and of a sum add up to twice the two squares.
   prove gap * gap + (own + far) * (own + far) <= 2.0 * (own * own) + 2.0 * (far * far) + 0.5
 }
