@@ -1,6 +1,7 @@
 import test_tabs { BrowserTab, css, wait }
-import ../looking { Canvas, Mark, ink_in, marks, open_paused, played }
+import ../looking { Canvas, Mark, hex, ink_in, marks, open_paused, played }
 import ../player { played_by_caddie }
+import ../rules/samples { at }
 
 with test_tabs
 
@@ -37,4 +38,21 @@ test "each tile has its own hole's arcs, and a long hole's card has all nine" {
 
   tab.click(css(".tile", showing: "Hole 6"))
   expect Set.of(expect_arcs(tab, "dialog canvas", plays[5]).map(mark => mark.stroke)).size == 9
+}
+
+test "strokes that were taken at one spot each get a number of their own, in their ink" {
+  set_time_limit(120s)
+  play = played(1, [0, 0, 0], 0)
+  tab = open_paused(1, play)
+  tab.click("Scorecard")
+  tab.click(css(".tile", showing: "Hole 1"))
+  wait(500ms)
+
+  // The numbers are stacked above the tee. This goes up through their discs, beside the digits.
+  canvas = Canvas(tab, "dialog canvas", play)
+  colors = List.filled_by(
+    80,
+    up => hex(canvas.color_at(play.ball.position + at(6.0, -F64(up)) / canvas.camera.scale)),
+  )
+  for disc in ["#c7372f", "#1d62b8", "#b25e00"] { expect colors.count(it => it == disc) >= 14 }
 }

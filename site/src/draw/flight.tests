@@ -1,4 +1,4 @@
-import test_tabs { TestColor }
+import test_tabs { TestColor, wait }
 import ../looking { Canvas, Screen, hex, is_clear, left_alone, open_paused, played }
 import ../player { reading, tap }
 import ../rules/ball { Motion }
@@ -90,4 +90,23 @@ test "a rolling or rising ball lights only the zone of the rock that carries it"
   tap(tab)
   expect reading(tab, "Strokes") == "3"
   expect reading(tab, "Speed") == "{(play.ball.speed() + 12.0).to_fixed(0)} m/s"
+}
+
+test "between two ticks, the ball is drawn between those two points of its path" {
+  set_time_limit(120s)
+  play = played(1, [0, 0], 0)
+  tab = open_paused(1, play)
+
+  // In slow motion, this is 16.5 ticks.
+  tab.press("s")
+  wait(1100ms)
+  tab.press("p")
+  wait(200ms)
+
+  // The ball is drawn with a radius of 4 meters, and goes nearly a meter in half a tick.
+  (canvas, path) = (Canvas(tab, ".action", play), left_alone(play))
+  center = (path[16].position + path[17].position) / 2.0
+  for angle in 0..7 {
+    expect canvas.color_at(center + Vector.polar(3.6, F64(angle))).a == 255
+  }
 }

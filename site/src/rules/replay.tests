@@ -51,3 +51,10 @@ test "a whole round from the first release plays out as it did" {
   round = resume(1, record)
   expect round.is_over() and of_round(round) == record
 }
+
+test "a hole that was left running for 48 hours comes back, and one that ran longer starts afresh" {
+  set_time_limit(3m)
+  ticks = 48 * 60 * 60 * 60
+  expect resume(1, [Replay { presses: [ticks], ticks }]).strokes() == 1
+  expect resume(1, [Replay { presses: [ticks], ticks: ticks + 1 }]).strokes() == 0
+}
