@@ -107,7 +107,8 @@ pub fn marks(camera: Camera, play: Play) -> List<Mark> {
   var found = List<Mark>(), later = List<Vector>()
   for stroke, arc in reverse play.arcs {
     for piece, track in arc.pieces {
-      showing = track.filter(point => is_clear(camera, point, numbers, 12.0))
+      showing = track
+        .filter(point => is_clear(camera, point, numbers, 12.0))
         .filter(point => is_clear(camera, point, later, 3.0))
       for stretch in showing.chunks(showing.size / 8 + 1) {
         point = stretch[stretch.size - 1]

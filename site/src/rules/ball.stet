@@ -71,8 +71,7 @@ pub fn Ball.kicked(self) -> Ball {
 
 // The ball one tick later.
 pub fn step(hole: Hole, ball: Ball) -> Ball {
-  // Wherever a ball was, if it's now rolling or rising, it's in the zone of the rock that carries
-  // it.
+  // Wherever the ball was, if a rock now carries it, then it's in that rock's zone.
   claim is_in_its_zone(hole, result)
 
   next = match ball.motion {

@@ -13,7 +13,8 @@ const names: List<Text> = [
 ]
 
 // Two kicks from a tee reach 3.6 times its radius. That clears a gate with room to spare, and
-// crosses the rim if it's aimed anywhere else.
+// crosses the rim if it's aimed anywhere else. A hole is turned down unless its rocks' sizes and
+// gaps are within the limits in spacing.stet.
 const reach_in_tee_radii = 3.3
 const spacing_in_reaches = 0.77
 
