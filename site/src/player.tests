@@ -48,11 +48,15 @@ pub fn played_by_caddie(count: Int) -> List<Play> {
   )
 }
 
+// What the browser keeps for someone who has played these holes of course 1.
+pub fn saved_text(plays: [Play]) -> Text {
+  json.encode(Map.of([1], seed => (seed, plays.map(replay.of_play))))
+}
+
 // Opens course 1 as someone who has already played these holes.
 pub fn open_saved(plays: [Play]) -> BrowserTab {
   tab = open_course()
-  rounds = Map.of([1], seed => (seed, plays.map(replay.of_play)))
-  tab.store(:local, "rounds", json.encode(rounds))
+  tab.store(:local, "rounds", saved_text(plays))
   tab.reload()
   tab
 }

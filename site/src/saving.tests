@@ -1,5 +1,6 @@
-import test_tabs { css, wait }
-import ./player { open_course, open_saved, played_by_caddie, reading, tap }
+import test_tabs { becomes_true, css, wait }
+import ./looking { played }
+import ./player { open_course, open_saved, played_by_caddie, reading, saved_text, tap }
 
 with test_tabs
 
@@ -38,4 +39,25 @@ test "tabs on one course share its round, and leave another course's alone" {
   expect reading(first, "Strokes") == "3" and reading(second, "Strokes") == "3"
   elsewhere.reload()
   expect reading(elsewhere, "Strokes") == "1"
+}
+
+test "a tab whose ball is still in flight can't undo a hole that another has finished" {
+  set_time_limit(120s)
+  behind = open_saved([played(1, [62, 347, 820], 1000)])
+  behind.hide()
+  ahead = open_course()
+  expect becomes_true(2s, () => ahead.is_visible("In the cup!"))
+  behind.show()
+  tap(behind)
+  ahead.reload()
+  expect reading(ahead, "Strokes") == "3" and ahead.is_visible("In the cup!")
+}
+
+test "a tab that was frozen can't erase the holes that another played meanwhile" {
+  set_time_limit(120s)
+  tab = open_course()
+  tab.store(:local, "rounds", saved_text(played_by_caddie(3)), is_heard: false)
+  tap(tab)
+  tab.reload()
+  expect reading(tab, "Hole") == "3/6"
 }
