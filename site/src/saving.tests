@@ -1,6 +1,7 @@
-import test_tabs { becomes_true, css, wait }
+import test_tabs { BrowserTab, becomes_true, css, wait }
 import ./looking { played }
 import ./player { open_course, open_saved, played_by_caddie, reading, saved_text, tap }
+import ./rules/play { Play }
 
 with test_tabs
 
@@ -60,4 +61,85 @@ test "a tab that was frozen can't erase the holes that another played meanwhile"
   tap(tab)
   tab.reload()
   expect reading(tab, "Hole") == "3/6"
+}
+
+// Points in a round of course 1, each with its scores and what its ball will do.
+table Progress  | shown: Str {
+  teed_up       | "1/6 3 0 E, Orbits 26 m up, moving"
+  under_way     | "1/6 3 1 E, Orbits 26–61 m up, moving"
+  about_to_drop | "1/6 3 3 E, In the cup, moving"
+  holed         | "1/6 3 3 E, In the cup, still"
+  on_next_hole  | "2/6 5 0 E, Orbits 26 m up, moving"
+}
+
+fn Progress.plays(self) -> List<Play> {
+  match self {
+    :teed_up => [played(1, [], 0)]
+    :under_way => [played(1, [62], 62)]
+    :about_to_drop => [played(1, [62, 347, 820], 1000)]
+    :holed => played_by_caddie(1)
+    :on_next_hole => played_by_caddie(1) + [played(2, [], 0)]
+  }
+}
+
+fn shown_in(tab: BrowserTab) -> Text {
+  ball = if reading(tab, "Speed") == "0 m/s" { "still" } else { "moving" }
+  "{tab.texts(css(".score dd")).join(" ")}, {reading(tab, "Left alone")}, {ball}"
+}
+
+test "wherever a tab is in its round, it follows another to any later point" {
+  set_time_limit(120s)
+  start = each(0..Progress.all.size - 1)
+  for later in Progress.all[start + 1..] {
+    tab = open_saved(Progress.all[start].plays())
+    tab.store(:local, "rounds", saved_text(later.plays()))
+    expect shown_in(tab) == later.shown
+    tab.close()
+  }
+}
+
+type Occasion = stroke | drop | restart | play_on | start_over
+
+test "whatever makes a tab save, it takes a round that it had missed, and leaves that as it is" {
+  set_time_limit(120s)
+  occasion = each(Occasion.all)
+  for missed in [Progress.under_way, Progress.on_next_hole] {
+    tab = open_saved(Progress.about_to_drop.plays())
+    newest = saved_text(missed.plays())
+    tab.store(:local, "rounds", newest, is_heard: false)
+    match occasion {
+      :stroke => tap(tab)
+      :drop => wait(1500ms)
+      :restart => tab.press("r")
+      :play_on => for label in ["Scorecard", "Play on"] { tab.click(label) }
+      :start_over => for label in ["Course 1", "Start this one over", "Erase it"] {
+        tab.click(label)
+      }
+    }
+
+    expect tab.stored(:local, "rounds") == newest and shown_in(tab) == missed.shown
+    tab.close()
+  }
+}
+
+test "a missed save of another course costs neither round anything" {
+  set_time_limit(120s)
+  tab = open_course(2)
+  tab.store(:local, "rounds", saved_text(Progress.under_way.plays()), is_heard: false)
+  tap(tab)
+  tab.reload()
+  expect reading(tab, "Strokes") == "1"
+  tab.visit("/?course=1")
+  expect shown_in(tab) == Progress.under_way.shown
+}
+
+test "strokes that were taken while storage was full are saved once there's room" {
+  tab = open_course()
+  for is_full in [false, true, true, false] {
+    tab.set_storage_full(is_full)
+    tap(tab)
+  }
+
+  tab.reload()
+  expect reading(tab, "Strokes") == "4"
 }
