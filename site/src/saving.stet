@@ -12,13 +12,17 @@ live rounds =
 
 pub fn load(seed: Seed) -> Round { replay.resume(seed, @rounds.value.get(seed) else []) }
 
-// Whether what's saved for this round's course has just the strokes that the round has.
+// Whether the round has just the strokes that are saved for its course, and has run at least as
+// long. The strokes alone don't say whether the ball has dropped.
 pub fn agrees_with(round: Round) -> Bool {
   saved = @rounds.value.get(round.seed) else return true
   saved.map(hole => hole.presses) == replay.of_round(round).map(hole => hole.presses)
+    and saved[saved.size - 1].ticks <= round.play.ticks
 }
 
+// A frozen tab can miss another's save. Then that round is kept, and counts as an outside change.
 pub fn save(round: Round) {
   (seed, holes) = (round.seed, replay.of_round(round))
-  @rounds.change(it => it[seed] = copy holes)
+  known = copy @rounds.value.get(seed)
+  @rounds.change(it => if not it.has(seed) or it.get(seed) == known { it[seed] = copy holes })
 }
