@@ -58,3 +58,20 @@ test "a hole that was left running for 48 hours comes back, and one that ran lon
   expect resume(1, [Replay { presses: [ticks], ticks }]).strokes() == 1
   expect resume(1, [Replay { presses: [ticks], ticks: ticks + 1 }]).strokes() == 0
 }
+
+test "a round comes back though its first ball circled for two days before it was hit" {
+  set_time_limit(3m)
+  var round = copy fresh
+  for _ in 0..48 * 60 * 60 * 60 { round.advance() }
+  for _ in 0..3 {
+    advice = caddie.advise(round.play.hole, round.play.ball) else panic("there's no advice")
+    for _ in 0..advice.wait + advice.stretch.size / 2 { round.advance() }
+    round.press()
+    for _ in 0..1200 { round.advance() }
+  }
+
+  round.next_hole()
+  round.press()
+  resumed = resume(1, of_round(round))
+  expect (resumed.number(), resumed.strokes()) == (2, 4) and resumed == round
+}
