@@ -20,11 +20,11 @@ pub fn of_round(round: Round) -> List<Replay> { round.earlier.map(of_play) + [of
 
 // This plays by the ordinary rules, so even a damaged record gives a round that could have
 // happened.
-pub fn resume(seed: Seed, holes: [Replay]) -> Round {
+pub fn resume(seed: Seed, holes: [Replay], limit: Int = most_ticks) -> Round {
   var round = Round(seed)
   for index, hole in holes {
     round.next_hole()
-    if round.number() != index + 1 or hole.ticks > most_ticks { break }
+    if round.number() != index + 1 or hole.ticks > limit { break }
     play_back(edit round, hole)
   }
 

@@ -75,3 +75,18 @@ test "a round comes back though its first ball circled for two days before it wa
   resumed = resume(1, of_round(round))
   expect (resumed.number(), resumed.strokes()) == (2, 4) and resumed == round
 }
+
+// The limit is made small, so that most of these waits are beyond it.
+test "what's saved at a stroke always comes back, however long the player took" (waits: List<u8>) {
+  set_time_limit(120s)
+  var round = copy fresh
+  for ticks in waits {
+    for _ in 0..ticks { round.advance() }
+    if round.play.is_holed() { round.next_hole() }
+    round.press()
+  }
+
+  // A ball that drops does so within one wait of its last stroke.
+  limit = if round.earlier.is_empty() { 10 } else { 255 }
+  expect resume(1, of_round(round), limit: limit) == round
+}
