@@ -49,9 +49,13 @@ pub fn restart_hole() {
   return_to_play()
 }
 
+// A hole that's still in play isn't saved here, so its record never runs on after its last stroke.
 pub fn next_hole() {
-  @round.next_hole()
-  saving.save(@round)
+  if @play.is_holed() {
+    @round.next_hole()
+    saving.save(@round)
+  }
+
   return_to_play()
 }
 

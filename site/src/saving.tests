@@ -98,20 +98,21 @@ test "wherever a tab is in its round, it follows another to any later point" {
   }
 }
 
-type Occasion = stroke | drop | restart | play_on | start_over
+type Occasion = stroke | drop | restart | next_hole | start_over
 
 test "whatever makes a tab save, it takes a round that it had missed, and leaves that as it is" {
   set_time_limit(120s)
   occasion = each(Occasion.all)
+  start = if occasion == :next_hole { Progress.holed } else { Progress.about_to_drop }
   for missed in [Progress.under_way, Progress.on_next_hole] {
-    tab = open_saved(Progress.about_to_drop.plays())
+    tab = open_saved(start.plays())
     newest = saved_text(missed.plays())
     tab.store(:local, "rounds", newest, is_heard: false)
     match occasion {
       :stroke => tap(tab)
       :drop => wait(1500ms)
       :restart => tab.press("r")
-      :play_on => for label in ["Scorecard", "Play on"] { tab.click(label) }
+      :next_hole => for label in ["Scorecard", "Play on"] { tab.click(label) }
       :start_over => for label in ["Course 1", "Start this one over", "Erase it"] {
         tab.click(label)
       }
@@ -142,4 +143,12 @@ test "strokes that were taken while storage was full are saved once there's room
 
   tab.reload()
   expect reading(tab, "Strokes") == "4"
+}
+
+test "a hole that's in play is saved as it was at its latest stroke, whatever is looked at later" {
+  tab = open_course()
+  tap(tab)
+  wait(1s)
+  for label in ["Scorecard", "Play on"] { tab.click(label) }
+  expect tab.stored(:local, "rounds") == saved_text([played(1, [0], 0)])
 }

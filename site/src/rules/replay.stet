@@ -5,8 +5,9 @@ import ./course { Seed }
 import ./play { Play }
 import ./round { Round }
 
-// Replaying more than this would keep the page from opening, so such a hole is started afresh.
-const most_ticks = 48 * 60 * 60 * ticks_per_second
+// A hole whose clock runs on for longer than this after its last stroke is taken to be damaged, and
+// is started afresh, since replaying it could keep the page from opening.
+const longest_run_on = 48 * 60 * 60 * ticks_per_second
 
 // The tick of each press on one hole, and how many ticks have passed in all.
 pub data Replay { presses: List<Int>, ticks: Int }
@@ -20,15 +21,19 @@ pub fn of_round(round: Round) -> List<Replay> { round.earlier.map(of_play) + [of
 
 // This plays by the ordinary rules, so even a damaged record gives a round that could have
 // happened.
-pub fn resume(seed: Seed, holes: [Replay], limit: Int = most_ticks) -> Round {
+pub fn resume(seed: Seed, holes: [Replay], limit: Int = longest_run_on) -> Round {
   var round = Round(seed)
   for index, hole in holes {
     round.next_hole()
-    if round.number() != index + 1 or hole.ticks > limit { break }
+    if round.number() != index + 1 or hole.runs_on_beyond(limit) { break }
     play_back(edit round, hole)
   }
 
   round
+}
+
+fn Replay.runs_on_beyond(self, limit: Int) -> Bool {
+  @ticks > limit and @ticks - limit > (@presses.last() else 0)
 }
 
 fn play_back(edit round: Round, hole: Replay) {

@@ -52,11 +52,12 @@ test "a whole round from the first release plays out as it did" {
   expect round.is_over() and of_round(round) == record
 }
 
-test "a hole that was left running for 48 hours comes back, and one that ran longer starts afresh" {
+test "a record may run on for 48 hours after its last stroke, and no longer" {
   set_time_limit(3m)
   ticks = 48 * 60 * 60 * 60
   expect resume(1, [Replay { presses: [ticks], ticks }]).strokes() == 1
-  expect resume(1, [Replay { presses: [ticks], ticks: ticks + 1 }]).strokes() == 0
+  expect resume(1, [Replay { presses: [1], ticks: ticks + 1 }]).strokes() == 1
+  expect resume(1, [Replay { presses: [1], ticks: ticks + 2 }]).strokes() == 0
 }
 
 test "a round comes back though its first ball circled for two days before it was hit" {
