@@ -1,4 +1,5 @@
 import test_tabs { BrowserTab, TestColor, becomes_true, css, wait }
+import ./looking { open_paused, played }
 import ./player { follow_caddie, open_course, reading, tap }
 import ./rules/caddie
 import ./rules/course
@@ -115,4 +116,11 @@ test "the light moves to the next zone with the ball" {
     is_lit = color_at(tab, ".action", rock.center - Vector { y: 0.9 * rock.reach }).a > 0
     expect is_lit == (index == 1)
   }
+}
+
+test "a ball that's paused just beyond a gate is said to be pulled by its new rock" {
+  set_time_limit(120s)
+  var play = played(1, [62, 347], 347)
+  while play.hole.owner(play.ball.position) == 0 { play.advance() }
+  expect reading(open_paused(1, play), "Pulled by") == "Icarus"
 }
