@@ -1,5 +1,5 @@
 import test_tabs { BrowserTab, TestColor, becomes_true, css, wait }
-import ./looking { open_paused, played }
+import ./looking { Canvas, open_paused, played }
 import ./player { follow_caddie, open_course, reading, tap }
 import ./rules/caddie
 import ./rules/course
@@ -123,4 +123,39 @@ test "a ball that's paused just beyond a gate is said to be pulled by its new ro
   var play = played(1, [62, 347], 347)
   while play.hole.owner(play.ball.position) == 0 { play.advance() }
   expect reading(open_paused(1, play), "Pulled by") == "Icarus"
+}
+
+test "in each frame round a gate or the rim, the rock that's named is the one whose zone is lit" {
+  set_time_limit(120s)
+  var flight = each(played(1, [62, 347], 347), played(1, [100, 100, 100], 100))
+  var crossings = List<Int>()
+  while flight.ball.motion == :flying {
+    owner = flight.hole.owner(flight.ball.position)
+    flight.advance()
+    if flight.hole.owner(flight.ball.position) != owner { crossings.push(flight.ticks) }
+  }
+
+  expect not crossings.is_empty()
+  for tick in crossings {
+    play = played(1, flight.arcs.map(arc => arc.tick), tick - 2)
+    tab = open_paused(1, play, screen: :phone)
+    canvas = Canvas(tab, ".action", play)
+
+    // In slow motion, this is three frames to a tick.
+    tab.set_frame_rate(45)
+    wait(200ms)
+    tab.press("s")
+    var named = Set<Text>()
+    for _ in 0..9 {
+      lit = play.hole.rocks.first_where(
+        rock => canvas.color_at(rock.center + Vector { y: 0.9 * rock.reach }).a > 0
+      )
+      expect reading(tab, "Pulled by") == (lit?.name else "Nothing")
+      named.add(reading(tab, "Pulled by"))
+      wait(23ms)
+    }
+
+    expect named.size >= 2
+    tab.close()
+  }
 }
