@@ -3,8 +3,10 @@ import ./game
 import ./wording
 
 pub view Instruments() {
+  live puller = game.hole.owner(game.ball_position()).map(index => game.hole.rocks[index].name)
+
   <dl>
-    <div><dt>"Pulled by"</dt><dd>{game.hole.rocks[game.play.ball.rock].name}</dd></div>
+    <div><dt>"Pulled by"</dt><dd>{@puller else "Nothing"}</dd></div>
     <div class="speed"><dt>"Speed"</dt><dd>"{game.play.ball.speed().to_fixed(0)} m/s"</dd></div>
     <div class="path">
       <dt class="dotted">"Left alone"</dt>
