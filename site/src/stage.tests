@@ -159,3 +159,11 @@ test "in each frame round a gate or the rim, the rock that's named is the one wh
     tab.close()
   }
 }
+
+test "the hole stays sharp when its window is moved to a sharper screen" {
+  tab = open_course()
+  wait(200ms)
+  tab.resize(1280, 800, pixel_ratio: 2.0)
+  wait(200ms)
+  expect tab.attribute(css(".scenery"), "width") == "2560"
+}

@@ -56,3 +56,13 @@ test "strokes that were taken at one spot each get a number of their own, in the
   )
   for disc in ["#c7372f", "#1d62b8", "#b25e00"] { expect colors.count(it => it == disc) >= 14 }
 }
+
+test "a chart keeps its shape when a phone is turned on its side" {
+  set_time_limit(120s)
+  play = played(1, [62, 347], 700)
+  tab = open_paused(1, play, screen: :phone)
+  tab.click("Scorecard")
+  tab.click(css(".tile", showing: "Hole 1"))
+  tab.resize(800, 390, pixel_ratio: 3.0)
+  expect expect_arcs(tab, "dialog canvas", play).size >= 8
+}
