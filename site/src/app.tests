@@ -1,4 +1,4 @@
-import test_tabs { css, role }
+import test_tabs { css, role, wait }
 import ./player { open_course, reading }
 
 with test_tabs
@@ -39,4 +39,27 @@ test "a click or a key is no stroke while any sheet is open" {
   expect tab.is_visible(role(:dialog))
   tab.press("escape")
   expect reading(tab, "Strokes") == "0" and not tab.is_visible(role(:dialog))
+}
+
+test "every canvas has a pixel for each of the screen's, however the screen changes" {
+  set_time_limit(120s)
+  tab = open_course()
+  tab.click("Scorecard")
+  if each(false, true) { tab.click(css(".tile:enabled")) }
+
+  // A chart has fine print, so it has at least two pixels to each CSS pixel.
+  canvases = [(".scenery", 0.0), (".action", 0.0), ("dialog canvas", 2.0)]
+  expect tab.count(css("canvas")) == canvases.size
+  screens = [(1280, 800, 3.0), (390, 800, 3.0), (390, 640, 3.0), (800, 390, 2.5), (800, 390, 1.1)]
+  for (width, height, ratio) in screens {
+    tab.resize(width, height, pixel_ratio: ratio)
+    wait(500ms)
+    for (canvas, least) in canvases {
+      box = tab.bounding_box(css(canvas))
+      for (side, length) in [("width", box.width), ("height", box.height)] {
+        pixels = tab.attribute(css(canvas), side)?.to_float() else panic("it has no {side}")
+        expect (pixels / max(ratio, least) - length).abs() <= 1.0
+      }
+    }
+  }
 }
