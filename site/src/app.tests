@@ -50,7 +50,10 @@ test "every canvas has a pixel for each of the screen's, however the screen chan
   // A chart has fine print, so it has at least two pixels to each CSS pixel.
   canvases = [(".scenery", 0.0), (".action", 0.0), ("dialog canvas", 2.0)]
   expect tab.count(css("canvas")) == canvases.size
-  screens = [(1280, 800, 3.0), (390, 800, 3.0), (390, 640, 3.0), (800, 390, 2.5), (800, 390, 1.1)]
+  screens = [
+    (1280, 800, 3.0), (390, 800, 3.0), (390, 640, 3.0), (800, 390, 2.5), (800, 390, 1.1),
+    (800, 390, 2.0),
+  ]
   for (width, height, ratio) in screens {
     tab.resize(width, height, pixel_ratio: ratio)
     wait(500ms)

@@ -7,6 +7,7 @@ import ./draw/shapes
 import ./rules/course { HoleNumber }
 import ./rules/play { Play }
 import ./rules/vector { Vector }
+import ./screen
 import ./wording
 
 data Stroke { number: Int, story: Text, speed: Text }
@@ -24,17 +25,29 @@ pub view HoleCard(number: HoleNumber, play: Play) {
   <Strokes play={play}/>
 }
 
-// It's drawn once, since the game stands still while a card is open.
 pub view Chart(play: Play) {
-  fn paint(canvas: HTMLCanvasElement) {
-    size = Vector { x: F64(canvas.client_width), y: F64(canvas.client_height) }
-    chart.draw(shapes.prepare(canvas, size, max(window.device_pixel_ratio, 2.0)), size, play)
+  var canvas: HTMLCanvasElement? = none
+  var size = Vector {}
+
+  fn watch_size(element: HTMLCanvasElement) {
+    @canvas = element
+    ResizeObserver(_ => @size = screen.size_of(element)).observe(element)
+  }
+
+  // It needn't follow `play`, since the game stands still while a card is open.
+  task paint {
+    run while @size.x > 0.0
+    restart on @size, screen.sharpness
+
+    if @canvas is some(canvas) {
+      chart.draw(shapes.prepare(canvas, @size, max(screen.sharpness, 2.0)), @size, play)
+    }
   }
 
   <canvas
     role="img"
     aria-label="A chart of {play.strokes().with_noun("arc", "arcs")}"
-    on.mount={paint(element)}
+    on.mount={watch_size(element)}
   ></canvas>
 }
 

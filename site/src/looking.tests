@@ -30,9 +30,6 @@ pub fn played(number: HoleNumber, presses: [Int], ticks: Int) -> Play {
 pub fn open_paused(number: HoleNumber, play: Play, screen: Screen = :laptop) -> BrowserTab {
   tab = open_saved(played_by_caddie(number - 1) + [play])
   tab.resize(screen.width, screen.height, pixel_ratio: 3.0)
-
-  // The stage reads the screen's sharpness only as it loads or changes size.
-  tab.reload()
   tab.press("p")
   wait(200ms)
   tab

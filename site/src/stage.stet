@@ -7,6 +7,7 @@ import ./draw/shapes { Pen }
 import ./game
 import ./hints
 import ./rules/vector { Vector }
+import ./screen
 
 var size = Vector {}
 var scenery_canvas: HTMLCanvasElement? = none
@@ -15,18 +16,16 @@ var action_canvas: HTMLCanvasElement? = none
 live camera = Camera(game.hole, @size)
 
 fn watch_size(element: HTMLElement) {
-  ResizeObserver(_ => {
-    @size = Vector { x: F64(element.client_width), y: F64(element.client_height) }
-  }).observe(element)
+  ResizeObserver(_ => @size = screen.size_of(element)).observe(element)
 }
 
 task paint {
   run while @scenery_canvas is not none and @action_canvas is not none
-  restart on @size, game.hole
+  restart on @size, screen.sharpness, game.hole
 
   (some(back), some(front)) = (@scenery_canvas, @action_canvas) else return
-  scenery.draw(shapes.prepare(back, @size, window.device_pixel_ratio), @camera, game.hole)
-  pen = shapes.prepare(front, @size, window.device_pixel_ratio)
+  scenery.draw(shapes.prepare(back, @size, screen.sharpness), @camera, game.hole)
+  pen = shapes.prepare(front, @size, screen.sharpness)
   loop {
     draw_action(pen)
     _ = await Window.next_frame()
