@@ -85,3 +85,19 @@ test "a picture from mid-round has the score so far, and no chart of a later hol
     expect is_blank == (index >= 4)
   }
 }
+
+test "six quick strokes all have their numbers on their own hole's chart" with test_tabs {
+  set_time_limit(3m)
+  picture = saved_picture([played(1, [100, 100, 100, 100, 100, 100], 100)])
+  var pixels = Map<TestColor, Int>()
+  for x in 0..560 {
+    for y in 0..300 {
+      pixels.get_or_insert(color_at(picture, corners[0] + at(F64(x), F64(y))), 0) += 1
+    }
+  }
+
+  // A number's disc covers 314 pixels, less its digit and its blurred edge.
+  for stroke in 1..=6 {
+    expect pixels.any((color, count) => count > 200 and hex(color) == chart.ink_of(stroke))
+  }
+}
