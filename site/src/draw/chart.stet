@@ -50,17 +50,11 @@ fn draw_ground(pen: Pen, camera: Camera, hole: Hole) {
   asteroid.draw_flag(pen, camera, hole, ink)
 }
 
-// Strokes are often taken at the same spot, so each number is moved outward until it's clear.
 fn draw_numbers(pen: Pen, camera: Camera, play: Play) {
-  radius = (14.0 * camera.scale).clamp(6.0, 10.0)
-  var places = List<Vector>()
+  (radius, places) = (number_radius(camera), place_numbers(camera, play))
   for index, arc in play.arcs {
     spot = camera.place(arc.start.position)
-    outward = (spot - camera.place(play.hole.rocks[arc.start.rock].center)).with_length(radius)
-    var place = spot + outward * 1.6
-    while places.any(other => other.distance_to(place) < 2.1 * radius) { place += outward * 0.55 }
-    places.push(place)
-    shapes.line(pen, [spot, place], ink_of(index + 1))
+    shapes.line(pen, [spot, places[index]], ink_of(index + 1))
     shapes.disc(pen, spot, 0.35 * radius, ink_of(index + 1))
   }
 
@@ -68,4 +62,21 @@ fn draw_numbers(pen: Pen, camera: Camera, play: Play) {
     shapes.disc(pen, place, radius, ink_of(index + 1))
     shapes.label(pen, "{index + 1}", place + Vector { y: 0.5 }, paper, size: 1.25 * radius)
   }
+}
+
+fn number_radius(camera: Camera) -> F64 { (14.0 * camera.scale).clamp(6.0, 10.0) }
+
+// Strokes are often taken at the same spot, so each number is moved outward until it's clear.
+fn place_numbers(camera: Camera, play: Play) -> List<Vector> {
+  radius = number_radius(camera)
+  var places = List<Vector>()
+  for arc in play.arcs {
+    spot = camera.place(arc.start.position)
+    outward = (spot - camera.place(play.hole.rocks[arc.start.rock].center)).with_length(radius)
+    var place = spot + outward * 1.6
+    while places.any(other => other.distance_to(place) < 2.1 * radius) { place += outward * 0.55 }
+    places.push(place)
+  }
+
+  places
 }

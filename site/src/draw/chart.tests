@@ -1,7 +1,7 @@
 import test_tabs { BrowserTab, css, wait }
 import ../looking { Canvas, Mark, hex, ink_in, marks, open_paused, played }
 import ../player { played_by_caddie }
-import ../rules/samples { at }
+import ../rules/samples { at, two_rocks }
 
 with test_tabs
 
@@ -65,4 +65,30 @@ test "a chart keeps its shape when a phone is turned on its side" {
   tab.click(css(".tile", showing: "Hole 1"))
   tab.resize(800, 390, pixel_ratio: 3.0)
   expect expect_arcs(tab, "dialog canvas", play).size >= 8
+}
+
+type Volley { wait: u8, presses: Int where 1 <= it <= 6 }
+
+test "however a hole is played, its numbers are on the chart, and the first 30 are apart" (
+  volleys: List<Volley>,
+) {
+  set_time_limit(120s)
+  var play = Play(two_rocks())
+  for volley in volleys {
+    play.wait(volley.wait)
+    for _ in 0..volley.presses { play.press() }
+  }
+
+  // These are the smallest tile, a phone's card and a panel of the saved picture.
+  for size in [at(240.0, 133.0), at(292.0, 195.0), at(560.0, 300.0)] {
+    camera = Camera(play.hole, size)
+    (radius, places) = (number_radius(camera), place_numbers(camera, play))
+    expect places.size == play.strokes()
+    for index, place in places {
+      expect radius <= place.x <= size.x - radius and radius <= place.y <= size.y - radius
+      if index < 30 {
+        expect places[..index].all(other => other.distance_to(place) >= 2.0 * radius)
+      }
+    }
+  }
 }
