@@ -1,4 +1,5 @@
 // Draws a hole in ink for a card, with the arc of every stroke.
+import math { pi }
 import ../rules/boundary
 import ../rules/hole { Hole }
 import ../rules/play { Play }
@@ -66,17 +67,40 @@ fn draw_numbers(pen: Pen, camera: Camera, play: Play) {
 
 fn number_radius(camera: Camera) -> F64 { (14.0 * camera.scale).clamp(6.0, 10.0) }
 
-// Strokes are often taken at the same spot, so each number is moved outward until it's clear.
 fn place_numbers(camera: Camera, play: Play) -> List<Vector> {
-  radius = number_radius(camera)
   var places = List<Vector>()
   for arc in play.arcs {
     spot = camera.place(arc.start.position)
-    outward = (spot - camera.place(play.hole.rocks[arc.start.rock].center)).with_length(radius)
-    var place = spot + outward * 1.6
-    while places.any(other => other.distance_to(place) < 2.1 * radius) { place += outward * 0.55 }
-    places.push(place)
+    outward = (spot - camera.place(play.hole.rocks[arc.start.rock].center)).angle()
+    places.push(clear_place(camera, kept_inside(camera, spot), outward, places))
   }
 
   places
+}
+
+// Strokes are often taken at the same spot, so a number is moved outward until it's clear. If it
+// meets the edge first, it's tried further and further to each side. On a full chart, it stays put.
+fn clear_place(camera: Camera, spot: Vector, outward: F64, taken: [Vector]) -> Vector {
+  radius = number_radius(camera)
+  for turn in 0..=12 {
+    for side in [1.0, -1.0] {
+      way = Vector.polar(radius, outward + side * pi * F64(turn) / 12.0)
+      var place = spot + way * 1.6
+      while kept_inside(camera, place) == place {
+        if taken.all(other => other.distance_to(place) >= 2.1 * radius) { return place }
+        place += way * 0.55
+      }
+    }
+  }
+
+  spot
+}
+
+// The nearest place at which a whole number shows.
+fn kept_inside(camera: Camera, place: Vector) -> Vector {
+  radius = number_radius(camera)
+  Vector {
+    x: max(min(place.x, camera.size.x - radius), radius),
+    y: max(min(place.y, camera.size.y - radius), radius),
+  }
 }
