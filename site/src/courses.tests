@@ -64,3 +64,14 @@ test "a round is erased only if the player confirms it" {
   tab.reload()
   expect reading(tab, "Hole") == hole
 }
+
+test "a page that was left open overnight offers the new day's course" {
+  tab = open_tab("/")
+  tab.hide()
+  wait(24h)
+  tab.show()
+  tab.click("Course 20270301")
+  expect not tab.is_disabled("Play today's")
+  tab.click("Play today's")
+  expect shows_course(tab, 20270302)
+}
