@@ -1,4 +1,4 @@
-import test_tabs { BrowserTab, css, open_tab, role, wait }
+import test_tabs { BrowserTab, css, open_blank_tab, open_tab, role, wait }
 import ./player { open_course, open_saved, played_by_caddie, reading, tap }
 
 with test_tabs
@@ -74,4 +74,29 @@ test "a page that was left open overnight offers the new day's course" {
   expect not tab.is_disabled("Play today's")
   tab.click("Play today's")
   expect shows_course(tab, 20270302)
+}
+
+test "today's course goes by the player's own date, and a new day leaves their round in play" {
+  set_time_limit(120s)
+
+  // The clock starts at 09:00 UTC on the 1st, which is 18:00 in Tokyo.
+  (away, today) = each((5h, 20270301), (7h, 20270302), (744h, 20270401))
+  is_sheet_left_open = each(false, true)
+  tab = open_blank_tab()
+  tab.set_time_zone("Asia/Tokyo")
+  tab.visit("/")
+  tap(tab)
+  if is_sheet_left_open { tab.click("Course 20270301") }
+  tab.hide()
+  wait(away)
+  tab.show()
+  wait(100ms)
+  if not is_sheet_left_open { tab.click("Course 20270301") }
+
+  is_same_day = today == 20270301
+  heading = if is_same_day { "Today's course" } else { "You're playing" }
+  expect tab.texts(css("hgroup > *")) == [heading, "Course 20270301"]
+  expect reading(tab, "Strokes") == "1" and tab.is_disabled("Play today's") == is_same_day
+  tab.click(if is_same_day { "Close" } else { "Play today's" })
+  expect shows_course(tab, today)
 }
