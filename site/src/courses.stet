@@ -7,10 +7,20 @@ import ./rules/course { Seed }
 
 pub view Courses() {
   var wanted: Seed? = none
+  var today = address.seed_for_today()
+
+  // Waiting for a frame lets a hidden tab rest.
+  task watch_date {
+    loop {
+      await sleep(1s)
+      _ = await Window.next_frame()
+      @today = address.seed_for_today()
+    }
+  }
 
   <hgroup>
     <p>
-      if address.seed == address.today { "Today's course" } else { "You're playing" }
+      if address.seed == @today { "Today's course" } else { "You're playing" }
     </p>
     <h2>"Course {address.seed}"</h2>
   </hgroup>
@@ -29,9 +39,7 @@ pub view Courses() {
       "Start this one over"
     </button>
     <CopyLink/>
-    <button disabled={address.seed == address.today} on.click={visit(address.today)}>
-      "Play today's"
-    </button>
+    <button disabled={address.seed == @today} on.click={visit(@today)}>"Play today's"</button>
     <NewCourse/>
   </footer>
 }
