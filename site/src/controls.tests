@@ -1,5 +1,5 @@
 import test_tabs { wait }
-import ./player { open_course, reading, tap }
+import ./player { open_course, open_saved, played_by_caddie, reading, tap }
 import ./rules/course
 import ./rules/play { Play }
 
@@ -72,4 +72,10 @@ test "a paused game says so, and still takes strokes" {
   expect tab.is_visible("The game is paused, but a tap is still a stroke.")
   tap(tab)
   expect reading(tab, "Strokes") == "1"
+}
+
+test "pausing once the ball has dropped doesn't hide that it's in the cup" {
+  tab = open_saved(played_by_caddie(1))
+  tab.press("p")
+  expect tab.is_visible("In the cup!")
 }
