@@ -1,5 +1,7 @@
-import test_tabs { wait }
+import test_tabs { css, wait }
+import ./looking { played }
 import ./player { open_course, open_saved, played_by_caddie, reading, tap }
+import ./rules/ball { Motion }
 import ./rules/course
 import ./rules/play { Play }
 
@@ -78,4 +80,16 @@ test "pausing once the ball has dropped doesn't hide that it's in the cup" {
   tab = open_saved(played_by_caddie(1))
   tab.press("p")
   expect tab.is_visible("In the cup!")
+}
+
+test "whatever the ball is doing, a paused game says that a tap is a stroke just when it is" {
+  set_time_limit(120s)
+  motion = each(Motion.flying, Motion.rolling, Motion.rising(0), Motion.holed)
+  var play = if motion == :holed { played_by_caddie(1)[0] } else { played(1, [62, 347], 347) }
+  while play.ball.motion != motion { play.advance() }
+  tab = open_saved([play])
+  tab.press("p")
+  promised = if tab.has_text(css(".tip"), "a tap is still a stroke") { 1 } else { 0 }
+  tap(tab)
+  expect reading(tab, "Strokes") == "{play.strokes() + promised}"
 }
