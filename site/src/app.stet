@@ -46,7 +46,7 @@ view Page() {
 
 view Tip() {
   <p class="tip" role="status">
-    if game.pace == :paused {
+    if game.pace == :paused and not game.play.is_holed() {
       "The game is paused, but a tap is still a stroke."
     } else {
       "{coaching.tip(game.round.number(), game.play, game.preview, hints.best_shot)}"
