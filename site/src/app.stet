@@ -21,8 +21,9 @@ import ./wording
 claim before game.restart_round() { dialog.confirm returned true }
 claim never uses Round.new except [game.restart_round, saving.load]
 
-// Apart from replaying a saved round, there's one way to take a stroke.
+// Apart from replaying a saved round, a stroke comes only from the hole, a button or a key.
 claim never uses Round.press except [game.press, saving.load]
+claim never uses game.press except [Stage, Controls, commands.hear]
 
 view Page() {
   <main class="game dark" on.keydown={commands.hear(event)}>

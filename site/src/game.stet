@@ -110,6 +110,9 @@ fn pass(seconds: F64) {
   // The clock never takes a stroke. The exception is for `round`'s first value, which is a replay.
   claim never uses Round.press except [saving.load]
 
+  // Nor does it erase any.
+  claim never uses Round.restart_hole
+
   @effects.fade(seconds)
   @spare_time += seconds * @pace.rate * F64(ticks_per_second)
   while @spare_time >= 1.0 {

@@ -1,5 +1,5 @@
 // A round of golf: the holes of one course, played in order.
-import ./ball { is_carried, step }
+import ./ball { is_carried, step, teed_up }
 import ./course { HoleNumber, Seed, hole_count }
 import ./event { Event }
 import ./play { Play }
@@ -47,6 +47,10 @@ spec fn is_on_same_hole(round: Round, other: Round) -> Bool {
     and identical(round.play.hole, other.play.hole)
 }
 
+spec fn is_at_first_tee(play: Play) -> Bool {
+  play.strokes() == 0 and play.ticks == 0 and identical(play.ball, teed_up(play.hole, 0))
+}
+
 pub fn Round.press(edit self) {
   claim @strokes() == (old self).strokes() + (if (old @play).is_holed() { 0 } else { 1 })
   claim if not (old @play).is_holed() { identical(@play.ball, (old @play).ball.kicked()) }
@@ -72,7 +76,7 @@ pub fn Round.advance(edit self) -> ignorable List<Event> {
 pub fn Round.next_hole(edit self) {
   claim @strokes() == (old self).strokes() and @seed == old @seed
   claim if (old @play).is_holed() and (old self).number() < 6 {
-    identical(@earlier, old @earlier + [old @play])
+    identical(@earlier, old @earlier + [old @play]) and is_at_first_tee(@play)
   } else {
     identical(self, old self)
   }
@@ -83,7 +87,7 @@ pub fn Round.next_hole(edit self) {
 }
 
 pub fn Round.restart_hole(edit self) {
-  claim is_on_same_hole(self, old self) and @play.strokes() == 0
+  claim is_on_same_hole(self, old self) and is_at_first_tee(@play)
 
   @play = Play(@play.hole)
 }
