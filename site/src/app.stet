@@ -21,6 +21,9 @@ import ./wording
 claim before game.restart_round() { dialog.confirm returned true }
 claim never uses Round.new except [game.restart_round, saving.load]
 
+// Nor is a hole that has a stroke.
+claim before Round.restart_hole(round) { round.play.strokes() == 0 or dialog.confirm returned true }
+
 // Apart from replaying a saved round, a stroke comes only from the hole, a button or a key.
 claim never uses Round.press except [game.press, saving.load]
 claim never uses game.press except [Stage, Controls, commands.hear]
