@@ -6,7 +6,8 @@ import ./sound
 
 pub type Order = stroke | pause | slow | fast | caddie | restart | mute | help
 
-pub const all: List<Command<Order>> = [
+// If this were a constant, the claims in app.stet would need a proof that its keys are well formed.
+pub live all: List<Command<Order>> = [
   Command { id: :stroke, label: "Take a stroke", keys: "space" },
   Command { id: :pause, label: "Pause", keys: "p" },
   Command { id: :slow, label: "Slow motion", keys: "s" },
@@ -20,7 +21,7 @@ pub const all: List<Command<Order>> = [
 var listener = shortcuts.Listener()
 
 pub fn hear(event: KeyEvent) {
-  order = @listener.press(event, all) else return
+  order = @listener.press(event, @all) else return
 
   // A key that's held down is still only one press.
   if event.repeat { return }
@@ -30,7 +31,7 @@ pub fn hear(event: KeyEvent) {
     :slow => game.toggle_pace(:slow)
     :fast => game.toggle_pace(:fast)
     :caddie => hints.toggle()
-    :restart => game.restart_hole()
+    :restart => game.ask_to_restart_hole()
     :mute => sound.toggle()
     :help => game.open_sheet(:help)
   }

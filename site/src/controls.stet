@@ -11,7 +11,7 @@ pub view Controls() {
       <PaceButton pace={:normal} label="Normal speed"><Icon name={icons.play}/></PaceButton>
       <PaceButton pace={:fast} label="Fast forward"><Icon name={icons.fast_forward}/></PaceButton>
     </div>
-    <IconButton label="Restart the hole" on.click={game.restart_hole()}>
+    <IconButton label="Restart the hole" on.click={game.ask_to_restart_hole()}>
       <Icon name={icons.rotate_ccw}/>
     </IconButton>
     <button

@@ -23,7 +23,7 @@ test "a held key is one stroke, even while the Stroke button has the focus" {
 test "Space is a stroke, and doesn't press the button that was last clicked" {
   tab = open_course()
   tap(tab)
-  tab.click("Restart the hole")
+  for label in ["Restart the hole", "Restart it"] { tab.click(label) }
   expect reading(tab, "Strokes") == "0" and reading(tab, "Speed") == "96 m/s"
   tab.press("space")
   expect reading(tab, "Strokes") == "1"

@@ -1,5 +1,4 @@
 // The sheet for choosing a course.
-import widgets/dialog
 import widgets/toasts
 import ./address
 import ./game
@@ -35,7 +34,7 @@ pub view Courses() {
     <button disabled={@wanted is none}>"Play it"</button>
   </form>
   <footer>
-    <button disabled={game.round.strokes() == 0} on.click={start_over()}>
+    <button disabled={game.round.strokes() == 0} on.click={game.ask_to_restart_round()}>
       "Start this one over"
     </button>
     <CopyLink/>
@@ -63,17 +62,5 @@ action copy_link() {
     toasts.show("The link to this course is copied.", kind: :success)
   } else {
     toasts.show("This browser wouldn't copy the link, which is {address.link()}", kind: :error)
-  }
-}
-
-action start_over() {
-  skip if running
-
-  if await dialog.confirm(
-    "Erase your round on this course?",
-    accept: "Erase it",
-    is_destructive: true,
-  ) {
-    game.restart_round()
   }
 }

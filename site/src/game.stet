@@ -1,4 +1,5 @@
 // The game that's being played, and the clock that drives it.
+import widgets/dialog
 import ./address
 import ./draw/effects { Effects }
 import ./rules/ball { step, ticks_per_second }
@@ -23,8 +24,6 @@ pub type Sheet = hole_card(HoleNumber) | round_card | courses | help
 pub var round = saving.load(address.seed)
 pub var pace = Pace.normal
 pub var effects = Effects()
-
-// The game stands still while a sheet is open.
 pub var sheet: Sheet? = none
 
 // The part of a tick that has passed since the last whole one.
@@ -35,6 +34,11 @@ pub live hole = @play.hole
 pub live preview = @play.preview()
 pub live preview_of_press = @play.preview_of_press()
 
+live is_asking = ask_to_restart_hole.running or ask_to_restart_round.running
+
+// The game stands still while a sheet or a question is open.
+live is_covered = @sheet is not none or @is_asking
+
 pub fn press() {
   if @play.is_holed() { return }
   @round.press()
@@ -43,7 +47,21 @@ pub fn press() {
   saving.save(@round)
 }
 
-pub fn restart_hole() {
+pub action ask_to_restart_hole() {
+  skip if running
+
+  if @round.play.strokes() == 0
+      or await dialog.confirm(
+        "Restart hole {@round.number()}?",
+        detail: "That erases its {@play.strokes().with_noun("stroke", "strokes")}.",
+        accept: "Restart it",
+        is_destructive: true,
+      ) {
+    restart_hole()
+  }
+}
+
+fn restart_hole() {
   @round.restart_hole()
   saving.save(@round)
   return_to_play()
@@ -59,7 +77,19 @@ pub fn next_hole() {
   return_to_play()
 }
 
-pub fn restart_round() {
+pub action ask_to_restart_round() {
+  skip if running
+
+  if await dialog.confirm(
+    "Erase your round on this course?",
+    accept: "Erase it",
+    is_destructive: true,
+  ) {
+    restart_round()
+  }
+}
+
+fn restart_round() {
   @round = Round(@round.seed)
   saving.save(@round)
   return_to_play()
@@ -70,6 +100,10 @@ task load_round {
   restart on address.seed, saving.outside_changes
 
   if address.seed == @round.seed and saving.agrees_with(@round) { return }
+
+  // Any question was about the round that's going, so its answer mustn't reach the new one.
+  ask_to_restart_hole.stop()
+  ask_to_restart_round.stop()
   @round = saving.load(address.seed)
   return_to_play()
 }
@@ -88,6 +122,7 @@ task bring_card {
   run while @play.is_holed()
 
   await sleep(1400ms)
+  await until not @is_asking
   if @sheet is none { show_card() }
 }
 
@@ -96,7 +131,7 @@ pub fn toggle_pace(chosen: Pace) {
 }
 
 task keep_time {
-  run while @sheet is none
+  run while not @is_covered
 
   var last_frame = await Window.next_frame()
   loop {

@@ -35,7 +35,8 @@ test "the card comes up once the ball drops, and tells of every stroke" {
   tab.reload()
   expect tab.is_visible("In the cup!")
   tab.click("See the card")
-  tab.click("Replay the hole")
+  tab.click(css("dialog button", text: "Restart the hole"))
+  tab.click("Restart it")
   expect reading(tab, "Hole") == "1/6" and reading(tab, "Strokes") == "0"
 }
 
@@ -44,6 +45,8 @@ test "no card comes up if the hole is restarted as the ball drops" {
   tab = open_course()
   hole_out(tab)
   tab.press("r")
+  wait(each(0s, 3s))
+  tab.click("Restart it")
   wait(3s)
   expect not tab.is_visible(role(:dialog))
 }

@@ -1,19 +1,27 @@
 import test_tabs { BrowserTab, css, wait }
 import ./looking { played }
-import ./player { open_saved, played_by_caddie, saved_text }
+import ./player { open_course, open_saved, played_by_caddie, reading, saved_text, tap }
 
 with test_tabs
 
-test "a stray R and Space erase nothing from a finished round" {
+test "a stray R and Space erase nothing from a finished round, and a yes erases just one hole" {
   set_time_limit(3m)
   tab = open_saved(played_by_caddie(6))
   wait(2s)
   tab.click("Close")
   tab.press("r")
+  expect tab.is_visible("Restart hole 6?") and tab.is_visible("That erases its 9 strokes.")
   tab.press("space")
+  expect tab.count(css("dialog")) == 0
   expect tab.texts(css(".score dd")) == ["6/6", "9", "9", "−2"]
   tab.reload()
   expect tab.texts(css(".score dd")) == ["6/6", "9", "9", "−2"]
+
+  tab.press("r")
+  tab.click("Restart it")
+  expect tab.texts(css(".score dd")) == ["6/6", "9", "0", "−2"]
+  tab.click("Scorecard")
+  expect tab.texts(css(".tile .strokes")) == ["3", "5", "4", "6", "7", "0"]
 }
 
 type Way = by_key | by_button | by_card | by_starting_over
@@ -24,7 +32,7 @@ fn ask(tab: BrowserTab, way: Way) {
     :by_button => tab.click("Restart the hole")
     :by_card => {
       tab.click("See the card")
-      tab.click(css("dialog > footer button:not(.primary)"))
+      tab.click(css("dialog button", text: "Restart the hole"))
     }
     :by_starting_over => for label in ["Course 1", "Start this one over"] { tab.click(label) }
   }
@@ -50,7 +58,7 @@ test "however a restart is asked for, nothing goes until the yes, which is good 
 
 test "however a restart is asked for, a yes erases nothing once another tab has changed the round" {
   set_time_limit(120s)
-  (way, is_heard) = (each(Way.all.reversed()), each(true, false))
+  (way, is_heard) = (each(Way.all), each(true, false))
   plays = played_by_caddie(1)
   tab = open_saved(plays)
   ask(tab, way)
@@ -60,4 +68,84 @@ test "however a restart is asked for, a yes erases nothing once another tab has 
   if not is_heard { tab.click(yes(way)) }
   expect tab.stored(:local, "rounds") == newer
   expect tab.texts(css(".score dd")) == ["2/6", "5", "1", "E"]
+}
+
+test "a hole with no strokes restarts at once" {
+  tab = open_course()
+  wait(1s)
+  tab.press("r")
+  expect tab.count(css("dialog")) == 0
+  tap(tab)
+  expect tab.stored(:local, "rounds") == saved_text([played(1, [0], 0)])
+}
+
+test "while the question is open nothing is a stroke, and the ball goes on from where it was" {
+  set_time_limit(120s)
+  tab = open_course()
+  tap(tab)
+  tab.click("Restart the hole")
+  expect tab.is_visible("Restart hole 1?") and tab.is_visible("That erases its 1 stroke.")
+  wait(10s)
+  tab.click(css("dialog h2"))
+  for key in ["space", "r", "p"] { tab.press(key) }
+  if each(true, false) { tab.press("escape") } else { tab.click("Cancel") }
+  expect reading(tab, "Strokes") == "1" and reading(tab, "Speed") == "108 m/s"
+  tab.press("space")
+  expect tab.stored(:local, "rounds") == saved_text([played(1, [0, 0], 0)])
+  expect reading(tab, "Speed") == "120 m/s"
+  wait(1s)
+  expect reading(tab, "Speed") != "120 m/s"
+}
+
+test "the card waits for the answer, and Cancel leaves it due, open or put away, as it was" {
+  set_time_limit(120s)
+  tab = open_saved(played_by_caddie(1))
+  ask(tab, :by_key)
+  wait(3s)
+  expect tab.count(css("dialog")) == 1 and tab.is_focused("Cancel")
+  tab.press("escape")
+  expect tab.is_visible("Next hole")
+
+  tab.click(css("dialog button", text: "Restart the hole"))
+  tab.press("escape")
+  expect tab.count(css("dialog")) == 1 and tab.is_visible("Next hole")
+
+  for key in ["escape", "r", "escape"] { tab.press(key) }
+  wait(3s)
+  expect tab.count(css("dialog")) == 0 and reading(tab, "Strokes") == "3"
+}
+
+test "a tab that was asking follows another to the next hole" {
+  set_time_limit(120s)
+  asking = open_saved([played(1, [62, 347, 820], 1000)])
+  asking.press("r")
+  other = open_course()
+  wait(3s)
+  other.click("Next hole")
+  other.press("space")
+  for tab in [asking, other] {
+    expect tab.count(css("dialog")) == 0 and tab.texts(css(".score dd")) == ["2/6", "5", "1", "E"]
+  }
+}
+
+test "a stroke on another course leaves the question standing" {
+  set_time_limit(120s)
+  tab = open_course()
+  for key in ["space", "r"] { tab.press(key) }
+  tap(open_course(2))
+  tab.click("Restart it")
+  expect reading(tab, "Strokes") == "0"
+}
+
+test "Back takes the question away, and both courses keep their strokes" {
+  set_time_limit(120s)
+  tab = open_course()
+  tap(tab)
+  for label in ["Course 1", "Play today's"] { tab.click(label) }
+  for key in ["space", "space", "r"] { tab.press(key) }
+  expect tab.is_visible("That erases its 2 strokes.")
+  tab.back()
+  expect tab.count(css("dialog")) == 0 and reading(tab, "Strokes") == "1"
+  tab.forward()
+  expect reading(tab, "Strokes") == "2"
 }

@@ -12,6 +12,7 @@ test "a reload goes on from the latest stroke, and doesn't undo a restart" {
   tab.reload()
   expect reading(tab, "Strokes") == "1" and reading(tab, "Left alone") == "Orbits 26–61 m up"
   tab.press("r")
+  tab.click("Restart it")
   tab.reload()
   expect reading(tab, "Strokes") == "0"
 }
@@ -111,7 +112,7 @@ test "whatever makes a tab save, it takes a round that it had missed, and leaves
     match occasion {
       :stroke => tap(tab)
       :drop => wait(1500ms)
-      :restart => tab.press("r")
+      :restart => for label in ["Restart the hole", "Restart it"] { tab.click(label) }
       :next_hole => for label in ["Scorecard", "Play on"] { tab.click(label) }
       :start_over => for label in ["Course 1", "Start this one over", "Erase it"] {
         tab.click(label)

@@ -27,7 +27,7 @@ view HoleSheet(number: HoleNumber) {
     <HoleCard number={number} play={play}/>
     <footer>
       if is_just_finished {
-        <button on.click={game.restart_hole()}>"Replay the hole"</button>
+        <button on.click={game.ask_to_restart_hole()}>"Restart the hole"</button>
       }
       if is_just_finished and not game.round.is_over() {
         <button class="primary" autofocus on.click={game.next_hole()}>"Next hole"</button>
