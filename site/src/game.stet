@@ -2,6 +2,7 @@
 import widgets/dialog
 import ./address
 import ./draw/effects { Effects }
+import ./input
 import ./rules/ball { step, ticks_per_second }
 import ./rules/course { HoleNumber }
 import ./rules/round { Round }
@@ -40,23 +41,25 @@ live is_asking = ask_to_restart_hole.running or ask_to_restart_round.running
 live is_covered = @sheet is not none or @is_asking
 
 pub fn press() {
-  if @play.is_holed() { return }
+  if @play.is_holed() or input.is_held_back() { return }
   @round.press()
   sound.play_stroke()
   @effects.mark_stroke(@play.ball.position, @play.strokes())
   saving.save(@round)
 }
 
+fn ask(title: Str, accept: Str, detail: Str = "") -> Bool {
+  is_agreed = await dialog.confirm(title, detail: detail, accept: accept, is_destructive: true)
+  input.hold_pointer()
+  is_agreed
+}
+
 pub action ask_to_restart_hole() {
   skip if running
 
-  if @round.play.strokes() == 0
-      or await dialog.confirm(
-        "Restart hole {@round.number()}?",
-        detail: "That erases its {@play.strokes().with_noun("stroke", "strokes")}.",
-        accept: "Restart it",
-        is_destructive: true,
-      ) {
+  strokes = @round.play.strokes()
+  cost = "That erases its {strokes.with_noun("stroke", "strokes")}."
+  if strokes == 0 or await ask("Restart hole {@round.number()}?", "Restart it", detail: cost) {
     restart_hole()
   }
 }
@@ -80,13 +83,7 @@ pub fn next_hole() {
 pub action ask_to_restart_round() {
   skip if running
 
-  if await dialog.confirm(
-    "Erase your round on this course?",
-    accept: "Erase it",
-    is_destructive: true,
-  ) {
-    restart_round()
-  }
+  if await ask("Erase your round on this course?", "Erase it") { restart_round() }
 }
 
 fn restart_round() {
@@ -105,6 +102,9 @@ task load_round {
   ask_to_restart_hole.stop()
   ask_to_restart_round.stop()
   @round = saving.load(address.seed)
+
+  // It wasn't the player who closed the sheet, so the pointer isn't held back.
+  @sheet = none
   return_to_play()
 }
 
@@ -114,8 +114,12 @@ fn return_to_play() {
 }
 
 pub fn open_sheet(chosen: Sheet) { @sheet = chosen }
-pub fn close_sheet() { @sheet = none }
 pub fn show_card() { open_sheet(:hole_card(@round.number())) }
+
+pub fn close_sheet() {
+  if @sheet is not none { input.hold_pointer() }
+  @sheet = none
+}
 
 // The pause lets the player see the ball drop, and keeps a late tap from closing the card.
 task bring_card {

@@ -34,6 +34,7 @@ test "in mid-round, an earlier hole's card can be looked at without losing one's
   tab = open_saved([triple_bogey()])
   tab.click("Scorecard")
   tab.click("Play on")
+  wait(600ms)
   tap(tab)
   tab.click("Scorecard")
   expect tab.texts(css("hgroup > *")) == ["Course 1 · 7 strokes", "3 over par after 1 hole"]

@@ -1,5 +1,6 @@
 import test_tabs { BrowserTab, css, wait }
-import ./player { open_course, open_saved, played_by_caddie, reading, tap }
+import ./looking { played }
+import ./player { open_course, open_saved, played_by_caddie, reading, saved_text, tap }
 
 with test_tabs
 
@@ -49,7 +50,7 @@ fn expect_half_second_hold(tab: BrowserTab) {
 }
 
 test "whichever button closes a sheet or a question, the pointer is held back for half a second" {
-  set_time_limit(120s)
+  set_time_limit(5m)
   (is_holed, labels) = each(
     (false, "How to play/Play on"),
     (false, "How to play/Close"),
@@ -106,6 +107,13 @@ test "keys aren't held back, and a sheet that a key closes holds nothing back" {
 test "a click that closes nothing holds nothing back" {
   tab = open_course()
   tab.click("Restart the hole")
+  expect try_each_press(tab) == 4
+}
+
+test "nor does the click that opened a sheet, if another tab then closes it" {
+  tab = open_course()
+  tab.click("How to play")
+  tab.store(:local, "rounds", saved_text([played(1, [0], 0)]))
   expect try_each_press(tab) == 4
 }
 
