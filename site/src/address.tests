@@ -1,5 +1,6 @@
 import test_tabs { BrowserTab, css, open_tab, wait }
-import ./player { reading, tap }
+import ./player { played_by_caddie, reading, saved_text, tap }
+import ./rules/play { Play }
 
 with test_tabs
 
@@ -24,4 +25,59 @@ test "reloads after midnight stay on the round in play, and a new tab has today'
   }
 
   expect course_in(open_tab("/")) == "Course 20270302"
+}
+
+// Saves a round of 1 March that has so many holes finished, and perhaps has begun the next.
+fn save_round(tab: BrowserTab, finished: Int, strokes_on_next: Int?) {
+  var plays = played_by_caddie(finished, seed: 20270301)
+  if strokes_on_next is some(strokes) {
+    var play = Play(course.lay_out(20270301, finished + 1))
+    for _ in 0..strokes { play.press() }
+    plays.push(play)
+  }
+
+  tab.store(:local, "rounds", saved_text(plays, seed: 20270301))
+}
+
+table Progress  | finished: Int | strokes_on_next: Int? | reloads_as: Int {
+  unplayed      | 0             | 0                     | 20270302
+  under_way     | 0             | 1                     | 20270301
+  first_holed   | 1             | none                  | 20270301
+  on_second_tee | 1             | 0                     | 20270301
+  on_last_hole  | 5             | 1                     | 20270301
+  over          | 6             | none                  | 20270302
+}
+
+test "at any point in a round, a reload stays just if it's in play, and a bookmark never does" {
+  set_time_limit(5m)
+  progress = each(Progress.all)
+  tab = open_tab("/")
+  save_round(tab, progress.finished, progress.strokes_on_next)
+  sleep_a_day(tab)
+  tab.reload()
+  expect course_in(tab) == "Course {progress.reloads_as}" and tab.address() == "/"
+  tab.visit("/")
+  expect course_in(tab) == "Course 20270302"
+}
+
+test "a tab that has moved on to a new day's course isn't taken back to the old one" {
+  set_time_limit(120s)
+  tab = open_tab("/")
+  sleep_a_day(tab)
+  tab.reload()
+  save_round(tab, 0, 1)
+  tab.reload()
+  expect course_in(tab) == "Course 20270302"
+}
+
+test "a course in the address comes first, and Back from it finds the round in play" {
+  set_time_limit(120s)
+  tab = open_tab("/")
+  tap(tab)
+  sleep_a_day(tab)
+  for label in ["Course 20270301", "Play today's"] { tab.click(label) }
+  tab.reload()
+  expect course_in(tab) == "Course 20270302"
+  tab.back()
+  expect course_in(tab) == "Course 20270301" and reading(tab, "Strokes") == "1"
 }

@@ -2,7 +2,7 @@
 import json
 import test_tabs { BrowserTab, becomes_true, css, open_blank_tab, wait }
 import ./rules/caddie
-import ./rules/course
+import ./rules/course { Seed }
 import ./rules/play { Play }
 import ./rules/replay
 
@@ -40,17 +40,17 @@ pub fn hole_out(tab: BrowserTab) {
   expect becomes_true(15s, () => tab.is_visible("In the cup!"))
 }
 
-// The first few holes of course 1, each played to the end.
-pub fn played_by_caddie(count: Int) -> List<Play> {
+// The first few holes of a course, each played to the end.
+pub fn played_by_caddie(count: Int, seed: Seed = 1) -> List<Play> {
   List.filled_by(
     count,
-    index => caddie.play_out(course.lay_out(1, index + 1), 9) else panic("it can't be finished"),
+    index => caddie.play_out(course.lay_out(seed, index + 1), 9) else panic("it can't be finished"),
   )
 }
 
-// What the browser keeps for someone who has played these holes of course 1.
-pub fn saved_text(plays: [Play]) -> Text {
-  json.encode(Map.of([1], seed => (seed, plays.map(replay.of_play))))
+// What the browser keeps for someone who has played these holes of a course.
+pub fn saved_text(plays: [Play], seed: Seed = 1) -> Text {
+  json.encode(Map.of([seed], key => (key, plays.map(replay.of_play))))
 }
 
 // Opens course 1 as someone who has already played these holes.
