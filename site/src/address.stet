@@ -3,13 +3,37 @@ import browser
 import locale
 import router
 import ./rules/course { Seed }
+import ./saving
+
+const day_key = "day"
 
 // With no course in the address, the page has that of the day on which it was opened.
-var first_day = seed_for_today()
+var first_day = day_in_play() else seed_for_today()
 
 pub live seed = named_seed() else @first_day
 
 fn named_seed() -> Seed? { Seed.of(try router.query("course")?.to_int()) }
+
+// Each tab has its own session storage, so a new one finds nothing there.
+task remember_day {
+  run while named_seed() is none
+
+  _ = Storage.set(:session, day_key, "{@first_day}")
+}
+
+// The earlier day's course that this tab had before a reload, if its round is in play.
+fn day_in_play() -> Seed? {
+  day = try Seed.of(try Storage.get(:session, day_key)?.to_int())
+  if day == seed_for_today() or is_new_visit() { return none }
+  round = saving.load(day)
+  if round.strokes() > 0 and not round.is_over() { day } else { none }
+}
+
+// Whether the page was reached by a bookmark or a link, which may open in a tab that's been used.
+fn is_new_visit() -> Bool {
+  entries = window.performance.get_entries_by_type("navigation")
+  entries.any(entry => entry.as<PerformanceNavigationTiming>()?.type == :navigate)
+}
 
 // A day's course has its date as its number.
 pub fn seed_for_today() -> Seed {
