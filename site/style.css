@@ -101,6 +101,7 @@ dialog.paper {
 }
 
 dialog.paper:has(.holes) { width: min(64rem, 100vw - 1rem) }
+dialog.paper:has(.waiting) { width: min(28rem, 100vw - 1rem) }
 dialog.paper::backdrop { background: #04061299 }
 
 /* The buttons stay in view while a long card scrolls. */

@@ -20,7 +20,7 @@ pub table Pace | rate: F64 {
   fast         | 3.0
 }
 
-pub type Sheet = hole_card(HoleNumber) | round_card | courses | help
+pub type Sheet = hole_card(HoleNumber) | round_card | courses | help | waiting
 
 pub var round = saving.load(address.seed)
 pub var pace = Pace.normal
@@ -39,6 +39,7 @@ live is_asking = ask_to_restart_hole.running or ask_to_restart_round.running
 
 // The game stands still while a sheet or a question is open.
 live is_covered = @sheet is not none or @is_asking
+pub live is_ball_moving = not @is_covered and @pace != :paused and not @play.is_holed()
 
 pub fn press() {
   if @play.is_holed() or input.is_held_back() { return }

@@ -7,6 +7,7 @@ import ./help { Help }
 import ./hole_card { HoleCard }
 import ./round_card { RoundCard }
 import ./rules/course { HoleNumber }
+import ./waiting { Waiting }
 
 pub view Sheets() {
   match game.sheet {
@@ -14,6 +15,7 @@ pub view Sheets() {
     some(:round_card) => <Paper label="Card for the round"><RoundCard/></Paper>
     some(:courses) => <Paper label="Courses"><Courses/></Paper>
     some(:help) => <Paper label="Help"><Help/></Paper>
+    some(:waiting) => <Paper label="Waiting"><Waiting/></Paper>
     none => {}
   }
 }
