@@ -1,3 +1,4 @@
+import json
 import test_tabs { BrowserTab, becomes_true, css, wait }
 import ./looking { played }
 import ./player { open_course, open_saved, played_by_caddie, reading, saved_text, tap }
@@ -152,4 +153,22 @@ test "a hole that's in play is saved as it was at its latest stroke, whatever is
   wait(1s)
   for label in ["Scorecard", "Play on"] { tab.click(label) }
   expect tab.stored(:local, "rounds") == saved_text([played(1, [0], 0)])
+}
+
+// Opens course 1 with its first hole finished in three, and this record of its second.
+fn open_second_hole(record: Replay) -> BrowserTab {
+  holes: List<Replay> = [Replay { presses: [62, 347, 820], ticks: 1064 }, record]
+  tab = open_course()
+  tab.store(:local, "rounds", json.encode(Map.of([1], seed => (seed, holes))), is_heard: false)
+  tab.reload()
+  tab
+}
+
+test "a saved hole whose clock is over 48 hours starts afresh, and the one before it is kept" {
+  set_time_limit(5m)
+  (ticks, strokes) = each((10_368_001, "0"), (1_000_000_000_000, "0"), (10_368_000, "1"))
+  tab = open_second_hole(Replay { presses: [ticks], ticks })
+  expect reading(tab, "Hole") == "2/6" and reading(tab, "Strokes") == strokes
+  tab.click("Scorecard")
+  expect tab.texts(css(".tile .strokes")) == ["3", strokes]
 }
