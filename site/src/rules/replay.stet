@@ -21,7 +21,11 @@ pub fn of_round(round: Round) -> List<Replay> { round.earlier.map(of_play) + [of
 
 // This plays by the ordinary rules, so even a damaged record gives a round that could have
 // happened.
-pub fn resume(seed: Seed, holes: [Replay], limit: Int = longest_run_on) -> Round {
+pub fn resume(seed: Seed, holes: [Replay], limit: Size = longest_run_on) -> Round {
+  // Whatever the record says, no hole is replayed for longer than the limit.
+  claim result.play.ticks <= limit
+  claim every play in result.earlier { play.ticks <= limit }
+
   var round = Round(seed)
   for index, hole in holes {
     round.next_hole()

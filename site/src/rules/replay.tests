@@ -91,3 +91,18 @@ test "what's saved at a stroke always comes back, however long the player took" 
   limit = if round.earlier.is_empty() { 10 } else { 255 }
   expect resume(1, of_round(round), limit: limit) == round
 }
+
+// The limit is made small, so that any of the holes may be the first that's over it.
+test "the first hole that's over the limit starts afresh, and just those before it are kept" {
+  set_time_limit(120s)
+  record: List<Replay> = [
+    Replay { presses: [62, 347, 820], ticks: 1064 },
+    Replay { presses: [68, 349, 903, 1199, 1713], ticks: 1967 },
+    Replay { presses: [141, 437, 1033, 1401], ticks: 2125 },
+    Replay { presses: [60], ticks: 60 },
+  ]
+  (limit, kept) = each((1063, 0), (1064, 1), (1966, 1), (1967, 2), (2124, 2), (2125, 4))
+  var expected: List<Replay> = copy record[..kept]
+  if kept < record.size { expected.push(Replay { presses: [], ticks: 0 }) }
+  expect of_round(resume(1, record, limit: limit)) == expected
+}
