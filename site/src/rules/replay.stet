@@ -5,9 +5,9 @@ import ./course { Seed }
 import ./play { Play }
 import ./round { Round }
 
-// A hole whose clock runs on for longer than this after its last stroke is taken to be damaged, and
-// is started afresh, since replaying it could keep the page from opening.
-const longest_run_on = 48 * 60 * 60 * ticks_per_second
+// A hole whose clock is over this is taken to be damaged, and is started afresh, since replaying it
+// could keep the page from opening.
+const most_ticks = 48 * 60 * 60 * ticks_per_second
 
 // The tick of each press on one hole, and how many ticks have passed in all.
 pub data Replay { presses: List<Int>, ticks: Int }
@@ -21,27 +21,35 @@ pub fn of_round(round: Round) -> List<Replay> { round.earlier.map(of_play) + [of
 
 // This plays by the ordinary rules, so even a damaged record gives a round that could have
 // happened.
-pub fn resume(seed: Seed, holes: [Replay], limit: Size = longest_run_on) -> Round {
+pub fn resume(seed: Seed, holes: [Replay], limit: Size = most_ticks) -> Round {
   // Whatever the record says, no hole is replayed for longer than the limit.
   claim result.play.ticks <= limit
   claim every play in result.earlier { play.ticks <= limit }
 
   var round = Round(seed)
   for index, hole in holes {
+    invariant round.play.ticks <= limit
+    invariant every play in round.earlier { play.ticks <= limit }
+
     round.next_hole()
-    if round.number() != index + 1 or hole.runs_on_beyond(limit) { break }
+    if round.number() != index + 1 or hole.ticks > limit { break }
     play_back(edit round, hole)
   }
 
   round
 }
 
-fn Replay.runs_on_beyond(self, limit: Int) -> Bool {
-  @ticks > limit and @ticks - limit > (@presses.last() else 0)
+// Whether the earlier holes are as they were, and the clock hasn't been run on beyond this tick.
+spec fn stops_by(round: Round, before: Round, tick: Int) -> Bool {
+  identical(round.earlier, before.earlier) and round.play.ticks <= max(before.play.ticks, tick)
 }
 
 fn play_back(edit round: Round, hole: Replay) {
+  claim stops_by(round, old round, hole.ticks)
+
   for tick in hole.presses {
+    invariant stops_by(round, old round, hole.ticks)
+
     run_until(edit round, min(tick, hole.ticks))
     round.press()
   }
@@ -50,5 +58,11 @@ fn play_back(edit round: Round, hole: Replay) {
 }
 
 fn run_until(edit round: Round, tick: Int) {
-  for _ in round.play.ticks..tick { round.advance() }
+  claim stops_by(round, old round, tick)
+
+  for now in round.play.ticks..tick {
+    invariant stops_by(round, old round, now)
+
+    round.advance()
+  }
 }

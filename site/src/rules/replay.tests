@@ -52,18 +52,20 @@ test "a whole round from the first release plays out as it did" {
   expect round.is_over() and of_round(round) == record
 }
 
-test "a record may run on for 48 hours after its last stroke, and no longer" {
+test "a hole's clock may reach 48 hours and no more, whenever its strokes came" {
   set_time_limit(3m)
   ticks = 48 * 60 * 60 * 60
   expect resume(1, [Replay { presses: [ticks], ticks }]).strokes() == 1
-  expect resume(1, [Replay { presses: [1], ticks: ticks + 1 }]).strokes() == 1
-  expect resume(1, [Replay { presses: [1], ticks: ticks + 2 }]).strokes() == 0
+  expect resume(1, [Replay { presses: [1], ticks }]).strokes() == 1
+  for press in [1, ticks, ticks + 1] {
+    expect resume(1, [Replay { presses: [press], ticks: ticks + 1 }]) == fresh
+  }
 }
 
-test "a round comes back though its first ball circled for two days before it was hit" {
+test "a round comes back though its first ball circled for nearly two days before it was hit" {
   set_time_limit(3m)
   var round = copy fresh
-  for _ in 0..48 * 60 * 60 * 60 { round.advance() }
+  for _ in 0..(48 * 60 - 2) * 60 * 60 { round.advance() }
   for _ in 0..3 {
     advice = caddie.advise(round.play.hole, round.play.ball) else panic("there's no advice")
     for _ in 0..advice.wait + advice.stretch.size / 2 { round.advance() }
@@ -77,8 +79,8 @@ test "a round comes back though its first ball circled for two days before it wa
   expect (resumed.number(), resumed.strokes()) == (2, 4) and resumed == round
 }
 
-// The limit is made small, so that most of these waits are beyond it.
-test "what's saved at a stroke always comes back, however long the player took" (waits: List<u8>) {
+// The limit is made small, so that the longest hole is right at it.
+test "what's saved at a stroke comes back, if no hole's clock is over the limit" (waits: List<u8>) {
   set_time_limit(120s)
   var round = copy fresh
   for ticks in waits {
@@ -87,8 +89,7 @@ test "what's saved at a stroke always comes back, however long the player took" 
     round.press()
   }
 
-  // A ball that drops does so within one wait of its last stroke.
-  limit = if round.earlier.is_empty() { 10 } else { 255 }
+  limit = of_round(round).map(hole => hole.ticks).max() else panic("a round has a hole")
   expect resume(1, of_round(round), limit: limit) == round
 }
 

@@ -56,6 +56,7 @@ pub fn Round.press(edit self) {
   claim if not (old @play).is_holed() { identical(@play.ball, (old @play).ball.kicked()) }
   claim every index, arc in (old @play).arcs { identical(@play.arcs[index], arc) }
   claim is_on_same_hole(self, old self)
+  claim @play.ticks == (old @play).ticks
 
   @play.press()
 }
@@ -68,6 +69,7 @@ pub fn Round.advance(edit self) -> ignorable List<Event> {
   }
 
   claim is_on_same_hole(self, old self)
+  claim @play.ticks == (old @play).ticks + (if (old @play).is_holed() { 0 } else { 1 })
 
   @play.advance()
 }
