@@ -2,6 +2,7 @@ import json
 import test_tabs { BrowserTab, becomes_true, css, wait }
 import ./looking { played }
 import ./player { open_course, open_saved, played_by_caddie, reading, saved_text, tap }
+import ./rules/caddie
 import ./rules/play { Play }
 
 with test_tabs
@@ -171,4 +172,19 @@ test "a saved hole whose clock is over 48 hours starts afresh, and the one befor
   expect reading(tab, "Hole") == "2/6" and reading(tab, "Strokes") == strokes
   tab.click("Scorecard")
   expect tab.texts(css(".tile .strokes")) == ["3", strokes]
+}
+
+test "a hole that runs past 48 hours on the screen keeps the strokes that were saved before" {
+  set_time_limit(5m)
+  limit = 48 * 60 * 60 * 60
+  var play = played(1, [62, 347], limit - 220)
+  advice = caddie.advise(play.hole, play.ball) else panic("there's no advice")
+  play.wait(advice.wait + advice.stretch.size / 2)
+  play.press()
+  expect play.ticks <= limit < play.ticks + play.preview().path.size - 1
+
+  tab = open_saved([play])
+  expect becomes_true(10s, () => tab.is_visible("In the cup!"))
+  tab.reload()
+  expect reading(tab, "Hole") == "1/6" and reading(tab, "Strokes") == "3"
 }
