@@ -185,6 +185,16 @@ test "a hole that runs past 48 hours on the screen keeps the strokes that were s
 
   tab = open_saved([play])
   expect becomes_true(10s, () => tab.is_visible("In the cup!"))
+  expect tab.stored(:local, "rounds") == saved_text([play])
+
+  // These go to the next hole, restart it and take a stroke, each of which would save the long one.
+  wait(2s)
+  for key in ["enter", "r", "space"] {
+    tab.press(key)
+    expect tab.stored(:local, "rounds") == saved_text([play])
+  }
+
+  expect reading(tab, "Hole") == "2/6" and tab.has_text(css("main"), "can't be saved")
   tab.reload()
   expect reading(tab, "Hole") == "1/6" and reading(tab, "Strokes") == "3"
 }
