@@ -1,5 +1,6 @@
 // Keeps the player's round on each course in the browser.
 import storage
+import widgets/toasts
 import ./rules/course { Seed }
 import ./rules/replay { Replay }
 import ./rules/round { Round }
@@ -23,6 +24,13 @@ pub fn agrees_with(round: Round) -> Bool {
 // A frozen tab can miss another's save. Then that round is kept, and counts as an outside change.
 pub fn save(round: Round) {
   (seed, holes) = (round.seed, replay.of_round(round))
+
+  // Such a record would be taken for damaged, so the last good one is left in place.
+  if holes.any(hole => hole.ticks > replay.most_ticks) {
+    toasts.show("A hole has run for over 48 hours, so further play can't be saved.")
+    return
+  }
+
   known = copy @rounds.value.get(seed)
   @rounds.change(it => if not it.has(seed) or it.get(seed) == known { it[seed] = copy holes })
 }

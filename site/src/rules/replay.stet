@@ -7,7 +7,7 @@ import ./round { Round }
 
 // A hole whose clock is over this is taken to be damaged, and is started afresh, since replaying it
 // could keep the page from opening.
-const most_ticks = 48 * 60 * 60 * ticks_per_second
+pub const most_ticks = 48 * 60 * 60 * ticks_per_second
 
 // The tick of each press on one hole, and how many ticks have passed in all.
 pub data Replay { presses: List<Int>, ticks: Int }
