@@ -13,6 +13,12 @@ test "the help opens and lists the keys, and Space is a stroke again once it's c
   expect reading(tab, "Strokes") == "1" and not tab.is_visible(role(:dialog))
 }
 
+test "the help says that Enter presses buttons, which it does with no stroke" {
+  tab = open_course()
+  tab.press_in("How to play", "enter")
+  expect tab.has_text(role(:dialog), "Enter presses buttons") and reading(tab, "Strokes") == "0"
+}
+
 test "everything fits a small screen, and the hole gets at least half of it" {
   set_time_limit(120s)
   (width, height) = each((340, 640), (390, 800), (800, 380), (768, 1024))

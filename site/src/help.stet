@@ -34,6 +34,7 @@ pub view Help() {
       "land so that the ball rolls in."
     </Rule>
   </div>
+  <p>"Enter presses buttons. On the main screen, Space is always a stroke."</p>
   <details class="wide-only">
     <summary>"Keys"</summary>
     <shortcuts.Sheet commands={commands.all}/>
