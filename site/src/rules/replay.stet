@@ -29,7 +29,6 @@ pub fn resume(seed: Seed, holes: [Replay], limit: Size = most_ticks) -> Round {
   var round = Round(seed)
   for index, hole in holes {
     invariant round.play.ticks <= limit
-    invariant every play in round.earlier { play.ticks <= limit }
 
     round.next_hole()
     if round.number() != index + 1 or hole.ticks > limit { break }
@@ -48,8 +47,6 @@ fn play_back(edit round: Round, hole: Replay) {
   claim stops_by(round, old round, hole.ticks)
 
   for tick in hole.presses {
-    invariant stops_by(round, old round, hole.ticks)
-
     run_until(edit round, min(tick, hole.ticks))
     round.press()
   }
