@@ -3,16 +3,24 @@ import browser
 import locale
 import router
 import ./rules/course { Seed }
+import ./rules/round { Round }
 import ./saving
 
 const day_key = "day"
 
+var kept_round = round_in_play()
+
 // With no course in the address, the page has that of the day on which it was opened.
-var first_day = day_in_play() else seed_for_today()
+var first_day = @kept_round?.seed else seed_for_today()
 
 pub live seed = named_seed() else @first_day
 
 fn named_seed() -> Seed? { Seed.of(try router.query("course")?.to_int()) }
+
+// The round that the page opens on. Loading one is slow, so the kept one isn't loaded twice.
+pub fn first_round() -> Round {
+  if @kept_round is some(round) and round.seed == @seed { round } else { saving.load(@seed) }
+}
 
 // Each tab has its own session storage, so a new one finds nothing there.
 task remember_day {
@@ -21,12 +29,12 @@ task remember_day {
   _ = Storage.set(:session, day_key, "{@first_day}")
 }
 
-// The earlier day's course that this tab had before a reload, if its round is in play.
-fn day_in_play() -> Seed? {
+// The earlier day's round that this tab had before a reload, if it's still in play.
+fn round_in_play() -> Round? {
   day = try Seed.of(try Storage.get(:session, day_key)?.to_int())
   if day == seed_for_today() or is_new_visit() { return none }
   round = saving.load(day)
-  if round.strokes() > 0 and not round.is_over() { day } else { none }
+  if round.strokes() > 0 and not round.is_over() { round } else { none }
 }
 
 // Whether the page was reached by a bookmark or a link, which may open in a tab that's been used.

@@ -22,7 +22,7 @@ pub table Pace | rate: F64 {
 
 pub type Sheet = hole_card(HoleNumber) | round_card | courses | help | waiting
 
-pub var round = saving.load(address.seed)
+pub var round = address.first_round()
 pub var pace = Pace.normal
 pub var effects = Effects()
 pub var sheet: Sheet? = none
