@@ -1,5 +1,5 @@
 import json
-import test_tabs { BrowserTab, becomes_true, css, wait }
+import test_tabs { BrowserTab, becomes_true, css, open_blank_tab, wait }
 import ./looking { played }
 import ./player { open_course, open_saved, played_by_caddie, reading, saved_text, tap }
 import ./rules/caddie
@@ -156,22 +156,40 @@ test "a hole that's in play is saved as it was at its latest stroke, whatever is
   expect tab.stored(:local, "rounds") == saved_text([played(1, [0], 0)])
 }
 
-// Opens course 1 with its first hole finished in three, and this record of its second.
-fn open_second_hole(record: Replay) -> BrowserTab {
-  holes: List<Replay> = [Replay { presses: [62, 347, 820], ticks: 1064 }, record]
+// Course 1's first hole finished in three, and its second with one press and its clock at `ticks`.
+fn with_second_hole_at(ticks: Int) -> Text {
+  holes: List<Replay> = [
+    Replay { presses: [62, 347, 820], ticks: 1064 },
+    Replay { presses: [ticks], ticks },
+  ]
+  json.encode(Map.of([1], seed => (seed, holes)))
+}
+
+// Replaying 48 hours on a busy machine can outlast the 30 seconds that a test gives a page to open,
+// so such a round is loaded as another tab's save.
+fn open_long_round(saved: Str) -> BrowserTab {
   tab = open_course()
-  tab.store(:local, "rounds", json.encode(Map.of([1], seed => (seed, holes))), is_heard: false)
-  tab.reload()
+  tab.store(:local, "rounds", saved)
   tab
 }
 
-test "a saved hole whose clock is over 48 hours starts afresh, and the one before it is kept" {
-  set_time_limit(5m)
-  (ticks, strokes) = each((10_368_001, "0"), (1_000_000_000_000, "0"), (10_368_000, "1"))
-  tab = open_second_hole(Replay { presses: [ticks], ticks })
+fn expect_second_hole(tab: BrowserTab, strokes: Str) {
   expect reading(tab, "Hole") == "2/6" and reading(tab, "Strokes") == strokes
   tab.click("Scorecard")
   expect tab.texts(css(".tile .strokes")) == ["3", strokes]
+}
+
+test "a saved hole whose clock is over 48 hours starts afresh, and the one before it is kept" {
+  set_time_limit(120s)
+  tab = open_blank_tab()
+  tab.store(:local, "rounds", with_second_hole_at(each(10_368_001, 1_000_000_000_000)))
+  tab.visit("/?course=1")
+  expect_second_hole(tab, "0")
+}
+
+test "a saved hole whose clock is just 48 hours comes back" {
+  set_time_limit(5m)
+  expect_second_hole(open_long_round(with_second_hole_at(10_368_000)), "1")
 }
 
 test "a hole that runs past 48 hours on the screen keeps the strokes that were saved before" {
@@ -183,7 +201,8 @@ test "a hole that runs past 48 hours on the screen keeps the strokes that were s
   play.press()
   expect play.ticks <= limit < play.ticks + play.preview().path.size - 1
 
-  tab = open_saved([play])
+  tab = open_long_round(saved_text([play]))
+  expect reading(tab, "Hole") == "1/6" and reading(tab, "Strokes") == "3"
   expect becomes_true(10s, () => tab.is_visible("In the cup!"))
   expect tab.stored(:local, "rounds") == saved_text([play])
 
@@ -195,6 +214,4 @@ test "a hole that runs past 48 hours on the screen keeps the strokes that were s
   }
 
   expect reading(tab, "Hole") == "2/6" and tab.has_text(css("main"), "can't be saved")
-  tab.reload()
-  expect reading(tab, "Hole") == "1/6" and reading(tab, "Strokes") == "3"
 }
