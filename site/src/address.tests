@@ -81,3 +81,15 @@ test "a course in the address comes first, and Back from it finds the round in p
   tab.back()
   expect course_in(tab) == "Course 20270301" and reading(tab, "Strokes") == "1"
 }
+
+test "Back from a link to another course finds the round in play, and so does a reload then" {
+  set_time_limit(120s)
+  tab = open_tab("/")
+  tap(tab)
+  sleep_a_day(tab)
+  tab.visit("/?course=2")
+  tab.back()
+  expect course_in(tab) == "Course 20270301"
+  tab.reload()
+  expect course_in(tab) == "Course 20270301" and reading(tab, "Strokes") == "1"
+}
