@@ -2,6 +2,7 @@
 import browser
 import locale
 import router
+import widgets/toasts
 import ./rules/course { Seed }
 import ./rules/round { Round }
 import ./saving
@@ -16,6 +17,21 @@ var first_day = @kept_round?.seed else seed_for_today()
 pub live seed = named_seed() else @first_day
 
 fn named_seed() -> Seed? { Seed.of(try router.query("course")?.to_int()) }
+
+live is_course_bad = router.query("course") is not none and named_seed() is none
+
+task report_bad_course {
+  run while @is_course_bad
+
+  opened = if @seed == seed_for_today() { "today's course" } else { "the round that you were on" }
+  await warn("The address has a bad course number, so this is {opened}.")
+}
+
+// A link may be opened in a tab that's behind another, so this waits until it can be seen.
+fn warn(text: Str) {
+  if not Window.is_visible() { _ = await Window.next_frame() }
+  toasts.show(text, kind: :warning, duration: 10s)
+}
 
 // The round that the page opens on. Loading one is slow, so the kept one isn't loaded twice.
 pub fn first_round() -> Round {

@@ -93,3 +93,26 @@ test "Back from a link to another course finds the round in play, and so does a 
   tab.reload()
   expect course_in(tab) == "Course 20270301" and reading(tab, "Strokes") == "1"
 }
+
+test "a bad course number opens today's course and says why, and no number at all says nothing" {
+  set_time_limit(120s)
+  query = each("", "?course=abc", "?course=", "?course=100000000")
+  tab = open_tab("/{query}")
+  expect course_in(tab) == "Course 20270301"
+  expect tab.is_visible("The address has a bad course number, so this is today's course.")
+    == (query != "")
+}
+
+test "if a bad course number stays on an earlier day's round, it says so once the tab is shown" {
+  set_time_limit(120s)
+  tab = open_tab("/?course=abc")
+  tap(tab)
+  sleep_a_day(tab)
+  tab.hide()
+  tab.reload()
+  wait(1m)
+  tab.show()
+  wait(100ms)
+  expect course_in(tab) == "Course 20270301"
+  expect tab.has_text(css(".toast"), "so this is the round that you were on.")
+}
