@@ -11,6 +11,9 @@ import ./shapes { Pen }
 const toward_sun = Vector { x: -0.6, y: -0.8 }
 const corner_count = 22
 
+// How many pixels a name keeps from a tee orbit, so that the ball gets by.
+const name_margin = 4.0
+
 pub fn draw_rock(pen: Pen, camera: Camera, rock: Rock, edit rng: Rng) {
   (center, radius) = (camera.place(rock.center), rock.radius * camera.scale)
   hue = [18, 32, 225, 265, 350][rng.below(5)]
@@ -67,13 +70,18 @@ pub fn draw_flag(pen: Pen, camera: Camera, hole: Hole, pole_color: Str) {
   shapes.line(pen, [foot, foot + pole], pole_color, width: max(1.2 * camera.scale, 1.2))
 }
 
-// Each name goes under its rock, or over it if the flag is in the way.
+// Names lie inside the tee orbits if they all have room there, and otherwise outside them.
 pub fn draw_names(pen: Pen, camera: Camera, hole: Hole, color: Str) {
+  size = (11.0 * camera.scale).clamp(9.0, 14.0)
+  is_inside = hole.rocks.all(rock => has_room_for_name(pen, camera, rock, size))
   for index, rock in hole.rocks {
     center = camera.place(rock.center)
+    inside = rock.radius * camera.scale + 0.9 * size
+    outside = rock.tee_radius() * camera.scale + name_margin + 0.6 * size
+    offset = Vector { y: if is_inside { inside } else { outside } }
+
+    // Each name goes under its rock, or over it if the flag is in the way.
     is_over = index == hole.green_index() and camera.place(hole.cup()).y > center.y
-    size = (11.0 * camera.scale).clamp(9.0, 14.0)
-    offset = Vector { y: rock.radius * camera.scale + 0.9 * size }
     shapes.label(
       pen,
       rock.name,
@@ -82,4 +90,13 @@ pub fn draw_names(pen: Pen, camera: Camera, hole: Hole, color: Str) {
       size: size,
     )
   }
+}
+
+// The orbit curves round a name, so it comes closest at the name's far corners.
+fn has_room_for_name(pen: Pen, camera: Camera, rock: Rock, size: F64) -> Bool {
+  corner = Vector {
+    x: shapes.label_width(pen, rock.name, size) / 2.0,
+    y: rock.radius * camera.scale + 1.4 * size,
+  }
+  corner.length() + name_margin <= rock.tee_radius() * camera.scale
 }

@@ -59,3 +59,36 @@ test "every rock and every cloud is drawn where it is, and about as large" {
     }
   }
 }
+
+// Nothing else near a tee orbit has this much blue in it, apart from the flag's pole.
+fn is_lettering(scenery: Canvas, point: Vector) -> Bool { scenery.color_at(point).b > 160 }
+
+test "every rock has its name, and no tee orbit runs through it or grazes it" {
+  set_time_limit(3m)
+  (number, screen) = each((6, Screen.phone), (6, Screen.laptop), (1, Screen.laptop))
+  play = played(number, [], 0)
+  scenery = Canvas(open_paused(number, play, screen: screen), ".scenery", play)
+  (hole, pixel) = (play.hole, 1.0 / scenery.camera.scale)
+  for index, rock in hole.rocks {
+    down = if scenery.camera.is_turned { Vector { x: -1.0 } } else { Vector { y: 1.0 } }
+    is_over = index == hole.green_index() and (hole.cup() - rock.center).dot(down) > 0.0
+    toward_name = down.angle() + (if is_over { tau / 2.0 } else { 0.0 })
+    for step in -20..=20 {
+      radius = rock.tee_radius() + [-3.0, 0.0, 3.0][step.floor_mod(3)] * pixel
+      point = rock.center + Vector.polar(radius, toward_name + 0.03 * F64(step))
+      expect not is_lettering(scenery, point)
+    }
+
+    // This zigzags out from the ground until it meets a letter.
+    expect List
+      .filled_by(240, step => F64(step))
+      .any(
+        step => is_lettering(
+          scenery,
+          rock.center
+            + Vector.polar(rock.radius + (4.0 + step / 6.0) * pixel, toward_name)
+            + down.turned() * (8.0 * step.sin() * pixel),
+        )
+      )
+  }
+}

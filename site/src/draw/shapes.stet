@@ -73,7 +73,14 @@ pub fn glow(pen: Pen, center: Vector, radius: F64, middle: Str, edge: Str) {
 }
 
 pub fn label(pen: Pen, text: Str, at: Vector, color: Str, size: F64 = 12.0) {
-  pen.font = "600 {size}px system-ui, sans-serif"
+  set_font(pen, size)
   pen.fill_style = color
   pen.fill_text(text, at.x, at.y)
 }
+
+pub fn label_width(pen: Pen, text: Str, size: F64) -> F64 {
+  set_font(pen, size)
+  pen.measure_text(text).width
+}
+
+fn set_font(pen: Pen, size: F64) { pen.font = "600 {size}px system-ui, sans-serif" }
