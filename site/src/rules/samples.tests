@@ -21,3 +21,15 @@ pub fn two_rocks() -> Hole {
     cup_angle: 0.0,
   }
 }
+
+// The caddie's round of course 1, as a link has it. It has 3, 5, 4, 6, 7 and 9 strokes.
+pub const round_a = "62.347.820_{later_holes}"
+
+const later_holes = "68.349.903.1199.1713_141.437.1033.1401_60.371.881.1205.1734.2012_"
+  + "177.470.1001.1289.1848.2187.2762_147.443.811.1180.1654.1953.2477.2783.3300"
+
+// That round, with other presses on its first hole.
+pub fn a_with(first_hole: Str) -> Text { "{first_hole}_{later_holes}" }
+
+// That round, with so many more presses in the tick before its first ball drops.
+pub fn a_with_late_presses(count: Size) -> Text { a_with("62.347.820" + ".1063".repeat(count)) }

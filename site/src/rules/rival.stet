@@ -1,0 +1,88 @@
+// A finished round to play against, and the text that carries one in a link. The text has only the
+// ticks of the presses, so the score and the arcs are found by playing them.
+import ./ball { ticks_per_second }
+import ./course { HoleNumber, Seed, hole_count }
+import ./hole { Hole }
+import ./play { Play }
+import ./replay
+import ./round { Round }
+
+// These limits are for each hole. They keep a link short, and quick to play through.
+pub const most_presses = 99
+const most_ticks = 60 * 60 * ticks_per_second
+
+// Why a finished hole can't be part of a rival.
+pub type Flaw = too_many_strokes | too_long
+
+pub fn flaw_of(play: Play) -> Flaw? {
+  if play.strokes() > most_presses { return :too_many_strokes }
+  if play.ticks > most_ticks { :too_long } else { none }
+}
+
+spec fn qualifies(play: Play) -> Bool {
+  play.is_holed() and play.strokes() <= 99 and play.ticks <= 216_000
+}
+
+// It holds no Round, so nothing can save it or press its ball as the player's own.
+pub type Rival { pub readonly seed: Seed, pub readonly plays: List<Play> }
+  claim @plays.size == 6 and every play in @plays { qualifies(play) }
+
+pub fn Rival.play_of(self, number: HoleNumber) -> read Play { @plays[number - 1] }
+pub fn Rival.strokes(self) -> Int { @plays.sum(play => play.strokes()) }
+
+// It's none unless the round is finished, and qualifies.
+pub fn of_round(round: Round) -> Rival? {
+  claim (result is not none)
+    == (round.number() == 6
+      and qualifies(round.play)
+      and every play in round.earlier { qualifies(play) })
+  claim if result is some(rival) {
+    rival.seed == round.seed and identical(rival.plays, round.earlier + [round.play])
+  }
+
+  if not round.is_over() { return none }
+  plays = round.earlier + [round.play]
+  if plays.any(play => flaw_of(play) is not none) { return none }
+  Rival { seed: round.seed, plays }
+}
+
+// There are dots between presses, and underscores between holes.
+pub fn Rival.text(self) -> Text {
+  @plays.map(play => play.arcs.map(arc => "{arc.tick}").join(".")).join("_")
+}
+
+// It's none if the text is malformed, or its presses don't give a round that qualifies.
+pub fn of_text(seed: Seed, text: Str) -> Rival? {
+  holes = text.split('_').list()
+  if holes.size != hole_count { return none }
+  var plays = List<Play>()
+  for index, hole in holes {
+    presses = try presses_in(hole)
+    plays.push(try play_through(course.lay_out(seed, index + 1), presses))
+  }
+
+  Rival { seed, plays }
+}
+
+fn presses_in(text: Str) -> List<Int>? {
+  var presses = List<Int>()
+  for tick in text.split('.') {
+    if presses.size == most_presses { return none }
+    presses.push(try tick.bytes.parse_digits(10))
+  }
+
+  presses
+}
+
+// Plays the hole for an hour at most. If the strokes that come of it aren't the presses that were
+// given, then those were out of order, or some came after the ball had dropped.
+fn play_through(hole: Hole, presses: [Int]) -> Play? {
+  var play = Play(hole)
+  for tick in 0..most_ticks {
+    for _ in 0..presses.count(press => press == tick) { play.press() }
+    play.advance()
+    if play.is_holed() { break }
+  }
+
+  if play.is_holed() and replay.of_play(play).presses == presses { play } else { none }
+}
