@@ -4,6 +4,7 @@ import locale
 import router
 import widgets/toasts
 import ./rules/course { Seed }
+import ./rules/rival { Rival }
 import ./rules/round { Round }
 import ./saving
 
@@ -71,3 +72,5 @@ pub fn go_to(seed: Seed) { router.push("?course={seed}") }
 pub fn link() -> Text {
   "{window.location.origin}{window.location.pathname}?course={@seed}"
 }
+
+pub fn challenge_link(to_beat: Rival) -> Text { "{link()}&beat={to_beat.text()}" }

@@ -3,6 +3,7 @@ import widgets/toasts
 import ./address
 import ./game
 import ./rules/course { Seed }
+import ./rules/rival { Rival }
 
 pub view Courses() {
   var wanted: Seed? = none
@@ -43,7 +44,19 @@ pub view Courses() {
   </footer>
 }
 
-pub view CopyLink() { <button on.click={copy_link()}>"Copy link"</button> }
+pub view CopyLink() {
+  <button on.click={copy_link(address.link(), "The link to this course is copied.")}>
+    "Copy link"
+  </button>
+}
+
+pub view ChallengeFriend(to_beat: Rival) {
+  <button
+    on.click={copy_link(address.challenge_link(to_beat), "The link to your challenge is copied.")}
+  >
+    "Challenge a friend"
+  </button>
+}
 
 // The number is kept short, so that it's easy to tell someone.
 pub view NewCourse() {
@@ -55,12 +68,12 @@ fn visit(seed: Seed) {
   game.close_sheet()
 }
 
-action copy_link() {
+action copy_link(link: Text, notice: Text) {
   skip if running
 
-  if await Clipboard.write(address.link()) {
-    toasts.show("The link to this course is copied.", kind: :success)
+  if await Clipboard.write(link) {
+    toasts.show(notice, kind: :success)
   } else {
-    toasts.show("This browser wouldn't copy the link, which is {address.link()}", kind: :error)
+    toasts.show("This browser wouldn't copy the link, which is {link}", kind: :error)
   }
 }

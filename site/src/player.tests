@@ -60,3 +60,29 @@ pub fn open_saved(plays: [Play]) -> BrowserTab {
   tab.reload()
   tab
 }
+
+// The holes of course 1, played by the presses in a link's text. Each runs until its ball drops.
+pub fn played_as(text: Str) -> List<Play> {
+  var plays = List<Play>()
+  for hole in text.split('_') {
+    var play = Play(course.lay_out(1, plays.size + 1))
+    for press in hole.split('.') {
+      play.wait((press.to_int() else panic("{press} isn't a tick")) - play.ticks)
+      play.press()
+    }
+
+    play.wait(1800)
+    expect play.is_holed()
+    plays.push(play)
+  }
+
+  plays
+}
+
+// Presses a button, and gives what it copied, less the site's address.
+pub fn copied_by(tab: BrowserTab, button: Str) -> Text {
+  tab.click(button)
+  link = tab.copied() else panic("nothing was copied")
+  expect link.starts_with("http")
+  "/{link.cut_last('/').1 else panic("it has no path")}"
+}

@@ -1,12 +1,13 @@
 // The card for a whole round, with a small chart of each hole.
 import browser
 import widgets/toasts
-import ./courses { CopyLink, NewCourse }
+import ./courses { ChallengeFriend, CopyLink, NewCourse }
 import ./draw/poster
 import ./draw/shapes
 import ./game
 import ./hole_card { Chart }
 import ./rules/course { HoleNumber, hole_count }
+import ./rules/rival
 import ./wording
 
 pub view RoundCard() {
@@ -14,12 +15,14 @@ pub view RoundCard() {
     <p>{wording.round_facts(game.round)}</p>
     <h2>{wording.round_title(game.round)}</h2>
   </hgroup>
+  if wording.why_no_challenge(game.round) is some(reason) { <p class="reason">{reason}</p> }
   <div class="holes">
     for number in 1..=hole_count { <Tile number={number}/> }
   </div>
   <footer>
     <button on.click={await save_picture()}>"Save as a picture"</button>
     <CopyLink/>
+    if rival.of_round(game.round) is some(finished) { <ChallengeFriend to_beat={finished}/> }
     if game.round.is_over() {
       <NewCourse/>
     } else {

@@ -1,7 +1,8 @@
 import test_tabs { becomes_true, css, role, wait }
-import ./player { open_course, open_saved, played_by_caddie, reading, tap }
+import ./player { copied_by, open_course, open_saved, played_as, played_by_caddie, reading, tap }
 import ./rules/caddie
 import ./rules/play { Play }
+import ./rules/samples { a_with, a_with_late_presses }
 
 with test_tabs
 
@@ -66,4 +67,32 @@ test "the last hole leads to the round's card, which adds up and can be saved" {
 
   tab.click("New course")
   expect reading(tab, "Hole") == "1/6" and not tab.is_visible(role(:dialog))
+}
+
+test "a finished round's card copies a challenge, and Copy link still gives the course alone" {
+  set_time_limit(120s)
+  tab = open_saved(played_by_caddie(6))
+  tab.click("Scorecard")
+  expect copied_by(tab, "Challenge a friend")
+    == "/?course=1&beat=62.347.820_68.349.903.1199.1713_"
+      + "141.437.1033.1401_60.371.881.1205.1734.2012_177.470.1001.1289.1848.2187.2762_"
+      + "147.443.811.1180.1654.1953.2477.2783.3300"
+  expect copied_by(tab, "Copy link") == "/?course=1" and tab.count(css(".reason")) == 0
+}
+
+test "a round that doesn't qualify offers no challenge, and says why once it's finished" {
+  set_time_limit(3m)
+  (text, strokes, reasons) = each(
+    (a_with_late_presses(97), 131, "Hole 1 has too many strokes for a challenge. The most is 99."),
+    (
+      a_with("214787.215072.215795"),
+      34,
+      "Hole 1 took too long for a challenge. The most is an hour.",
+    ),
+    (a_with_late_presses(97).cut_last('_').0, 122, ""),
+  )
+  tab = open_saved(played_as(text))
+  tab.click("Scorecard")
+  expect tab.texts(css("hgroup p")) == ["Course 1 · {strokes} strokes"]
+  expect tab.texts(css(".reason")).join("") == reasons and not tab.is_visible("Challenge a friend")
 }

@@ -1,10 +1,11 @@
 // Puts flights and scores into words.
 import ./rules/arc { Arc }
-import ./rules/course { HoleNumber }
+import ./rules/course { HoleNumber, hole_count }
 import ./rules/event { Event }
 import ./rules/forecast { Forecast }
 import ./rules/hole { Hole }
 import ./rules/play { Play }
+import ./rules/rival
 import ./rules/round { Round }
 
 // A few words on how a flight will end.
@@ -84,4 +85,19 @@ pub fn round_title(round: Round) -> Text {
   finished = if round.play.is_holed() { round.number() } else { round.number() - 1 }
   if finished == 0 { return "Your card" }
   "{against_par(round.over_par())} after {finished.with_noun("hole", "holes")}"
+}
+
+// It's none unless the round is finished, and doesn't qualify as a rival.
+pub fn why_no_challenge(round: Round) -> Text? {
+  if not round.is_over() { return none }
+  for number in 1..=hole_count {
+    match rival.flaw_of(try round.play_of(number)) {
+      some(:too_many_strokes) =>
+        return "Hole {number} has too many strokes for a challenge. The most is {rival.most_presses}."
+      some(:too_long) => return "Hole {number} took too long for a challenge. The most is an hour."
+      none => {}
+    }
+  }
+
+  none
 }
