@@ -102,6 +102,7 @@ dialog.paper {
 
 dialog.paper:has(.holes) { width: min(64rem, 100vw - 1rem) }
 dialog.paper:has(.waiting) { width: min(28rem, 100vw - 1rem) }
+dialog.paper:has(.challenge) { width: min(32rem, 100vw - 1rem) }
 dialog.paper::backdrop { background: #04061299 }
 
 /* The buttons stay in view while a long card scrolls. */

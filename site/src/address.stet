@@ -1,4 +1,5 @@
-// The page's address names the course, so a link gives a friend the same six holes.
+// The page's address names the course, so a link gives a friend the same six holes. It may also
+// carry a round to beat.
 import browser
 import locale
 import router
@@ -26,6 +27,16 @@ task report_bad_course {
 
   opened = if @seed == seed_for_today() { "today's course" } else { "the round that you were on" }
   await warn("The address has a bad course number, so this is {opened}.")
+}
+
+pub live challenge = named_challenge()
+
+fn named_challenge() -> Rival? { rival.of_text(try named_seed(), try router.query("beat")) }
+
+task report_damaged_challenge {
+  run while router.query("beat") is not none and @challenge is none
+
+  await warn("This challenge's link is damaged, so the course opens without it.")
 }
 
 // A link may be opened in a tab that's behind another, so this waits until it can be seen.

@@ -35,13 +35,22 @@ pub view Courses() {
     <button disabled={@wanted is none}>"Play it"</button>
   </form>
   <footer>
-    <button disabled={game.round.strokes() == 0} on.click={game.ask_to_restart_round()}>
-      "Start this one over"
-    </button>
+    <StartOver/>
     <CopyLink/>
-    <button disabled={address.seed == @today} on.click={visit(@today)}>"Play today's"</button>
+    <button
+      disabled={address.seed == @today and address.challenge is none}
+      on.click={visit(@today)}
+    >
+      "Play today's"
+    </button>
     <NewCourse/>
   </footer>
+}
+
+pub view StartOver() {
+  <button disabled={game.round.strokes() == 0} on.click={game.ask_to_restart_round()}>
+    "Start this one over"
+  </button>
 }
 
 pub view CopyLink() {

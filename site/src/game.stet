@@ -20,7 +20,7 @@ pub table Pace | rate: F64 {
   fast         | 3.0
 }
 
-pub type Sheet = hole_card(HoleNumber) | round_card | courses | help | waiting
+pub type Sheet = hole_card(HoleNumber) | round_card | courses | help | waiting | challenge
 
 pub var round = address.first_round()
 pub var pace = Pace.normal
@@ -107,6 +107,17 @@ task load_round {
   // It wasn't the player who closed the sheet, so the pointer isn't held back.
   @sheet = none
   return_to_play()
+}
+
+// Loading another course's round closes any sheet, so this runs again once that's done.
+task show_challenge {
+  restart on address.challenge, @round.seed
+
+  if address.challenge is not none {
+    @sheet = :challenge
+  } else if @sheet == :challenge {
+    @sheet = none
+  }
 }
 
 fn return_to_play() {

@@ -86,3 +86,12 @@ pub fn copied_by(tab: BrowserTab, button: Str) -> Text {
   expect link.starts_with("http")
   "/{link.cut_last('/').1 else panic("it has no path")}"
 }
+
+// Opens a challenge on course 1, as someone who has already played these holes.
+pub fn open_challenge(beat: Str, plays: [Play] = []) -> BrowserTab {
+  tab = open_blank_tab()
+  tab.set_frame_rate(10)
+  if not plays.is_empty() { tab.store(:local, "rounds", saved_text(plays)) }
+  tab.visit("/?course=1&beat={beat}")
+  tab
+}

@@ -92,8 +92,7 @@ pub fn why_no_challenge(round: Round) -> Text? {
   if not round.is_over() { return none }
   for number in 1..=hole_count {
     match rival.flaw_of(try round.play_of(number)) {
-      some(:too_many_strokes) =>
-        return "Hole {number} has too many strokes for a challenge. The most is {rival.most_presses}."
+      some(:too_many_strokes) => return "Hole {number} has too many strokes for a challenge. The most is {rival.most_presses}."
       some(:too_long) => return "Hole {number} took too long for a challenge. The most is an hour."
       none => {}
     }

@@ -98,5 +98,6 @@ fn has_room_for_name(pen: Pen, camera: Camera, rock: Rock, size: F64) -> Bool {
     x: shapes.label_width(pen, rock.name, size) / 2.0,
     y: rock.radius * camera.scale + 1.4 * size,
   }
+
   corner.length() + name_margin <= rock.tee_radius() * camera.scale
 }
