@@ -127,6 +127,7 @@ dialog.paper::backdrop { background: #04061299 }
 @media (max-width: 48rem) {
   .game > header { gap: 0.25rem 0 }
   .score { order: 1; justify-content: space-evenly; width: 100% }
+  .standing { order: 2; justify-content: center; width: 100% }
   .tip { min-height: 2lh; font-size: 1rem }
 }
 

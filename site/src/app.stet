@@ -9,12 +9,14 @@ import ./controls { Controls, IconButton }
 import ./game
 import ./hints
 import ./instruments { Instruments }
+import ./rivalry
 import ./rules/course
 import ./rules/round { Round }
 import ./saving
 import ./sheets { Sheets }
 import ./sound
 import ./stage { Stage }
+import ./standing { Standing }
 import ./wording
 
 // A round is never erased unless the player has just agreed to that.
@@ -33,6 +35,7 @@ view Page() {
     <header>
       <h1>"Golf " <em>"among the"</em> " Asteroids"</h1>
       <Score/>
+      if rivalry.opponent is some(opponent) { <Standing opponent={opponent}/> }
       <Menu/>
     </header>
     <Stage/>

@@ -22,6 +22,9 @@ pub fn reading(tab: BrowserTab, heading: Str) -> Text {
   panic("nothing is headed {heading}")
 }
 
+// The rival's name, its strokes on this hole and the player's lead, or nothing if there's no rival.
+pub fn standing(tab: BrowserTab) -> Text { tab.texts(css(".standing > div")).join(", ") }
+
 pub fn tap(tab: BrowserTab) { tab.click(css(".stage")) }
 
 pub fn is_time_to_tap(tab: BrowserTab) -> Bool { tab.count(css(".stroke.now")) == 1 }

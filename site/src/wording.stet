@@ -48,6 +48,10 @@ pub fn against_par(over: Int) -> Text {
   if over == 0 { "Even par" } else if over > 0 { "{over} over par" } else { "{-over} under par" }
 }
 
+pub fn lead(strokes: Int) -> Text {
+  if strokes == 0 { "Level" } else if strokes > 0 { "{strokes} ahead" } else { "{-strokes} behind" }
+}
+
 // What a stroke did, for its line on the card.
 pub fn story(hole: Hole, arc: Arc) -> Text {
   from = hole.rocks[arc.start.rock].name

@@ -9,6 +9,7 @@ expect outcome_of(Ball { position: at(140.0, 0.0), velocity: at(60.0, 0.0) }) ==
 expect outcome_of(Ball { position: at(0.0, 140.0), velocity: at(0.0, 90.0) }) == "Out of bounds"
 
 expect [-2, 0, 3].map(over_par) == ["−2", "E", "+3"]
+expect [-2, 0, 1].map(lead) == ["2 behind", "Level", "1 ahead"]
 
 expect [1, 5, 6, 7, 8, 9, 10, 13].map(strokes => score_name(strokes, 9)) == [
   "Hole in one!", "4 under par", "Albatross!", "Eagle!", "Birdie!", "Par", "Bogey", "4 over par",

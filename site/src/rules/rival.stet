@@ -30,6 +30,26 @@ pub type Rival { pub readonly seed: Seed, pub readonly plays: List<Play> }
 pub fn Rival.play_of(self, number: HoleNumber) -> read Play { @plays[number - 1] }
 pub fn Rival.strokes(self) -> Int { @plays.sum(play => play.strokes()) }
 
+// A rival, and what the page calls it.
+pub data Opponent { name: Text, rival: Rival }
+
+// How many fewer strokes than the rival the player has taken, over the holes that they've finished.
+pub fn lead(round: Round, rival: Rival) -> Int {
+  claim if round.is_over() { result == rival.strokes() - round.strokes() }
+  claim result
+    == rival.plays[..round.earlier.size].sum(play => play.strokes())
+      - round.earlier.sum(play => play.strokes())
+      + (if round.play.is_holed() {
+        rival.plays[round.earlier.size].strokes() - round.play.strokes()
+      } else {
+        0
+      })
+
+  finished = if round.play.is_holed() { round.number() } else { round.number() - 1 }
+  own = round.strokes() - (if round.play.is_holed() { 0 } else { round.play.strokes() })
+  rival.plays[..finished].sum(play => play.strokes()) - own
+}
+
 // It's none unless the round is finished, and qualifies.
 pub fn of_round(round: Round) -> Rival? {
   claim (result is not none)

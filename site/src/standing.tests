@@ -1,0 +1,34 @@
+import test_tabs { becomes_true }
+import ./looking { played }
+import ./player { open_challenge, played_as, reading, standing }
+import ./rules/samples { round_a }
+
+with test_tabs
+
+test "the friend is the rival for as long as the challenge is in the address" {
+  set_time_limit(120s)
+  tab = open_challenge(round_a)
+  tab.click("Play on")
+  expect standing(tab) == "Friend 3, You're Level"
+  tab.click("Course 1")
+  tab.type("Course number", "1")
+  tab.click("Play it")
+  expect standing(tab) == ""
+  tab.back()
+  expect standing(tab) == "Friend 3, You're Level"
+}
+
+test "the lead counts a hole from when its ball drops until it's restarted" {
+  set_time_limit(3m)
+  second = played(2, [68, 349, 903, 1199, 1713], 1966)
+  tab = open_challenge(round_a, plays: played_as("54.388") + [second])
+  for key in ["enter", "space", "space", "space"] { tab.press(key) }
+  expect reading(tab, "Strokes") == "8" and standing(tab) == "Friend 5, You're 1 ahead"
+  expect becomes_true(1s, () => standing(tab) == "Friend 5, You're 2 behind")
+  tab.reload()
+  tab.click("Play on")
+  expect standing(tab) == "Friend 5, You're 2 behind"
+  tab.press("r")
+  tab.click("Restart it")
+  expect standing(tab) == "Friend 5, You're 1 ahead"
+}
