@@ -44,6 +44,13 @@ h1 em {
   font-weight: 400;
 }
 
+.scores {
+  display: flex;
+  flex-wrap: wrap;
+  justify-content: center;
+  gap: 0.25rem 2rem;
+}
+
 .score {
   display: flex;
   gap: 2rem;
@@ -124,10 +131,15 @@ dialog.paper::backdrop { background: #04061299 }
 .paper :is(td, th) { height: auto; padding: 0.25rem 0.5rem }
 .paper hgroup h2 { margin: 0; font: 700 clamp(1.7rem, 5vw, 2.4rem) / 1.15 var(--font-heading) }
 
+/* A rival's score needs more room, so the scores get their own row sooner. */
+@media (max-width: 68rem) {
+  .scores:has(.standing) { order: 1; width: 100% }
+}
+
 @media (max-width: 48rem) {
   .game > header { gap: 0.25rem 0 }
-  .score { order: 1; justify-content: space-evenly; width: 100% }
-  .standing { order: 2; justify-content: center; width: 100% }
+  .scores { order: 1; width: 100% }
+  .score { justify-content: space-evenly; width: 100% }
   .tip { min-height: 2lh; font-size: 1rem }
 }
 
@@ -140,7 +152,9 @@ dialog.paper::backdrop { background: #04061299 }
 /* This is for a phone on its side. */
 @media (max-height: 30rem) {
   .game > header, .game > footer { gap: 0.15rem 0.5rem; padding-block: 0.25rem }
-  .score { order: 0; gap: 1rem; width: auto }
+  .game > header:has(.standing) :is(h1, .course span) { display: none }
+  .game > header .scores { order: 0; column-gap: 1rem; width: auto }
+  .score { gap: 1rem; width: auto }
   .score dd { font-size: 1.1rem }
   .tip { min-height: 1lh; font-size: 0.95rem }
 }

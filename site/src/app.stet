@@ -34,8 +34,10 @@ view Page() {
   <main class="game dark" on.keydown={commands.hear(event)}>
     <header>
       <h1>"Golf " <em>"among the"</em> " Asteroids"</h1>
-      <Score/>
-      if rivalry.opponent is some(opponent) { <Standing opponent={opponent}/> }
+      <div class="scores">
+        <Score/>
+        if rivalry.opponent is some(opponent) { <Standing opponent={opponent}/> }
+      </div>
       <Menu/>
     </header>
     <Stage/>

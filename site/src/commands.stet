@@ -2,9 +2,10 @@
 import widgets/shortcuts { Command }
 import ./game
 import ./hints
+import ./rivalry
 import ./sound
 
-pub type Order = stroke | pause | slow | fast | caddie | restart | mute | help
+pub type Order = stroke | pause | slow | fast | caddie | ghost | restart | mute | help
 
 // If this were a constant, the claims in app.stet would need a proof that its keys are well formed.
 pub live all: List<Command<Order>> = [
@@ -13,6 +14,7 @@ pub live all: List<Command<Order>> = [
   Command { id: :slow, label: "Slow motion", keys: "s" },
   Command { id: :fast, label: "Fast forward", keys: "f" },
   Command { id: :caddie, label: "Call or send away the caddie", keys: "c" },
+  Command { id: :ghost, label: "Hide or show the ghost", keys: "g" },
   Command { id: :restart, label: "Restart the hole", keys: "r" },
   Command { id: :mute, label: "Turn sound on or off", keys: "m" },
   Command { id: :help, label: "Show this help", keys: "?" },
@@ -31,6 +33,7 @@ pub fn hear(event: KeyEvent) {
     :slow => game.toggle_pace(:slow)
     :fast => game.toggle_pace(:fast)
     :caddie => hints.toggle()
+    :ghost => rivalry.toggle_ghost()
     :restart => game.ask_to_restart_hole()
     :mute => sound.toggle()
     :help => game.open_sheet(:help)

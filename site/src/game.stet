@@ -3,7 +3,7 @@ import widgets/dialog
 import ./address
 import ./draw/effects { Effects }
 import ./input
-import ./rules/ball { step, ticks_per_second }
+import ./rules/ball { Ball, step, ticks_per_second }
 import ./rules/course { HoleNumber }
 import ./rules/round { Round }
 import ./rules/vector { Vector }
@@ -180,9 +180,12 @@ fn tick() {
   if events.has(:holed) { saving.save(@round) }
 }
 
-// Where to draw the ball. That's part of the way to its next tick, so that it moves smoothly.
-pub fn ball_position() -> Vector {
-  (now, next) = (@play.ball, step(@hole, @play.ball))
-  if next.motion == :rising(0) { return now.position }
+pub fn ball_position() -> Vector { position_of(@play.ball) }
+
+// Where to draw a ball. That's part of the way to its next tick, so that it moves smoothly, unless
+// the hole's clock has stopped.
+pub fn position_of(now: Ball) -> Vector {
+  next = step(@hole, now)
+  if next.motion == :rising(0) or @play.is_holed() { return now.position }
   now.position + (next.position - now.position) * @spare_time
 }

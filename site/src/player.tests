@@ -23,7 +23,7 @@ pub fn reading(tab: BrowserTab, heading: Str) -> Text {
 }
 
 // The rival's name, its strokes on this hole and the player's lead, or nothing if there's no rival.
-pub fn standing(tab: BrowserTab) -> Text { tab.texts(css(".standing > div")).join(", ") }
+pub fn standing(tab: BrowserTab) -> Text { tab.texts(css(".standing dl > div")).join(", ") }
 
 pub fn tap(tab: BrowserTab) { tab.click(css(".stage")) }
 

@@ -1,11 +1,14 @@
 // The hole is played on two canvases. The scenery is behind, and is only painted when it changes.
 import browser
 import ./draw/camera { Camera }
+import ./draw/chart
 import ./draw/flight
+import ./draw/phantom
 import ./draw/scenery
 import ./draw/shapes { Pen }
 import ./game
 import ./hints
+import ./rivalry
 import ./rules/vector { Vector }
 import ./screen
 
@@ -14,6 +17,7 @@ var scenery_canvas: HTMLCanvasElement? = none
 var action_canvas: HTMLCanvasElement? = none
 
 live camera = Camera(game.hole, @size)
+live mark_places = rivalry.play.map(play => chart.place_numbers(@camera, play)) else []
 
 fn watch_size(element: HTMLElement) {
   ResizeObserver(_ => @size = screen.size_of(element)).observe(element)
@@ -35,13 +39,32 @@ task paint {
 fn draw_action(pen: Pen) {
   pen.clear_rect(0, 0, @size.x, @size.y)
   game.effects.draw(pen, @camera, Window.matches_media("(prefers-reduced-motion: reduce)"))
-  if game.play.is_holed() { return }
+  if game.play.is_holed() {
+    draw_rival(pen)
+    return
+  }
+
   ball = game.ball_position()
   flight.draw_pull(pen, @camera, game.hole, ball)
-  if hints.advice is some(advice) { flight.draw_advice(pen, @camera, game.hole, advice) }
+  if hints.advice is some(advice) {
+    // A rival's strokes are often just where the caddie's are.
+    room_for_marks = if rivalry.play is none { 0.0 } else { 14.0 }
+    flight.draw_advice(pen, @camera, game.hole, advice, room_for_marks)
+  }
+
+  draw_rival(pen)
   flight.draw_aim(pen, @camera, game.preview_of_press)
   flight.draw_preview(pen, @camera, game.preview, game.play.ticks)
   flight.draw_ball(pen, @camera, ball)
+}
+
+// This goes under the player's own ball and paths.
+fn draw_rival(pen: Pen) {
+  if not rivalry.is_ghost_shown { return }
+  play = rivalry.play else return
+  taken = play.arcs.count(arc => arc.tick <= game.play.ticks)
+  phantom.draw_marks(pen, @camera, play.arcs[..taken], @mark_places)
+  if rivalry.ghost_ball() is some(ball) { phantom.draw_ghost(pen, @camera, game.position_of(ball)) }
 }
 
 pub view Stage() {

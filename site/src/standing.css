@@ -1,12 +1,13 @@
+.standing,
 dl {
   display: flex;
   align-items: center;
-  gap: 1rem;
+  gap: 0.75rem;
   margin: 0;
   white-space: nowrap;
 }
 
-div {
+dl > div {
   display: flex;
   align-items: baseline;
   gap: 0.4rem;

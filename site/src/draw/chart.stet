@@ -67,7 +67,7 @@ fn draw_numbers(pen: Pen, camera: Camera, play: Play) {
 
 fn number_radius(camera: Camera) -> F64 { (14.0 * camera.scale).clamp(6.0, 10.0) }
 
-fn place_numbers(camera: Camera, play: Play) -> List<Vector> {
+pub fn place_numbers(camera: Camera, play: Play) -> List<Vector> {
   var places = List<Vector>()
   for arc in play.arcs {
     spot = camera.place(arc.start.position)
