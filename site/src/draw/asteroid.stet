@@ -80,8 +80,13 @@ pub fn draw_names(pen: Pen, camera: Camera, hole: Hole, color: Str) {
     outside = rock.tee_radius() * camera.scale + name_margin + 0.6 * size
     offset = Vector { y: if is_inside { inside } else { outside } }
 
-    // Each name goes under its rock, or over it if the flag is in the way.
-    is_over = index == hole.green_index() and camera.place(hole.cup()).y > center.y
+    // Each name goes under its rock, or over it if the flag is in the way. In a hole that runs
+    // upward, so are the caddie's words and a rival's marks, if it's outside the orbit.
+    is_over = if index == hole.green_index() {
+      camera.place(hole.cup()).y > center.y
+    } else {
+      camera.is_turned and not is_inside
+    }
     shapes.label(
       pen,
       rock.name,

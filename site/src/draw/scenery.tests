@@ -71,7 +71,8 @@ test "every rock has its name, and no tee orbit runs through it or grazes it" {
   (hole, pixel) = (play.hole, 1.0 / scenery.camera.scale)
   for index, rock in hole.rocks {
     down = if scenery.camera.is_turned { Vector { x: -1.0 } } else { Vector { y: 1.0 } }
-    is_over = index == hole.green_index() and (hole.cup() - rock.center).dot(down) > 0.0
+    is_flag_under = (hole.cup() - rock.center).dot(down) > 0.0
+    is_over = if index == hole.green_index() { is_flag_under } else { screen == :phone }
     toward_name = down.angle() + (if is_over { tau / 2.0 } else { 0.0 })
     for step in -20..=20 {
       radius = rock.tee_radius() + [-3.0, 0.0, 3.0][step.floor_mod(3)] * pixel
