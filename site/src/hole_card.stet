@@ -4,8 +4,10 @@ import fields
 import extra/data_table
 import ./draw/chart
 import ./draw/shapes
+import ./rules/arc { Arc }
 import ./rules/course { HoleNumber }
 import ./rules/play { Play }
+import ./rules/rival { Opponent }
 import ./rules/vector { Vector }
 import ./screen
 import ./wording
@@ -13,40 +15,48 @@ import ./wording
 data Stroke { number: Int, story: Text, speed: Text }
 Stroke is fields.Fields
 
-pub view HoleCard(number: HoleNumber, play: Play) {
+pub view HoleCard(number: HoleNumber, play: Play, opponent: Opponent?) {
   live par = course.par(number)
   live title = if play.is_holed() { wording.score_name(play.strokes(), @par) } else { "In play" }
+  live rival_arcs = opponent.map(it => it.rival.play_of(number).arcs) else []
 
   <hgroup>
-    <p>{wording.hole_facts(number, play)}</p>
+    <p>{wording.hole_facts(number, play) + wording.rival_on_hole(number, opponent)}</p>
     <h2>{@title}</h2>
   </hgroup>
-  <Chart play={play}/>
+  <Chart play={play} rival_arcs={@rival_arcs}/>
   <Strokes play={play}/>
 }
 
-pub view Chart(play: Play) {
+pub view Chart(play: Play, rival_arcs: [Arc] = []) {
   var canvas: HTMLCanvasElement? = none
   var size = Vector {}
+  live under = if rival_arcs.is_empty() { "" } else { ", over the rival's {rival_arcs.size}" }
 
   fn watch_size(element: HTMLCanvasElement) {
     @canvas = element
     ResizeObserver(_ => @size = screen.size_of(element)).observe(element)
   }
 
-  // It needn't follow `play`, since the game stands still while a card is open.
+  // It needn't follow `play`, since the game stands still while a card is open. The rival
+  // can change, by Back or from another tab.
   task paint {
     run while @size.x > 0.0
-    restart on @size, screen.sharpness
+    restart on @size, screen.sharpness, rival_arcs
 
     if @canvas is some(canvas) {
-      chart.draw(shapes.prepare(canvas, @size, max(screen.sharpness, 2.0)), @size, play)
+      chart.draw(
+        shapes.prepare(canvas, @size, max(screen.sharpness, 2.0)),
+        @size,
+        play,
+        rival_arcs: rival_arcs,
+      )
     }
   }
 
   <canvas
     role="img"
-    aria-label="A chart of {play.strokes().with_noun("arc", "arcs")}"
+    aria-label="A chart of {play.strokes().with_noun("arc", "arcs")}{@under}"
     on.mount={watch_size(element)}
   ></canvas>
 }

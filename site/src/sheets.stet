@@ -7,6 +7,7 @@ import ./courses { Courses }
 import ./game
 import ./help { Help }
 import ./hole_card { HoleCard }
+import ./rivalry
 import ./round_card { RoundCard }
 import ./rules/course { HoleNumber }
 import ./waiting { Waiting }
@@ -31,7 +32,7 @@ view HoleSheet(number: HoleNumber) {
   is_just_finished = number == game.round.number() and play.is_holed()
 
   <Paper label="Card for the hole">
-    <HoleCard number={number} play={play}/>
+    <HoleCard number={number} play={play} opponent={rivalry.opponent}/>
     <footer>
       if is_just_finished {
         <button on.click={game.ask_to_restart_hole()}>"Restart the hole"</button>

@@ -1,4 +1,4 @@
-import test_tabs { becomes_true }
+import test_tabs { becomes_true, role }
 import ./looking { played }
 import ./player { open_challenge, played_as, reading, standing }
 import ./rules/samples { round_a }
@@ -28,7 +28,9 @@ test "the lead counts a hole from when its ball drops until it's restarted" {
   tab.reload()
   tab.click("Play on")
   expect standing(tab) == "Friend 5, You're 2 behind"
-  tab.press("r")
+  tab.click("See the card")
+  expect tab.is_visible(role(:img, "A chart of 8 arcs, over the rival's 5"))
+  for key in ["escape", "r"] { tab.press(key) }
   tab.click("Restart it")
   expect standing(tab) == "Friend 5, You're 1 ahead"
 }

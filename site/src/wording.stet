@@ -5,7 +5,7 @@ import ./rules/event { Event }
 import ./rules/forecast { Forecast }
 import ./rules/hole { Hole }
 import ./rules/play { Play }
-import ./rules/rival
+import ./rules/rival { Opponent }
 import ./rules/round { Round }
 
 // A few words on how a flight will end.
@@ -78,6 +78,11 @@ fn phrase(hole: Hole, event: Event) -> Text {
 
 pub fn hole_facts(number: HoleNumber, play: Play) -> Text {
   "Hole {number} · Par {course.par(number)} · {play.strokes().with_noun("stroke", "strokes")}"
+}
+
+// What follows a hole's facts, if there's a rival.
+pub fn rival_on_hole(number: HoleNumber, opponent: Opponent?) -> Text {
+  opponent.map(it => " · {it.name} {it.rival.play_of(number).strokes()}") else ""
 }
 
 pub fn round_facts(round: Round) -> Text {

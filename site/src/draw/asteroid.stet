@@ -87,6 +87,7 @@ pub fn draw_names(pen: Pen, camera: Camera, hole: Hole, color: Str) {
     } else {
       camera.is_turned and not is_inside
     }
+
     shapes.label(
       pen,
       rock.name,

@@ -1,5 +1,6 @@
 // Draws a hole in ink for a card, with the arc of every stroke.
 import math { pi }
+import ../rules/arc { Arc }
 import ../rules/boundary
 import ../rules/hole { Hole }
 import ../rules/play { Play }
@@ -11,14 +12,24 @@ import ./shapes { Pen }
 pub const paper = "#f7f1e1"
 pub const ink = "#26352f"
 
+const rival_ink = "#cbc3df"
+
 const inks: List<Literal> = ["#c7372f", "#1d62b8", "#b25e00", "#7a3fb0", "#0b7a75", "#b8327f"]
 
 // Strokes are numbered from 1, and take the inks in turn.
 pub fn ink_of(stroke: Int) -> Literal { inks[(stroke - 1) % inks.size] }
 
-pub fn draw(pen: Pen, size: Vector, play: Play) {
+pub fn draw(pen: Pen, size: Vector, play: Play, rival_arcs: [Arc] = []) {
   camera = Camera(play.hole, size)
   draw_ground(pen, camera, play.hole)
+
+  // These are wider than the player's, so they still show where both balls went the same way.
+  for arc in rival_arcs {
+    for piece in arc.pieces {
+      shapes.line(pen, camera.place_all(piece), rival_ink, width: 3.5 + 2.5 * camera.scale)
+    }
+  }
+
   for index, arc in play.arcs {
     for piece in arc.pieces {
       shapes.line(pen, camera.place_all(piece), ink_of(index + 1), width: 1.0 + 1.5 * camera.scale)

@@ -1,7 +1,7 @@
-import test_tabs { BrowserTab, css, wait }
-import ../looking { Canvas, Mark, hex, ink_in, marks, open_paused, played }
-import ../player { played_by_caddie }
-import ../rules/samples { at, two_rocks }
+import test_tabs { BrowserTab, css, role, wait }
+import ../looking { Canvas, Mark, hex, ink_in, is_clear, marks, open_paused, played }
+import ../player { open_challenge, played_by_caddie }
+import ../rules/samples { at, round_a, two_rocks }
 
 with test_tabs
 
@@ -65,6 +65,33 @@ test "a chart keeps its shape when a phone is turned on its side" {
   tab.click(css(".tile", showing: "Hole 1"))
   tab.resize(800, 390, pixel_ratio: 3.0)
   expect expect_arcs(tab, "dialog canvas", play).size >= 8
+}
+
+test "a hole's card has the rival's arcs under the player's, for as long as there's a rival" {
+  set_time_limit(3m)
+  (own, friend) = (played(1, [130], 450), played_by_caddie(1)[0])
+  tab = open_challenge(round_a, plays: [own])
+  for label in ["Play on", "Course 1"] { tab.click(label) }
+  tab.type("Course number", "1")
+  tab.click("Play it")
+  tab.back()
+  tab.resize(1280, 800, pixel_ratio: 3.0)
+  for target in ["Play on", "Scorecard", css(".tile:enabled")] { tab.click(target) }
+  expect tab.texts(css("hgroup p")) == ["Hole 1 · Par 3 · 1 stroke · Friend 3"]
+  expect expect_arcs(tab, "dialog canvas", own).size >= 8
+
+  canvas = Canvas(tab, "dialog canvas", own)
+  (camera, number) = (canvas.camera, place_numbers(canvas.camera, own)[0])
+  faint = marks(camera, friend)
+    .filter(mark => is_clear(camera, mark.point, own.arcs[0].pieces[0], 4.0))
+    .filter(mark => camera.place(mark.point).distance_to(number) > 12.0)
+  expect Set.of(faint.map(mark => mark.stroke)).size == 3
+  for mark in faint { expect hex(canvas.color_at(mark.point)) == "#cbc3df" }
+
+  tab.forward()
+  wait(500ms)
+  expect tab.is_visible(role(:img, "A chart of 1 arc"))
+  for mark in faint { expect hex(canvas.color_at(mark.point)) != "#cbc3df" }
 }
 
 type Volley { wait: u8, presses: Int where 1 <= it <= 6 }
