@@ -38,3 +38,5 @@
 .under { border-color: currentColor; border-radius: 50%; color: #c7372f }
 .over { border-color: currentColor }
 .unfinished { opacity: 0.5 }
+
+.verdict { color: #5b43a6; white-space: nowrap }

@@ -6,14 +6,21 @@ import ./draw/poster
 import ./draw/shapes
 import ./game
 import ./hole_card { Chart }
+import ./rivalry
 import ./rules/course { HoleNumber, hole_count }
 import ./rules/rival
 import ./wording
 
 pub view RoundCard() {
   <hgroup>
-    <p>{wording.round_facts(game.round)}</p>
-    <h2>{wording.round_title(game.round)}</h2>
+    <p>{wording.round_facts(game.round) + wording.rival_on_round(rivalry.opponent)}</p>
+    <h2>
+      {wording.round_title(game.round)}
+      if wording.verdict(game.round, rivalry.opponent) is some(verdict) {
+        " · "
+        <span class="verdict">{verdict}</span>
+      }
+    </h2>
   </hgroup>
   if wording.why_no_challenge(game.round) is some(reason) { <p class="reason">{reason}</p> }
   <div class="holes">
@@ -40,7 +47,10 @@ view Tile(number: HoleNumber) {
     disabled={@play is none}
     on.click={game.open_sheet(:hole_card(number))}
   >
-    <span><strong>"Hole {number} "</strong> <small>"Par {@par}"</small></span>
+    <span>
+      <strong>"Hole {number} "</strong>
+      <small>"Par {@par}{wording.rival_on_hole(number, rivalry.opponent)}"</small>
+    </span>
     if @play is some(play) {
       <span
         class="strokes"
@@ -59,7 +69,7 @@ view Tile(number: HoleNumber) {
 
 fn save_picture() {
   canvas = document.create_element("canvas")
-  poster.draw(shapes.prepare(canvas, poster.size, 2.0), game.round)
+  poster.draw(shapes.prepare(canvas, poster.size, 2.0), game.round, rivalry.opponent)
   match await canvas.blob("image/png") {
     some(picture) =>
       Files.download(File([picture], "golf-course-{game.round.seed}.png", type: "image/png"))

@@ -1,8 +1,10 @@
 import test_tabs { becomes_true, css, role, wait }
-import ./player { copied_by, open_course, open_saved, played_as, played_by_caddie, reading, tap }
+import ./player {
+  copied_by, open_challenge, open_course, open_saved, played_as, played_by_caddie, reading, tap,
+}
 import ./rules/caddie
 import ./rules/play { Play }
-import ./rules/samples { a_with, a_with_late_presses }
+import ./rules/samples { a_with, a_with_late_presses, round_a }
 
 with test_tabs
 
@@ -95,4 +97,22 @@ test "a round that doesn't qualify offers no challenge, and says why once it's f
   tab.click("Scorecard")
   expect tab.texts(css("hgroup p")) == ["Course 1 · {strokes} strokes"]
   expect tab.texts(css(".reason")).join("") == reasons and not tab.is_visible("Challenge a friend")
+}
+
+test "with a rival, the card has both scores for every hole, and at the end says who won" {
+  set_time_limit(3m)
+  (text, first, title) = each(
+    (a_with("54.388"), "2", "3 under par · Won by 1"),
+    (a_with("54.388.631"), "3", "2 under par · Tied"),
+    (a_with_late_presses(2), "5", "Even par · Lost by 2"),
+    ("54.388", "2", "1 under par after 1 hole"),
+  )
+  tab = open_challenge(round_a, plays: played_as(text))
+  for label in ["Play on", "Scorecard"] { tab.click(label) }
+  expect tab.texts(css("hgroup h2")) == [title] and tab.has_text(css("hgroup p"), " · Friend 34")
+  expect tab.texts(css(".tile .strokes"))[0] == first
+  expect tab.texts(css(".tile small")) == [
+    "Par 3 · Friend 3", "Par 5 · Friend 5", "Par 5 · Friend 4", "Par 7 · Friend 6",
+    "Par 7 · Friend 7", "Par 9 · Friend 9",
+  ]
 }

@@ -89,6 +89,18 @@ pub fn round_facts(round: Round) -> Text {
   "Course {round.seed} · {round.strokes().with_noun("stroke", "strokes")}"
 }
 
+// What follows the round's facts, if there's a rival.
+pub fn rival_on_round(opponent: Opponent?) -> Text {
+  opponent.map(it => " · {it.name} {it.rival.strokes()}") else ""
+}
+
+// It's none until the round is finished, or if there's no rival.
+pub fn verdict(round: Round, opponent: Opponent?) -> Text? {
+  if not round.is_over() { return none }
+  margin = rival.lead(round, (try opponent).rival)
+  if margin == 0 { "Tied" } else if margin > 0 { "Won by {margin}" } else { "Lost by {-margin}" }
+}
+
 pub fn round_title(round: Round) -> Text {
   if round.is_over() { return against_par(round.over_par()) }
   finished = if round.play.is_holed() { round.number() } else { round.number() - 1 }

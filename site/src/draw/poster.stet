@@ -1,6 +1,7 @@
 // Draws a round's card as one picture, for the player to keep.
 import browser
 import ../rules/course { HoleNumber, hole_count }
+import ../rules/rival { Opponent }
 import ../rules/round { Round }
 import ../rules/vector { Vector }
 import ../wording
@@ -20,10 +21,10 @@ pub const size = Vector {
 
 data Label { text: Text, at: Vector, size: F64, color: Text = chart.ink }
 
-pub fn draw(pen: Pen, round: Round) {
+pub fn draw(pen: Pen, round: Round, opponent: Opponent?) {
   pen.fill_style = chart.paper
   pen.fill_rect(0, 0, size.x, size.y)
-  for label in labels(round) {
+  for label in labels(round, opponent) {
     shapes.label(pen, label.text, label.at, label.color, size: label.size)
   }
 
@@ -45,8 +46,10 @@ fn corner_of(number: HoleNumber) -> Vector {
 }
 
 // The heading, and then each hole's caption.
-fn labels(round: Round) -> List<Label> {
+fn labels(round: Round, opponent: Opponent?) -> List<Label> {
   x = size.x / 2.0
+  verdict = wording.verdict(round, opponent).map(words => " · {words}") else ""
+  scores = wording.round_facts(round) + wording.rival_on_round(opponent)
   var all: List<Label> = [
     Label {
       text: "Golf Among the Asteroids",
@@ -54,13 +57,13 @@ fn labels(round: Round) -> List<Label> {
       size: 20.0,
       color: "#17705a",
     },
-    Label { text: wording.round_title(round), at: Vector { x, y: 88.0 }, size: 40.0 },
-    Label { text: wording.round_facts(round), at: Vector { x, y: 128.0 }, size: 16.0 },
+    Label { text: wording.round_title(round) + verdict, at: Vector { x, y: 88.0 }, size: 40.0 },
+    Label { text: scores, at: Vector { x, y: 128.0 }, size: 16.0 },
   ]
   for number in 1..=hole_count {
     facts = round.play_of(number).map(play => wording.hole_facts(number, play))
     all.push(Label {
-      text: facts else "Hole {number} · Not played",
+      text: (facts else "Hole {number} · Not played") + wording.rival_on_hole(number, opponent),
       at: corner_of(number) + Vector { x: panel.x / 2.0, y: 26.0 },
       size: 15.0,
     })

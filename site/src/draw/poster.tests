@@ -1,14 +1,16 @@
-import test_tabs { TestColor, becomes_true }
+import test_tabs { BrowserTab, TestColor, becomes_true }
 import ../looking { hex, ink_in, marks, played }
-import ../player { open_saved, played_by_caddie }
+import ../player { open_challenge, open_saved, played_as, played_by_caddie }
 import ../rules/play { Play }
 import ../rules/replay
-import ../rules/samples { at }
+import ../rules/rival
+import ../rules/samples { a_with, at, round_a }
 import ./camera { Camera }
 import ./png { Picture }
 
-fn saved_picture(plays: [Play]) -> Picture {
-  tab = open_saved(plays)
+fn saved_picture(plays: [Play]) -> Picture { picture_from(open_saved(plays)) }
+
+fn picture_from(tab: BrowserTab) -> Picture {
   tab.click("Scorecard")
   tab.click("Save as a picture")
   expect becomes_true(10s, () => tab.downloads().size == 1)
@@ -58,17 +60,7 @@ fn places_of(picture: Picture, color: Str, middle: Vector) -> List<F64> {
 }
 
 // A test can't read letters, so it reads the words before they're drawn, and then measures them.
-test "a picture from mid-round has the score so far, and no chart of a later hole" with test_tabs {
-  set_time_limit(3m)
-  plays = played_by_caddie(3) + [played(4, [60], 60)]
-  words = labels(replay.resume(1, plays.map(replay.of_play)))
-  expect words.map(label => label.text) == [
-    "Golf Among the Asteroids", "1 under par after 3 holes", "Course 1 · 13 strokes",
-    "Hole 1 · Par 3 · 3 strokes", "Hole 2 · Par 5 · 5 strokes", "Hole 3 · Par 5 · 4 strokes",
-    "Hole 4 · Par 7 · 1 stroke", "Hole 5 · Not played", "Hole 6 · Not played",
-  ]
-
-  picture = saved_picture(plays)
+fn expect_words(picture: Picture, words: [Label]) {
   for label in words {
     places = places_of(picture, label.color, label.at)
     expect places.size > label.text.size
@@ -78,12 +70,45 @@ test "a picture from mid-round has the score so far, and no chart of a later hol
     // In any sans-serif font, the average letter is about half as wide as the type's size.
     expect 0.4 < (right - left) / label.size / F64(label.text.char_count()) < 0.7
   }
+}
 
+test "a picture from mid-round has the score so far, and no chart of a later hole" with test_tabs {
+  set_time_limit(3m)
+  plays = played_by_caddie(3) + [played(4, [60], 60)]
+  words = labels(replay.resume(1, plays.map(replay.of_play)), none)
+  expect words.map(label => label.text) == [
+    "Golf Among the Asteroids", "1 under par after 3 holes", "Course 1 · 13 strokes",
+    "Hole 1 · Par 3 · 3 strokes", "Hole 2 · Par 5 · 5 strokes", "Hole 3 · Par 5 · 4 strokes",
+    "Hole 4 · Par 7 · 1 stroke", "Hole 5 · Not played", "Hole 6 · Not played",
+  ]
+
+  picture = saved_picture(plays)
+  expect_words(picture, words)
   for index, corner in corners {
     expect words[3 + index].at == corner + at(280.0, -14.0)
     is_blank = places_of(picture, "#f7f1e1", corner + at(280.0, 150.0)).size == 1120
     expect is_blank == (index >= 4)
   }
+}
+
+test "with a rival, the picture has both scores for every hole, and who won" with test_tabs {
+  set_time_limit(3m)
+  plays = played_as(a_with("54.388"))
+  friend = rival.of_text(1, round_a).map(it => Opponent { name: "Friend", rival: it })
+  words = labels(replay.resume(1, plays.map(replay.of_play)), friend)
+  expect words[1..].map(label => label.text) == [
+    "3 under par · Won by 1", "Course 1 · 33 strokes · Friend 34",
+    "Hole 1 · Par 3 · 2 strokes · Friend 3", "Hole 2 · Par 5 · 5 strokes · Friend 5",
+    "Hole 3 · Par 5 · 4 strokes · Friend 4", "Hole 4 · Par 7 · 6 strokes · Friend 6",
+    "Hole 5 · Par 7 · 7 strokes · Friend 7", "Hole 6 · Par 9 · 9 strokes · Friend 9",
+  ]
+
+  tab = open_challenge(round_a, plays: plays)
+  tab.click("Play on")
+  expect_words(picture_from(tab), words)
+
+  unplayed = labels(Round(1), friend).map(label => label.text)
+  expect unplayed[1] == "Your card" and unplayed[8] == "Hole 6 · Not played · Friend 9"
 }
 
 test "six quick strokes all have their numbers on their own hole's chart" with test_tabs {
