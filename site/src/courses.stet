@@ -1,6 +1,7 @@
 // The sheet for choosing a course.
 import widgets/toasts
 import ./address
+import ./best
 import ./game
 import ./rules/course { Seed }
 import ./rules/rival { Rival }
@@ -25,6 +26,12 @@ pub view Courses() {
     <h2>"Course {address.seed}"</h2>
   </hgroup>
   <p>"Each number is a course of six holes, the same for everyone. Your round on each is kept."</p>
+  if best.kept is some(to_beat) {
+    <p class="row best">
+      <span>"Your best here is " <strong>"{to_beat.strokes()}"</strong> " strokes."</span>
+      <ChallengeFriend to_beat={to_beat}/>
+    </p>
+  }
   <form class="row" on.submit={if @wanted is some(seed) { visit(seed) }}>
     <input
       aria-label="Course number"

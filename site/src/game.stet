@@ -1,6 +1,7 @@
 // The game that's being played, and the clock that drives it.
 import widgets/dialog
 import ./address
+import ./best
 import ./draw/effects { Effects }
 import ./input
 import ./rules/ball { Ball, step, ticks_per_second }
@@ -97,8 +98,14 @@ fn restart_round() {
 task load_round {
   restart on address.seed, saving.outside_changes
 
-  if address.seed == @round.seed and saving.agrees_with(@round) { return }
+  if address.seed != @round.seed or not saving.agrees_with(@round) { take_saved_round() }
 
+  // A finished round may have been saved before bests were kept. The next save tries again, if this
+  // can't be stored.
+  _ = best.update(@round)
+}
+
+fn take_saved_round() {
   // Any question was about the round that's going, so its answer mustn't reach the new one.
   ask_to_restart_hole.stop()
   ask_to_restart_round.stop()

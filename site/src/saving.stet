@@ -1,6 +1,7 @@
 // Keeps the player's round on each course in the browser.
 import storage
 import widgets/toasts
+import ./best
 import ./rules/course { Seed }
 import ./rules/replay { Replay }
 import ./rules/round { Round }
@@ -23,6 +24,12 @@ pub fn agrees_with(round: Round) -> Bool {
 
 // A frozen tab can miss another's save. Then that round is kept, and counts as an outside change.
 pub fn save(round: Round) {
+  // Until a best has been stored, the saved round may be the only copy of it.
+  if not best.update(round) and not best.is_set_by(round) {
+    toasts.show("This browser wouldn't store your best round, so further play can't be saved.")
+    return
+  }
+
   (seed, holes) = (round.seed, replay.of_round(round))
 
   // Such a record would be taken for damaged, so the last good one is left in place.

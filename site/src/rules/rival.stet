@@ -30,6 +30,26 @@ pub type Rival { pub readonly seed: Seed, pub readonly plays: List<Play> }
 pub fn Rival.play_of(self, number: HoleNumber) -> read Play { @plays[number - 1] }
 pub fn Rival.strokes(self) -> Int { @plays.sum(play => play.strokes()) }
 
+// Whether the round is finished, by just the same presses.
+pub fn Rival.is_same_as(self, round: Round) -> Bool {
+  round.is_over() and round.seed == @seed and replay.of_round(round) == @plays.map(replay.of_play)
+}
+
+// The one with fewer strokes, or the older if they tie.
+pub fn better(older: Rival?, newer: Rival?) -> Rival? {
+  claim identical(result, older) or identical(result, newer)
+
+  // Neither is lost to nothing, or to a worse round.
+  claim if older is some(one) { result is some(best) and best.strokes() <= one.strokes() }
+  claim if newer is some(one) { result is some(best) and best.strokes() <= one.strokes() }
+  claim if older is some(one) and result is some(best) and best.strokes() == one.strokes() {
+    identical(best, one)
+  }
+
+  (some(first), some(second)) = (older, newer) else return if older is none { newer } else { older }
+  if second.strokes() < first.strokes() { newer } else { older }
+}
+
 // A rival, and what the page calls it.
 pub data Opponent { name: Text, rival: Rival }
 

@@ -73,3 +73,12 @@ test "a round that's unfinished, or is just over a limit, is no rival" {
   expect round.is_over() and round.earlier[0].ticks == ticks
   expect of_round(round) is none and flaw_of(round.earlier[0]) == flaw
 }
+
+test "a round is the same as a rival only once it's finished, by the same presses" {
+  set_time_limit(120s)
+  rival = of_text(1, round_a) else panic("it doesn't qualify")
+  expect rival.is_same_as(played_round(round_a))
+  for text in [a_with("54.388.631"), round_a.cut_last('.').0] {
+    expect not rival.is_same_as(played_round(text))
+  }
+}

@@ -1,0 +1,156 @@
+import test_tabs { BrowserTab, css, open_blank_tab, wait }
+import ./looking { played }
+import ./player { copied_by, open_challenge, played_as, reading, saved_text }
+import ./rules/play { Play }
+import ./rules/samples { a_with, a_with_late_presses, round_a }
+
+with test_tabs
+
+// These have 33, 34 and 35 strokes.
+const better = a_with("54.388")
+const tied = a_with("54.388.631")
+const worse = a_with_late_presses(1)
+
+// A round that ends as round A does, a tenth of a second before its last ball drops.
+fn about_to_finish(text: Str) -> List<Play> {
+  var plays = played_as(text)
+  plays[5] = played(6, plays[5].arcs.map(arc => arc.tick), 3600)
+  plays
+}
+
+// Opens course 1 with this saved, and pauses it.
+fn open_with(best: Str?, plays: [Play]) -> BrowserTab {
+  tab = open_blank_tab()
+  tab.set_frame_rate(10)
+  tab.store(:local, "best/1", best)
+  tab.store(:local, "rounds", saved_text(plays))
+  tab.visit("/?course=1")
+  tab.press("p")
+  tab
+}
+
+fn let_drop(tab: BrowserTab) {
+  tab.press("p")
+  wait(500ms)
+}
+
+fn start_over(tab: BrowserTab) {
+  for label in ["Course 1", "Start this one over", "Erase it"] { tab.click(label) }
+}
+
+// Expects the Courses sheet to show this best and to offer its link, or to have no best.
+fn expect_best(tab: BrowserTab, best: Str?) {
+  tab.click(css(".course"))
+  if best is some(text) {
+    strokes = text.split('.').list().size + 5
+    expect tab.texts(css(".best span")) == ["Your best here is {strokes} strokes."]
+    expect copied_by(tab, "Challenge a friend") == "/?course=1&beat={text}"
+  } else {
+    expect not tab.has_text(css("dialog"), "best") and not tab.is_visible("Challenge a friend")
+  }
+
+  tab.press("escape")
+}
+
+test "a round that was finished before bests were kept is the best, and outlasts starting over" {
+  set_time_limit(3m)
+  tab = open_with(none, played_as(round_a))
+  expect_best(tab, round_a)
+  start_over(tab)
+  tab.reload()
+  expect reading(tab, "Hole") == "1/6"
+  expect_best(tab, round_a)
+
+  // It's the best of just that course.
+  for label in ["Course 1", "Play today's"] { tab.click(label) }
+  expect_best(tab, none)
+  tab.back()
+  expect_best(tab, round_a)
+}
+
+test "as the last ball drops, a round is the best if it qualifies and has fewer strokes" {
+  set_time_limit(3m)
+  (before, text, after) = each<(Text?, Text, Text?)>(
+    (none, worse, worse),
+    (round_a, worse, round_a),
+    (round_a, tied, round_a),
+    (round_a, better, better),
+    (none, a_with_late_presses(97), none),
+  )
+  tab = open_with(before, about_to_finish(text))
+  expect tab.stored(:local, "best/1") == before
+  let_drop(tab)
+  expect tab.stored(:local, "best/1") == after
+  tab.reload()
+  expect tab.stored(:local, "rounds") == saved_text(played_as(text))
+    and tab.is_visible("In the cup!")
+  expect_best(tab, after)
+}
+
+test "a friend's round is never the best, with or without one of the player's own" {
+  set_time_limit(3m)
+  is_finished = each(false, true)
+  tab = open_challenge(better, plays: if is_finished { played_as(worse) } else { [] })
+  tab.click("Play on")
+  expect_best(tab, if is_finished { worse } else { none })
+}
+
+test "a damaged best is ignored, costs no saved round, and gives way to a real one" {
+  set_time_limit(3m)
+  plays = about_to_finish(worse)
+  tab = open_with(each("[what", a_with("62.347")), plays)
+  expect_best(tab, none)
+  expect tab.stored(:local, "rounds") == saved_text(plays) and reading(tab, "Hole") == "6/6"
+  let_drop(tab)
+  expect_best(tab, worse)
+}
+
+test "if a tab finishes unaware that another has finished and started over, the better is kept" {
+  set_time_limit(3m)
+  (own, other) = each((worse, better), (better, round_a))
+  tab = open_with(a_with_late_presses(2), about_to_finish(own))
+  tab.store(:local, "best/1", other, is_heard: false)
+  tab.store(:local, "rounds", saved_text([played(1, [], 0)]), is_heard: false)
+  let_drop(tab)
+  expect reading(tab, "Hole") == "1/6" and tab.stored(:local, "best/1") == better
+  tab.reload()
+  expect_best(tab, better)
+}
+
+test "a tab takes another's better round, and puts its own back over a worse one" {
+  set_time_limit(3m)
+  tab = open_with(round_a, [played(1, [], 0)])
+  tab.store(:local, "best/1", better)
+  expect_best(tab, better)
+  tab.store(:local, "best/1", worse)
+  expect tab.stored(:local, "best/1") == better
+}
+
+test "two tabs whose balls drop together keep one best, which outlasts a restart in either" {
+  set_time_limit(3m)
+  tabs = [open_with(round_a, about_to_finish(better)), open_with(round_a, about_to_finish(better))]
+  for tab in tabs { tab.press("p") }
+  wait(500ms)
+  start_over(tabs[1])
+  for tab in tabs {
+    expect reading(tab, "Hole") == "1/6"
+    expect_best(tab, better)
+  }
+}
+
+test "a best that there's no room for isn't lost to starting over, and is stored once there is" {
+  set_time_limit(3m)
+  plays = played_as(round_a)
+  tab = open_blank_tab()
+  tab.store(:local, "rounds", saved_text(plays))
+  tab.set_storage_full(true)
+  tab.visit("/?course=1")
+  start_over(tab)
+  expect tab.has_text(css("main"), "wouldn't store your best round")
+  expect tab.stored(:local, "best/1") is none and tab.stored(:local, "rounds") == saved_text(plays)
+
+  tab.set_storage_full(false)
+  tab.press("space")
+  expect tab.stored(:local, "best/1") == round_a
+  expect tab.stored(:local, "rounds") == saved_text([played(1, [0], 0)])
+}
