@@ -1,6 +1,6 @@
 import test_tabs { BrowserTab, css, open_blank_tab, wait }
 import ./looking { played }
-import ./player { copied_by, open_challenge, played_as, reading, saved_text }
+import ./player { copied_by, open_challenge, played_as, reading, saved_text, standing }
 import ./rules/play { Play }
 import ./rules/samples { a_with, a_with_late_presses, round_a }
 
@@ -56,35 +56,67 @@ test "a round that was finished before bests were kept is the best, and outlasts
   set_time_limit(3m)
   tab = open_with(none, played_as(round_a))
   expect_best(tab, round_a)
+  expect standing(tab) == ""
   start_over(tab)
+  expect standing(tab) == "Your best 3, You're Level"
   tab.reload()
-  expect reading(tab, "Hole") == "1/6"
+  expect reading(tab, "Hole") == "1/6" and standing(tab) == "Your best 3, You're Level"
   expect_best(tab, round_a)
 
   // It's the best of just that course.
   for label in ["Course 1", "Play today's"] { tab.click(label) }
   expect_best(tab, none)
+  expect standing(tab) == ""
   tab.back()
   expect_best(tab, round_a)
 }
 
 test "as the last ball drops, a round is the best if it qualifies and has fewer strokes" {
   set_time_limit(3m)
-  (before, text, after) = each<(Text?, Text, Text?)>(
-    (none, worse, worse),
-    (round_a, worse, round_a),
-    (round_a, tied, round_a),
-    (round_a, better, better),
-    (none, a_with_late_presses(97), none),
+  (before, text, after, verdict) = each<(Text?, Text, Text?, Text)>(
+    (none, worse, worse, ""),
+    (round_a, worse, round_a, "Lost by 1"),
+    (round_a, tied, round_a, "Tied"),
+    (round_a, round_a, round_a, "Tied"),
+    (round_a, better, better, "Won by 1"),
+    (none, a_with_late_presses(97), none, ""),
   )
   tab = open_with(before, about_to_finish(text))
   expect tab.stored(:local, "best/1") == before
   let_drop(tab)
   expect tab.stored(:local, "best/1") == after
+  tab.click("Scorecard")
+  expect tab.texts(css(".verdict")).join("") == verdict
+
+  // Once it's loaded again, a round has a rival only if the best is another round.
   tab.reload()
+  expect (standing(tab) != "") == (after == round_a and text != round_a)
   expect tab.stored(:local, "rounds") == saved_text(played_as(text))
     and tab.is_visible("In the cup!")
   expect_best(tab, after)
+}
+
+test "a new best keeps its old rival until a restart, and is then the rival itself" {
+  set_time_limit(3m)
+  tab = open_with(round_a, about_to_finish(better))
+  let_drop(tab)
+
+  // Another tab saves another course, which doesn't load this round.
+  tab.store(:local, "rounds", saved_text(played_as(better)).replace("\{\"1\"", "\{\"2\":[],\"1\""))
+  expect standing(tab) == "Your best 9, You're 1 ahead"
+  tab.press("r")
+  tab.click("Restart it")
+  expect standing(tab) == "Your best 9, You're Level"
+  expect_best(tab, better)
+}
+
+test "a new best loses its old rival when it's loaded on coming back from another course" {
+  set_time_limit(3m)
+  tab = open_with(round_a, about_to_finish(better))
+  let_drop(tab)
+  for label in ["Course 1", "Play today's"] { tab.click(label) }
+  tab.back()
+  expect reading(tab, "Hole") == "6/6" and standing(tab) == ""
 }
 
 test "a friend's round is never the best, with or without one of the player's own" {
@@ -114,6 +146,12 @@ test "if a tab finishes unaware that another has finished and started over, the 
   let_drop(tab)
   expect reading(tab, "Hole") == "1/6" and tab.stored(:local, "best/1") == better
   tab.reload()
+  expect standing(tab) == "Your best 2, You're Level"
+
+  // A challenge takes the best's place as the rival, and no more.
+  tab.visit("/?course=1&beat={round_a}")
+  tab.click("Play on")
+  expect standing(tab) == "Friend 3, You're Level"
   expect_best(tab, better)
 }
 

@@ -6,6 +6,7 @@ import ./draw/effects { Effects }
 import ./input
 import ./rules/ball { Ball, step, ticks_per_second }
 import ./rules/course { HoleNumber }
+import ./rules/rival { Rival }
 import ./rules/round { Round }
 import ./rules/vector { Vector }
 import ./saving
@@ -27,6 +28,9 @@ pub var round = address.first_round()
 pub var pace = Pace.normal
 pub var effects = Effects()
 pub var sheet: Sheet? = none
+
+// The best that this round was playing against as its ball last dropped, until it's next loaded.
+pub var earlier_best: Rival? = none
 
 // The part of a tick that has passed since the last whole one.
 var spare_time = 0.0
@@ -110,6 +114,7 @@ fn take_saved_round() {
   ask_to_restart_hole.stop()
   ask_to_restart_round.stop()
   @round = saving.load(address.seed)
+  @earlier_best = none
 
   // It wasn't the player who closed the sheet, so the pointer isn't held back.
   @sheet = none
@@ -184,7 +189,10 @@ fn tick() {
   events = @round.advance()
   @effects.follow(from, events)
   for event in events { sound.play_event(event) }
-  if events.has(:holed) { saving.save(@round) }
+  if events.has(:holed) {
+    @earlier_best = if address.challenge is none { best.kept } else { none }
+    saving.save(@round)
+  }
 }
 
 pub fn ball_position() -> Vector { position_of(@play.ball) }

@@ -1,11 +1,19 @@
 // Who the player is up against, and where that rival's ball is.
 import ./address
+import ./best
 import ./game
 import ./rules/ball { Ball }
 import ./rules/ghost
 import ./rules/rival { Opponent }
 
-pub live opponent = address.challenge.map(friend => Opponent { name: "Friend", rival: friend })
+// A round never plays itself.
+live is_round_the_best = best.is_set_by(game.round)
+live own_rival = if @is_round_the_best { game.earlier_best } else { best.kept }
+
+pub live opponent = match address.challenge {
+  some(friend) => some(Opponent { name: "Friend", rival: friend })
+  none => @own_rival.map(own => Opponent { name: "Your best", rival: own })
+}
 
 // The round changes at every tick, and this keeps the path from being worked out as often.
 live number = game.round.number()
