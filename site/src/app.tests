@@ -1,5 +1,6 @@
-import test_tabs { css, role, wait }
-import ./player { open_course, reading }
+import test_tabs { BrowserTab, css, role, wait }
+import ./player { open_challenge, open_course, played_as, reading }
+import ./rules/samples { a_with_late_presses, round_a }
 
 with test_tabs
 
@@ -19,16 +20,46 @@ test "the help says that Enter presses buttons, which it does with no stroke" {
   expect tab.has_text(role(:dialog), "Enter presses buttons") and reading(tab, "Strokes") == "0"
 }
 
-test "everything fits a small screen, and the hole gets at least half of it" {
-  set_time_limit(120s)
-  (width, height) = each((340, 640), (390, 800), (800, 380), (768, 1024))
-  tab = open_course(20270301)
+test "the help explains rivals and the ghost, and lists its key" {
+  tab = open_course()
+  for label in ["How to play", "Keys"] { tab.click(label) }
+  for text in ["A rival", "The ghost", "Hide or show the ghost"] { expect tab.is_visible(text) }
+}
+
+fn expect_to_fit(tab: BrowserTab, width: Int, height: Int) {
   tab.resize(width, height)
   for box in tab.bounding_boxes(css("button, dd, h1, .tip")) {
     expect box.x + box.width <= F64(width) and box.y + box.height <= F64(height)
   }
 
   expect tab.bounding_box(css(".stage")).height >= F64(height) / 2.0
+}
+
+test "everything fits a small screen, and the hole gets at least half of it" {
+  set_time_limit(120s)
+  (width, height) = each((340, 640), (390, 800), (800, 380), (768, 1024))
+  expect_to_fit(open_course(20270301), width, height)
+}
+
+test "so it does with a rival and a long lead, and so do the sheets that have a rival on them" {
+  set_time_limit(3m)
+  (width, height) = each((340, 640), (800, 380))
+  tab = open_challenge(round_a, plays: played_as(a_with_late_presses(96)))
+  tab.resize(width, height)
+  for target in [
+    "Play on",
+    "Course 1",
+    "Close",
+    "Scorecard",
+    css(".tile", showing: "Hole 2"),
+    "Close",
+  ] {
+    if tab.count(css("dialog")) == 1 { expect not tab.overflows_horizontally(css("dialog")) }
+    tab.click(target)
+  }
+
+  expect tab.is_visible("96 behind")
+  expect_to_fit(tab, width, height)
 }
 
 test "random use breaks nothing" {

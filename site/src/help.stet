@@ -33,6 +33,14 @@ pub view Help() {
       "Par is two strokes for each hop, and one for the cup. To save some, swing past a rock, or "
       "land so that the ball rolls in."
     </Rule>
+    <Rule title="A rival">
+      "Finish a round, and its card has a link that challenges a friend to beat it. Without a "
+      "challenge, you play against your own best on the course. Your lead counts finished holes."
+    </Rule>
+    <Rule title="The ghost">
+      "It's your rival's ball, on your clock, and it can't touch yours. It leaves a number at each "
+      "stroke, and faint arcs on a hole's card. G, or the ghost button, hides and shows it."
+    </Rule>
   </div>
   <p>"Enter presses buttons. On the main screen, Space is always a stroke."</p>
   <details class="wide-only">
