@@ -88,13 +88,11 @@ pub fn draw_names(pen: Pen, camera: Camera, hole: Hole, color: Str) {
       camera.is_turned and not is_inside
     }
 
-    shapes.label(
-      pen,
-      rock.name,
-      if is_over { center - offset } else { center + offset },
-      color,
-      size: size,
-    )
+    at = if is_over { center - offset } else { center + offset }
+
+    // Outside the orbit there may be dust, on which a pale name would be lost.
+    if not is_inside { shapes.outline_label(pen, rock.name, at, "#0f4440c0", size) }
+    shapes.label(pen, rock.name, at, color, size: size)
   }
 }
 

@@ -78,6 +78,14 @@ pub fn label(pen: Pen, text: Str, at: Vector, color: Str, size: F64 = 12.0) {
   pen.fill_text(text, at.x, at.y)
 }
 
+// A rim for a label that's about to be drawn.
+pub fn outline_label(pen: Pen, text: Str, at: Vector, color: Str, size: F64) {
+  set_font(pen, size)
+  pen.stroke_style = color
+  pen.line_width = 3.0
+  pen.stroke_text(text, at.x, at.y)
+}
+
 pub fn label_width(pen: Pen, text: Str, size: F64) -> F64 {
   set_font(pen, size)
   pen.measure_text(text).width
