@@ -2,6 +2,7 @@
 // key of its own, so damage to one costs no other, and no saved round.
 import storage
 import ./rules/course { Seed }
+import ./rules/hole { Hole }
 import ./rules/rival { Rival }
 import ./rules/round { Round }
 
@@ -17,23 +18,29 @@ var seen: (Seed, Text?)? = none
 // If two tabs store a best at the same moment, the one with the better puts it back.
 live other_tabs = storage.watch(
   key_prefix,
-  on.outside_change: if @seen is some((seed, _)) { _ = merge(seed, none) },
+  on.outside_change: if @seen is some((seed, _)) { _ = merge(seed, none, []) },
 )
 
 // Finds the best for this round's course, which the round itself may be. It returns false if the
 // browser wouldn't store that.
-pub fn update(round: Round) -> Bool { merge(round.seed, rival.of_round(round)) }
+pub fn update(round: Round) -> Bool {
+  laid_out = round.earlier.map(play => play.hole) + [round.play.hole]
+  merge(round.seed, rival.of_round(round), laid_out)
+}
 
 pub fn is_set_by(round: Round) -> Bool { @kept is some(best) and best.is_same_as(round) }
 
 // A tab may have missed another's best, so this always goes by what's stored now.
-fn merge(seed: Seed, finished: Rival?) -> Bool {
+fn merge(seed: Seed, finished: Rival?, laid_out: [Hole]) -> Bool {
   key = "{key_prefix}{seed}"
   loop {
     stored = Storage.get(:local, key)
     if @seen != (seed, stored) {
       @seen = (seed, stored)
-      @kept = rival.better(read(seed, stored), if @kept?.seed == seed { @kept } else { none })
+
+      // A damaged best counts as none.
+      found = rival.of_text(seed, stored else "", laid_out: laid_out)
+      @kept = rival.better(found, if @kept?.seed == seed { @kept } else { none })
     }
 
     if finished is not none { @kept = rival.better(@kept, finished) }
@@ -47,6 +54,3 @@ fn merge(seed: Seed, finished: Rival?) -> Bool {
     if Storage.get(:local, key) == stored { return false }
   }
 }
-
-// A damaged best counts as none.
-fn read(seed: Seed, stored: Text?) -> Rival? { rival.of_text(seed, try stored) }

@@ -1,6 +1,8 @@
 import test_tabs { BrowserTab, css, open_blank_tab, wait }
 import ./looking { played }
-import ./player { copied_by, open_challenge, played_as, reading, saved_text, standing }
+import ./player {
+  copied_by, open_challenge, open_course, played_as, reading, saved_text, standing, tap,
+}
 import ./rules/play { Play }
 import ./rules/samples { a_with, a_with_late_presses, round_a }
 
@@ -101,8 +103,8 @@ test "a new best keeps its old rival until a restart, and is then the rival itse
   tab = open_with(round_a, about_to_finish(better))
   let_drop(tab)
 
-  // Another tab saves another course, which doesn't load this round.
-  tab.store(:local, "rounds", saved_text(played_as(better)).replace("\{\"1\"", "\{\"2\":[],\"1\""))
+  // Another tab's stroke on another course doesn't load this round.
+  tap(open_course(2))
   expect standing(tab) == "Your best 9, You're 1 ahead"
   tab.press("r")
   tab.click("Restart it")

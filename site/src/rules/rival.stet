@@ -91,14 +91,16 @@ pub fn Rival.text(self) -> Text {
   @plays.map(play => play.arcs.map(arc => "{arc.tick}").join(".")).join("_")
 }
 
-// It's none if the text is malformed, or its presses don't give a round that qualifies.
-pub fn of_text(seed: Seed, text: Str) -> Rival? {
+// It's none if the text is malformed, or its presses don't give a round that qualifies. Laying
+// out a hole is the slow part, so a caller that has the course's first few can pass them.
+pub fn of_text(seed: Seed, text: Str, laid_out: [Hole] = []) -> Rival? {
   holes = text.split('_').list()
   if holes.size != hole_count { return none }
   var plays = List<Play>()
   for index, hole in holes {
     presses = try presses_in(hole)
-    plays.push(try play_through(course.lay_out(seed, index + 1), presses))
+    ground = laid_out.get(index) else course.lay_out(seed, index + 1)
+    plays.push(try play_through(ground, presses))
   }
 
   Rival { seed, plays }

@@ -21,6 +21,8 @@ test "round A is the caddie's, arc for arc" {
   for number in 1..=6 {
     expect rival.play_of(number) == caddie.play_out(course.lay_out(1, number), 9)
   }
+
+  expect of_text(1, round_a, laid_out: rival.plays[..2].map(play => play.hole)) == rival
 }
 
 test "a good link has the score of its presses, and is the link of the round that they play" {
