@@ -30,6 +30,15 @@ claim before Round.restart_hole(round) { round.play.strokes() == 0 or dialog.con
 claim never uses Round.press except [game.press, saving.load]
 claim never uses game.press except [Stage, Controls, commands.hear]
 
+// Only what the player does, or their own ball dropping, saves a round. No link or rival can.
+claim never uses saving.save except [
+  game.press,
+  game.restart_hole,
+  game.next_hole,
+  game.restart_round,
+  game.tick,
+]
+
 view Page() {
   <main class="game dark" on.keydown={commands.hear(event)}>
     <header>

@@ -94,6 +94,12 @@ pub fn Rival.text(self) -> Text {
 // It's none if the text is malformed, or its presses don't give a round that qualifies. Laying
 // out a hole is the slow part, so a caller that has the course's first few can pass them.
 pub fn of_text(seed: Seed, text: Str, laid_out: [Hole] = []) -> Rival? {
+  claim if result is some(rival) {
+    rival.seed == seed and text.parts('_').size == 6 and every index, part in text.parts('_') {
+      presses_in(part) is some(presses) and is_played_by(rival.plays[index], presses)
+    }
+  }
+
   holes = text.split('_').list()
   if holes.size != hole_count { return none }
   var plays = List<Play>()
@@ -107,6 +113,11 @@ pub fn of_text(seed: Seed, text: Str, laid_out: [Hole] = []) -> Rival? {
 }
 
 fn presses_in(text: Str) -> List<Int>? {
+  claim if result is some(presses) {
+    presses.size == text.parts('.').size <= 99
+      and every index, digits in text.parts('.') { digits.parse_digits(10) == presses[index] }
+  }
+
   var presses = List<Int>()
   for tick in text.split('.') {
     if presses.size == most_presses { return none }
@@ -116,9 +127,21 @@ fn presses_in(text: Str) -> List<Int>? {
   presses
 }
 
+// Whether the hole has a stroke at the tick of each press, and no other.
+spec fn is_played_by(play: Play, presses: [Int]) -> Bool {
+  play.arcs.map(arc => arc.tick) == presses
+}
+
 // Plays the hole for an hour at most. If the strokes that come of it aren't the presses that were
 // given, then those were out of order, or some came after the ball had dropped.
 fn play_through(hole: Hole, presses: [Int]) -> Play? {
+  claim if result is some(play) {
+    identical(play.hole, hole)
+      and play.is_holed()
+      and play.ticks <= 216_000
+      and is_played_by(play, presses)
+  }
+
   var play = Play(hole)
   for tick in 0..most_ticks {
     for _ in 0..presses.count(press => press == tick) { play.press() }
