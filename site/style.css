@@ -131,6 +131,9 @@ dialog.paper::backdrop { background: #04061299 }
 .paper :is(td, th) { height: auto; padding: 0.25rem 0.5rem }
 .paper hgroup h2 { margin: 0; font: 700 clamp(1.7rem, 5vw, 2.4rem) / 1.15 var(--font-heading) }
 
+/* A notice may have a challenge's link in it, which is one long word. */
+.toast { overflow-wrap: anywhere }
+
 /* A rival's score needs more room, so the scores get their own row sooner. */
 @media (max-width: 68rem) {
   .scores:has(.standing) { order: 1; width: 100% }
