@@ -3,6 +3,7 @@
 import browser
 import locale
 import router
+import worker
 import widgets/toasts
 import ./rules/course { Seed }
 import ./rules/rival { Rival }
@@ -29,14 +30,30 @@ task report_bad_course {
   await warn("The address has a bad course number, so this is {opened}.")
 }
 
-pub live challenge = named_challenge()
+// The round that the address gives to beat, once it has been played through.
+pub var challenge: Rival? = none
+pub var is_checking_challenge = false
 
-fn named_challenge() -> Rival? { rival.of_text(try named_seed(), try router.query("beat")) }
+task check_challenge {
+  restart on named_seed(), router.query("beat")
 
-task report_damaged_challenge {
-  run while router.query("beat") is not none and @challenge is none
+  @challenge = none
+  @is_checking_challenge = false
+  text = router.query("beat") else return
+  if named_seed() is some(number) {
+    @is_checking_challenge = true
 
-  await warn("This challenge's link is damaged, so the course opens without it.")
+    // A link may have six hours of play in it. So the page finishes opening first, and the work is
+    // kept off its thread if it can be.
+    await sleep(1ms)
+    checked = await worker.run(() => rival.of_text(number, text))
+    @challenge = checked else rival.of_text(number, text)
+    @is_checking_challenge = false
+  }
+
+  if @challenge is none {
+    await warn("This challenge's link is damaged, so the course opens without it.")
+  }
 }
 
 // A link may be opened in a tab that's behind another, so this waits until it can be seen.

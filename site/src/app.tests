@@ -1,5 +1,5 @@
 import test_tabs { BrowserTab, css, role, wait }
-import ./player { open_challenge, open_course, played_as, reading }
+import ./player { open_challenge, open_course, played_as, reading, with_saved }
 import ./rules/samples { a_with_late_presses, round_a }
 
 with test_tabs
@@ -44,16 +44,9 @@ test "everything fits a small screen, and the hole gets at least half of it" {
 test "so it does with a rival and a long lead, and so do the sheets that have a rival on them" {
   set_time_limit(3m)
   (width, height) = each((340, 640), (800, 380))
-  tab = open_challenge(round_a, plays: played_as(a_with_late_presses(96)))
+  tab = with_saved(open_challenge(round_a), played_as(a_with_late_presses(96)))
   tab.resize(width, height)
-  for target in [
-    "Play on",
-    "Course 1",
-    "Close",
-    "Scorecard",
-    css(".tile", showing: "Hole 2"),
-    "Close",
-  ] {
+  for target in ["Course 1", "Close", "Scorecard", css(".tile", showing: "Hole 2"), "Close"] {
     if tab.count(css("dialog")) == 1 { expect not tab.overflows_horizontally(css("dialog")) }
     tab.click(target)
   }

@@ -1,7 +1,7 @@
 import test_tabs { BrowserTab, css, open_blank_tab, wait }
 import ./looking { played }
 import ./player {
-  copied_by, open_challenge, open_course, played_as, reading, saved_text, standing, tap,
+  copied_by, open_challenge, open_course, played_as, reading, saved_text, standing, tap, with_saved,
 }
 import ./rules/play { Play }
 import ./rules/samples { a_with, a_with_late_presses, round_a }
@@ -20,14 +20,23 @@ fn about_to_finish(text: Str) -> List<Play> {
   plays
 }
 
-// Opens course 1 with this saved, and pauses it.
-fn open_with(best: Str?, plays: [Play]) -> BrowserTab {
+// Opens a new page, so that only what's stored is known, and pauses it. It gets to course 1 from
+// another, since a test gives a page only 30 seconds to open. standing.tests goes straight there.
+fn reopen(tab: BrowserTab) {
+  tab.visit("/?course=2")
+  tab.press("p")
+  tab.click("Course 2")
+  tab.type("Course number", "1")
+  tab.press("enter")
+}
+
+fn open_with(best: Str?, plays: [Play], is_full: Bool = false) -> BrowserTab {
   tab = open_blank_tab()
   tab.set_frame_rate(10)
   tab.store(:local, "best/1", best)
   tab.store(:local, "rounds", saved_text(plays))
-  tab.visit("/?course=1")
-  tab.press("p")
+  tab.set_storage_full(is_full)
+  reopen(tab)
   tab
 }
 
@@ -55,13 +64,13 @@ fn expect_best(tab: BrowserTab, best: Str?) {
 }
 
 test "a round that was finished before bests were kept is the best, and outlasts starting over" {
-  set_time_limit(3m)
+  set_time_limit(5m)
   tab = open_with(none, played_as(round_a))
   expect_best(tab, round_a)
   expect standing(tab) == ""
   start_over(tab)
   expect standing(tab) == "Your best 3, You're Level"
-  tab.reload()
+  reopen(tab)
   expect reading(tab, "Hole") == "1/6" and standing(tab) == "Your best 3, You're Level"
   expect_best(tab, round_a)
 
@@ -74,7 +83,7 @@ test "a round that was finished before bests were kept is the best, and outlasts
 }
 
 test "as the last ball drops, a round is the best if it qualifies and has fewer strokes" {
-  set_time_limit(3m)
+  set_time_limit(5m)
   (before, text, after, verdict) = each<(Text?, Text, Text?, Text)>(
     (none, worse, worse, ""),
     (round_a, worse, round_a, "Lost by 1"),
@@ -91,7 +100,7 @@ test "as the last ball drops, a round is the best if it qualifies and has fewer 
   expect tab.texts(css(".verdict")).join("") == verdict
 
   // Once it's loaded again, a round has a rival only if the best is another round.
-  tab.reload()
+  reopen(tab)
   expect (standing(tab) != "") == (after == round_a and text != round_a)
   expect tab.stored(:local, "rounds") == saved_text(played_as(text))
     and tab.is_visible("In the cup!")
@@ -99,7 +108,7 @@ test "as the last ball drops, a round is the best if it qualifies and has fewer 
 }
 
 test "a new best keeps its old rival until a restart, and is then the rival itself" {
-  set_time_limit(3m)
+  set_time_limit(5m)
   tab = open_with(round_a, about_to_finish(better))
   let_drop(tab)
 
@@ -113,7 +122,7 @@ test "a new best keeps its old rival until a restart, and is then the rival itse
 }
 
 test "a new best loses its old rival when it's loaded on coming back from another course" {
-  set_time_limit(3m)
+  set_time_limit(5m)
   tab = open_with(round_a, about_to_finish(better))
   let_drop(tab)
   for label in ["Course 1", "Play today's"] { tab.click(label) }
@@ -122,15 +131,16 @@ test "a new best loses its old rival when it's loaded on coming back from anothe
 }
 
 test "a friend's round is never the best, with or without one of the player's own" {
-  set_time_limit(3m)
+  set_time_limit(5m)
   is_finished = each(false, true)
-  tab = open_challenge(better, plays: if is_finished { played_as(worse) } else { [] })
+  tab = open_challenge(better)
   tab.click("Play on")
+  if is_finished { _ = with_saved(tab, played_as(worse)) }
   expect_best(tab, if is_finished { worse } else { none })
 }
 
 test "a damaged best is ignored, costs no saved round, and gives way to a real one" {
-  set_time_limit(3m)
+  set_time_limit(5m)
   plays = about_to_finish(worse)
   tab = open_with(each("[what", a_with("62.347")), plays)
   expect_best(tab, none)
@@ -140,25 +150,29 @@ test "a damaged best is ignored, costs no saved round, and gives way to a real o
 }
 
 test "if a tab finishes unaware that another has finished and started over, the better is kept" {
-  set_time_limit(3m)
+  set_time_limit(5m)
   (own, other) = each((worse, better), (better, round_a))
   tab = open_with(a_with_late_presses(2), about_to_finish(own))
   tab.store(:local, "best/1", other, is_heard: false)
   tab.store(:local, "rounds", saved_text([played(1, [], 0)]), is_heard: false)
   let_drop(tab)
   expect reading(tab, "Hole") == "1/6" and tab.stored(:local, "best/1") == better
-  tab.reload()
+  reopen(tab)
   expect standing(tab) == "Your best 2, You're Level"
+  expect_best(tab, better)
+}
 
-  // A challenge takes the best's place as the rival, and no more.
-  tab.visit("/?course=1&beat={round_a}")
+test "a challenge takes the best's place as the rival, and no more" {
+  set_time_limit(5m)
+  tab = open_challenge(round_a)
+  tab.store(:local, "best/1", better)
   tab.click("Play on")
   expect standing(tab) == "Friend 3, You're Level"
   expect_best(tab, better)
 }
 
 test "a tab takes another's better round, and puts its own back over a worse one" {
-  set_time_limit(3m)
+  set_time_limit(5m)
   tab = open_with(round_a, [played(1, [], 0)])
   tab.store(:local, "best/1", better)
   expect_best(tab, better)
@@ -167,7 +181,7 @@ test "a tab takes another's better round, and puts its own back over a worse one
 }
 
 test "two tabs whose balls drop together keep one best, which outlasts a restart in either" {
-  set_time_limit(3m)
+  set_time_limit(5m)
   tabs = [open_with(round_a, about_to_finish(better)), open_with(round_a, about_to_finish(better))]
   for tab in tabs { tab.press("p") }
   wait(500ms)
@@ -179,12 +193,9 @@ test "two tabs whose balls drop together keep one best, which outlasts a restart
 }
 
 test "a best that there's no room for isn't lost to starting over, and is stored once there is" {
-  set_time_limit(3m)
+  set_time_limit(5m)
   plays = played_as(round_a)
-  tab = open_blank_tab()
-  tab.store(:local, "rounds", saved_text(plays))
-  tab.set_storage_full(true)
-  tab.visit("/?course=1")
+  tab = open_with(none, plays, is_full: true)
   start_over(tab)
   expect tab.has_text(css("main"), "wouldn't store your best round")
   expect tab.stored(:local, "best/1") is none and tab.stored(:local, "rounds") == saved_text(plays)

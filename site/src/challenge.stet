@@ -2,14 +2,18 @@
 import ./address
 import ./courses { StartOver }
 import ./game
-import ./rules/rival { Rival }
 
-pub view Challenge(to_beat: Rival) {
+pub view Challenge() {
   live strokes = game.round.strokes()
 
   <hgroup class="challenge">
     <p>"A friend's challenge · Course {address.seed}"</p>
-    <h2>"The score to beat is {to_beat.strokes()}"</h2>
+    <h2 aria-live="polite">
+      match address.challenge {
+        some(to_beat) => "The score to beat is {to_beat.strokes()}"
+        none => "Checking the link…"
+      }
+    </h2>
   </hgroup>
   <p>"Your friend's ball plays beside yours, as a ghost."</p>
   if @strokes > 0 {

@@ -1,6 +1,6 @@
 import test_tabs { BrowserTab, css, open_tab, wait }
 import ./looking { played }
-import ./player { open_challenge, played_by_caddie, reading, saved_text }
+import ./player { open_challenge, played_by_caddie, reading, saved_text, standing, wait_for_check }
 import ./rules/samples { a_with, a_with_late_presses, round_a }
 
 with test_tabs
@@ -24,6 +24,16 @@ test "a challenge gives the score to beat, and a double click on Play on is no s
   expect tab.stored(:local, "rounds") == saved_text([played(1, [0], 0)])
 }
 
+test "the page opens before its link has been checked, and a check that's left behind is dropped" {
+  set_time_limit(120s)
+  tab = open_tab("/?course=1&beat={round_a}")
+  expect tab.is_visible("Checking the link…")
+  for label in ["Play on", "Course 1", "Play today's"] { tab.click(label) }
+  wait_for_check()
+  expect tab.count(css("dialog")) == 0 and standing(tab) == ""
+  expect not is_said_to_be_damaged(tab)
+}
+
 test "the longest holes that qualify, in strokes and in time, open as challenges" {
   set_time_limit(120s)
   (beat, strokes) = each((a_with_late_presses(96), 130), (a_with("214781.215066.215677"), 34))
@@ -39,6 +49,7 @@ test "a challenge keeps the player's round, asks before starting it over, and th
   for label in ["Start this one over", "Erase it"] { tab.click(label) }
   expect tab.count(css("dialog")) == 0 and reading(tab, "Strokes") == "0"
   tab.reload()
+  wait_for_check()
   expect tab.address() == "/?course=1&beat={round_a}" and tab.is_visible("The score to beat is 34")
 }
 
@@ -51,6 +62,7 @@ test "choosing any course leaves a challenge, Back returns to it, and Forward cl
   tab.click("Play it")
   expect tab.address() == "/?course={seed}" and tab.count(css("dialog")) == 0
   tab.back()
+  wait_for_check()
   expect tab.is_visible("The score to beat is 34")
   tab.forward()
   tab.press("space")
@@ -71,6 +83,7 @@ test "so does a challenge that names the wrong course, or none" {
   set_time_limit(120s)
   (query, seed) = each(("course=2&", 2), ("", 20270301), ("course=abc&", 20270301))
   tab = open_tab("/?{query}beat={round_a}")
+  wait_for_check()
   expect is_said_to_be_damaged(tab) and tab.count(css("dialog")) == 0
   expect tab.name_of(css(".course")) == "Course {seed}"
 }
@@ -82,6 +95,7 @@ test "a challenge on today's course has to name it, and Play today's leaves it" 
   tab = open_tab("/?beat={beat}")
   expect is_said_to_be_damaged(tab)
   tab.visit("/?course=20270301&beat={beat}")
+  wait_for_check()
   for label in ["Play on", "Course 20270301", "Play today's"] { tab.click(label) }
   expect tab.address() == "/?course=20270301"
 }

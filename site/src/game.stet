@@ -123,9 +123,9 @@ fn take_saved_round() {
 
 // Loading another course's round closes any sheet, so this runs again once that's done.
 task show_challenge {
-  restart on address.challenge, @round.seed
+  restart on address.challenge, address.is_checking_challenge, @round.seed
 
-  if address.challenge is not none {
+  if address.challenge is not none or address.is_checking_challenge {
     @sheet = :challenge
   } else if @sheet == :challenge {
     @sheet = none

@@ -96,5 +96,16 @@ pub fn open_challenge(beat: Str, plays: [Play] = []) -> BrowserTab {
   tab.set_frame_rate(10)
   if not plays.is_empty() { tab.store(:local, "rounds", saved_text(plays)) }
   tab.visit("/?course=1&beat={beat}")
+  wait_for_check()
+  tab
+}
+
+// In a test, checking a challenge takes 11 ms.
+pub fn wait_for_check() { wait(20ms) }
+
+// Gives a tab these holes as another tab's save, which closes any sheet. On a busy machine, laying
+// out six holes can outlast the 30 seconds that a test gives a page to open.
+pub fn with_saved(tab: BrowserTab, plays: [Play]) -> BrowserTab {
+  tab.store(:local, "rounds", saved_text(plays))
   tab
 }

@@ -12,6 +12,7 @@ live own_rival = if @is_round_the_best { game.earlier_best } else { best.kept }
 
 pub live opponent = match address.challenge {
   some(friend) => some(Opponent { name: "Friend", rival: friend })
+  none if address.is_checking_challenge => none
   none => @own_rival.map(own => Opponent { name: "Your best", rival: own })
 }
 

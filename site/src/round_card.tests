@@ -1,6 +1,7 @@
 import test_tabs { becomes_true, css, role, wait }
 import ./player {
   copied_by, open_challenge, open_course, open_saved, played_as, played_by_caddie, reading, tap,
+  with_saved,
 }
 import ./rules/caddie
 import ./rules/play { Play }
@@ -73,7 +74,7 @@ test "the last hole leads to the round's card, which adds up and can be saved" {
 
 test "a finished round's card copies a challenge, and Copy link still gives the course alone" {
   set_time_limit(120s)
-  tab = open_saved(played_by_caddie(6))
+  tab = with_saved(open_course(), played_by_caddie(6))
   tab.click("Scorecard")
   expect copied_by(tab, "Challenge a friend")
     == "/?course=1&beat=62.347.820_68.349.903.1199.1713_"
@@ -93,7 +94,7 @@ test "a round that doesn't qualify offers no challenge, and says why once it's f
     ),
     (a_with_late_presses(97).cut_last('_').0, 122, ""),
   )
-  tab = open_saved(played_as(text))
+  tab = with_saved(open_course(), played_as(text))
   tab.click("Scorecard")
   expect tab.texts(css("hgroup p")) == ["Course 1 · {strokes} strokes"]
   expect tab.texts(css(".reason")).join("") == reasons and not tab.is_visible("Challenge a friend")
@@ -107,8 +108,8 @@ test "with a rival, the card has both scores for every hole, and at the end says
     (a_with_late_presses(2), "5", "Even par · Lost by 2"),
     ("54.388", "2", "1 under par after 1 hole"),
   )
-  tab = open_challenge(round_a, plays: played_as(text))
-  for label in ["Play on", "Scorecard"] { tab.click(label) }
+  tab = with_saved(open_challenge(round_a), played_as(text))
+  tab.click("Scorecard")
   expect tab.texts(css("hgroup h2")) == [title] and tab.has_text(css("hgroup p"), " · Friend 34")
   expect tab.texts(css(".tile .strokes"))[0] == first
   expect tab.texts(css(".tile small")) == [

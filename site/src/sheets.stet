@@ -1,7 +1,6 @@
 // The sheets of paper that open over the hole.
 import icons { Icon }
 import widgets/dialog
-import ./address
 import ./challenge { Challenge }
 import ./courses { Courses }
 import ./game
@@ -19,9 +18,7 @@ pub view Sheets() {
     some(:courses) => <Paper label="Courses"><Courses/></Paper>
     some(:help) => <Paper label="Help"><Help/></Paper>
     some(:waiting) => <Paper label="Waiting"><Waiting/></Paper>
-    some(:challenge) => if address.challenge is some(to_beat) {
-      <Paper label="Challenge"><Challenge to_beat={to_beat}/></Paper>
-    }
+    some(:challenge) => <Paper label="Challenge"><Challenge/></Paper>
     none => {}
   }
 }

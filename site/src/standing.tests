@@ -1,6 +1,6 @@
 import test_tabs { becomes_true, role }
 import ./looking { played }
-import ./player { open_challenge, played_as, reading, standing }
+import ./player { open_challenge, open_saved, played_as, reading, standing, wait_for_check }
 import ./rules/samples { round_a }
 
 with test_tabs
@@ -15,6 +15,7 @@ test "the friend is the rival for as long as the challenge is in the address" {
   tab.click("Play it")
   expect standing(tab) == ""
   tab.back()
+  wait_for_check()
   expect standing(tab) == "Friend 3, You're Level"
 }
 
@@ -26,6 +27,7 @@ test "the lead counts a hole from when its ball drops until it's restarted" {
   expect reading(tab, "Strokes") == "8" and standing(tab) == "Friend 5, You're 1 ahead"
   expect becomes_true(1s, () => standing(tab) == "Friend 5, You're 2 behind")
   tab.reload()
+  wait_for_check()
   tab.click("Play on")
   expect standing(tab) == "Friend 5, You're 2 behind"
   tab.click("See the card")
@@ -33,4 +35,13 @@ test "the lead counts a hole from when its ball drops until it's restarted" {
   for key in ["escape", "r"] { tab.press(key) }
   tab.click("Restart it")
   expect standing(tab) == "Friend 5, You're 1 ahead"
+}
+
+test "a page that opens on a finished round takes it as the best, and has it after a reload" {
+  set_time_limit(5m)
+  tab = open_saved(played_as(round_a))
+  expect standing(tab) == "" and tab.stored(:local, "best/1") == round_a
+  for label in ["Course 1", "Start this one over", "Erase it"] { tab.click(label) }
+  tab.reload()
+  expect standing(tab) == "Your best 3, You're Level"
 }

@@ -1,6 +1,6 @@
 import test_tabs { BrowserTab, css, role, wait }
 import ../looking { Canvas, Mark, hex, ink_in, is_clear, marks, open_paused, played }
-import ../player { open_challenge, played_by_caddie }
+import ../player { open_challenge, played_by_caddie, wait_for_check }
 import ../rules/samples { at, round_a, two_rocks }
 
 with test_tabs
@@ -75,6 +75,7 @@ test "a hole's card has the rival's arcs under the player's, for as long as ther
   tab.type("Course number", "1")
   tab.click("Play it")
   tab.back()
+  wait_for_check()
   tab.resize(1280, 800, pixel_ratio: 3.0)
   for target in ["Play on", "Scorecard", css(".tile:enabled")] { tab.click(target) }
   expect tab.texts(css("hgroup p")) == ["Hole 1 · Par 3 · 1 stroke · Friend 3"]

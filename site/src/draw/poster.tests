@@ -1,6 +1,6 @@
 import test_tabs { BrowserTab, TestColor, becomes_true }
 import ../looking { hex, ink_in, marks, played }
-import ../player { open_challenge, open_saved, played_as, played_by_caddie }
+import ../player { open_challenge, open_course, played_as, played_by_caddie, with_saved }
 import ../rules/play { Play }
 import ../rules/replay
 import ../rules/rival
@@ -8,7 +8,7 @@ import ../rules/samples { a_with, at, round_a }
 import ./camera { Camera }
 import ./png { Picture }
 
-fn saved_picture(plays: [Play]) -> Picture { picture_from(open_saved(plays)) }
+fn saved_picture(plays: [Play]) -> Picture { picture_from(with_saved(open_course(), plays)) }
 
 fn picture_from(tab: BrowserTab) -> Picture {
   tab.click("Scorecard")
@@ -103,9 +103,7 @@ test "with a rival, the picture has both scores for every hole, and who won" wit
     "Hole 5 · Par 7 · 7 strokes · Friend 7", "Hole 6 · Par 9 · 9 strokes · Friend 9",
   ]
 
-  tab = open_challenge(round_a, plays: plays)
-  tab.click("Play on")
-  expect_words(picture_from(tab), words)
+  expect_words(picture_from(with_saved(open_challenge(round_a), plays)), words)
 
   unplayed = labels(Round(1), friend).map(label => label.text)
   expect unplayed[1] == "Your card" and unplayed[8] == "Hole 6 · Not played · Friend 9"
