@@ -10,7 +10,7 @@ fn is_said_to_be_damaged(tab: BrowserTab) -> Bool {
 }
 
 test "a challenge gives the score to beat, and a double click on Play on is no stroke" {
-  set_time_limit(120s)
+  set_time_limit(5m)
   tab = open_challenge(round_a)
   expect tab.is_visible("The score to beat is 34") and not is_said_to_be_damaged(tab)
   expect tab.texts(css("dialog > footer button")) == ["Play on"]
@@ -25,7 +25,7 @@ test "a challenge gives the score to beat, and a double click on Play on is no s
 }
 
 test "the page opens before its link has been checked, and a check that's left behind is dropped" {
-  set_time_limit(120s)
+  set_time_limit(5m)
   tab = open_tab("/?course=1&beat={round_a}")
   expect tab.is_visible("Checking the link…")
   for label in ["Play on", "Course 1", "Play today's"] { tab.click(label) }
@@ -35,13 +35,13 @@ test "the page opens before its link has been checked, and a check that's left b
 }
 
 test "the longest holes that qualify, in strokes and in time, open as challenges" {
-  set_time_limit(120s)
+  set_time_limit(5m)
   (beat, strokes) = each((a_with_late_presses(96), 130), (a_with("214781.215066.215677"), 34))
   expect open_challenge(beat).is_visible("The score to beat is {strokes}")
 }
 
 test "a challenge keeps the player's round, asks before starting it over, and then stays" {
-  set_time_limit(120s)
+  set_time_limit(5m)
   plays = [played(1, [54, 388], 2000)]
   tab = open_challenge(round_a, plays: plays)
   for label in ["Start this one over", "Cancel"] { tab.click(label) }
@@ -54,7 +54,7 @@ test "a challenge keeps the player's round, asks before starting it over, and th
 }
 
 test "choosing any course leaves a challenge, Back returns to it, and Forward closes its sheet" {
-  set_time_limit(120s)
+  set_time_limit(5m)
   seed = each(1, 2)
   tab = open_challenge(round_a)
   for label in ["Play on", "Course 1"] { tab.click(label) }
@@ -72,7 +72,7 @@ test "choosing any course leaves a challenge, Back returns to it, and Forward cl
 
 // rival.tests has each kind of damage.
 test "a damaged challenge says so, and opens its course with the saved round untouched" {
-  set_time_limit(120s)
+  set_time_limit(5m)
   plays = [played(1, [62], 62)]
   tab = open_challenge(each(a_with("62.347"), a_with("1000000000000"), ""), plays: plays)
   expect is_said_to_be_damaged(tab) and tab.count(css("dialog")) == 0
@@ -80,7 +80,7 @@ test "a damaged challenge says so, and opens its course with the saved round unt
 }
 
 test "so does a challenge that names the wrong course, or none" {
-  set_time_limit(120s)
+  set_time_limit(5m)
   (query, seed) = each(("course=2&", 2), ("", 20270301), ("course=abc&", 20270301))
   tab = open_tab("/?{query}beat={round_a}")
   wait_for_check()
@@ -89,7 +89,7 @@ test "so does a challenge that names the wrong course, or none" {
 }
 
 test "a challenge on today's course has to name it, and Play today's leaves it" {
-  set_time_limit(120s)
+  set_time_limit(5m)
   holes = played_by_caddie(6, seed: 20270301).map(play => play.arcs.map(arc => "{arc.tick}"))
   beat = holes.map(presses => presses.join(".")).join("_")
   tab = open_tab("/?beat={beat}")

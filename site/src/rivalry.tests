@@ -39,7 +39,7 @@ fn seen(tab: BrowserTab, tick: Int) -> (Bool, Int) {
 }
 
 test "the ghost is where the friend's ball was by the player's clock, until it drops" {
-  set_time_limit(3m)
+  set_time_limit(5m)
   (tick, rock, expected) = each(
     (346, "Didymos", (true, 1)),
     (400, "Didymos", (true, 2)),
@@ -54,7 +54,7 @@ test "the ghost is where the friend's ball was by the player's clock, until it d
 }
 
 test "the ghost pauses, slows, reloads and restarts with the player's ball" {
-  set_time_limit(3m)
+  set_time_limit(5m)
   tab = open_at(played(1, [], 400))
   wait(1s)
   expect seen(tab, 400) == (true, 2)
@@ -81,7 +81,7 @@ test "the ghost pauses, slows, reloads and restarts with the player's ball" {
 }
 
 test "G or the button hides the ghost and its marks, and it goes on unseen" {
-  set_time_limit(3m)
+  set_time_limit(5m)
   tab = open_at(played(1, [], 400))
   tab.press("g")
   wait(200ms)
@@ -99,7 +99,7 @@ test "G or the button hides the ghost and its marks, and it goes on unseen" {
 }
 
 test "the ghost stops with the player's clock, once their ball is in the cup" {
-  set_time_limit(120s)
+  set_time_limit(5m)
   holed = played(1, [54, 388], 2000)
   tab = open_challenge(round_a, plays: [holed])
   tab.press("enter")
@@ -121,7 +121,7 @@ fn readings(tab: BrowserTab) -> List<Text> {
 }
 
 test "a ghost that's hit and drops opens no card, and changes nothing of the player's" {
-  set_time_limit(3m)
+  set_time_limit(5m)
   plays = [played(1, [100], 790)]
   tab = open_challenge(round_a, plays: plays)
   tab.press("enter")

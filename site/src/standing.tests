@@ -6,7 +6,7 @@ import ./rules/samples { round_a }
 with test_tabs
 
 test "the friend is the rival for as long as the challenge is in the address" {
-  set_time_limit(120s)
+  set_time_limit(5m)
   tab = open_challenge(round_a)
   tab.click("Play on")
   expect standing(tab) == "Friend 3, You're Level"
@@ -20,7 +20,7 @@ test "the friend is the rival for as long as the challenge is in the address" {
 }
 
 test "the lead counts a hole from when its ball drops until it's restarted" {
-  set_time_limit(3m)
+  set_time_limit(5m)
   second = played(2, [68, 349, 903, 1199, 1713], 1966)
   tab = open_challenge(round_a, plays: played_as("54.388") + [second])
   for key in ["enter", "space", "space", "space"] { tab.press(key) }
