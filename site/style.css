@@ -122,6 +122,10 @@ dialog.paper::backdrop { background: #04061299 }
   background: linear-gradient(transparent, var(--background) 1.25rem);
 }
 
+/* The list of other rounds goes under the buttons, and scrolls by itself. */
+dialog.paper:has(.other-rounds) { display: flex; flex-direction: column }
+.paper:has(.other-rounds) > footer { position: static; padding-block: 0 0.5rem }
+
 .paper .close {
   position: absolute;
   inset: 0.75rem 0.75rem auto auto;

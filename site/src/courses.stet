@@ -3,6 +3,7 @@ import widgets/toasts
 import ./address
 import ./best
 import ./game
+import ./other_rounds { OtherRounds }
 import ./rules/course { Seed }
 import ./rules/rival { Rival }
 
@@ -52,6 +53,9 @@ pub view Courses() {
     </button>
     <NewCourse/>
   </footer>
+
+  // It comes last, so that neither a finger nor Tab has to pass its rows to reach anything else.
+  <OtherRounds on.choose={visit(value)}/>
 }
 
 pub view StartOver() {

@@ -5,6 +5,7 @@ import ./best
 import ./rules/course { Seed }
 import ./rules/replay { Replay }
 import ./rules/round { Round }
+import ./rules/shelf { Summary }
 
 // This counts the saves that other tabs have made.
 pub var outside_changes = 0
@@ -13,6 +14,8 @@ live rounds =
   storage.slot("rounds", Map<Int, List<Replay>>(), on.outside_change: @outside_changes += 1)
 
 pub fn load(seed: Seed) -> Round { replay.resume(seed, @rounds.value.get(seed) else []) }
+
+pub fn others(current: Seed) -> List<Summary> { shelf.others(@rounds.value, current) }
 
 // Whether the round has just the strokes that are saved for its course, and has run at least as
 // long. The strokes alone don't say whether the ball has dropped.

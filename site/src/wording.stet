@@ -7,6 +7,7 @@ import ./rules/hole { Hole }
 import ./rules/play { Play }
 import ./rules/rival { Opponent }
 import ./rules/round { Round }
+import ./rules/shelf { Summary }
 
 // A few words on how a flight will end.
 pub fn outcome(hole: Hole, forecast: Forecast) -> Text {
@@ -87,6 +88,10 @@ pub fn rival_on_hole(number: HoleNumber, opponent: Opponent?) -> Text {
 
 pub fn round_facts(round: Round) -> Text {
   "Course {round.seed} · {round.strokes().with_noun("stroke", "strokes")}"
+}
+
+pub fn saved_round(round: Summary) -> Text {
+  "Course {round.seed} · Hole {round.hole} · {round.strokes.with_noun("stroke", "strokes")}"
 }
 
 // What follows the round's facts, if there's a rival.
