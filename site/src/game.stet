@@ -54,7 +54,7 @@ pub fn press() {
   saving.save(@round)
 }
 
-fn ask(title: Str, accept: Str, detail: Str = "") -> Bool {
+pub fn ask(title: Str, accept: Str, detail: Str = "") -> Bool {
   is_agreed = await dialog.confirm(title, detail: detail, accept: accept, is_destructive: true)
   input.hold_pointer()
   is_agreed

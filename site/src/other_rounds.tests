@@ -1,5 +1,5 @@
 import json
-import test_tabs { BrowserTab, css, open_blank_tab, role, wait }
+import test_tabs { BrowserTab, css, in_row, open_blank_tab, role, wait }
 import ./player { open_course, reading, tap }
 import ./rules/replay { Replay }
 import ./rules/shelf { Shelf }
@@ -122,4 +122,99 @@ test "a year of rounds fits a phone, and scrolls without moving the sheet's othe
 
   tab.click(last)
   expect tab.address() == "/?course=1001" and reading(tab, "Strokes") == "1"
+}
+
+fn remove_button(row: Str) -> Text { in_row(row, "Remove") }
+fn question(seed: Int) -> Text { "Erase your round on course {seed}?" }
+
+fn remove(tab: BrowserTab, row: Str) {
+  for target in [remove_button(row), "Erase it"] { tab.click(target) }
+}
+
+// The five rounds as they're stored, once these have been removed.
+fn stored_without(seeds: [Int]) -> Text {
+  var saved = five_rounds()
+  for seed in seeds { saved[seed] = [Replay { presses: [], ticks: 0 }] }
+  json.encode(saved)
+}
+
+test "Remove asks first, and a yes erases just that round and leaves the sheet open" {
+  set_time_limit(120s)
+  tab = open_list()
+  tab.press_in(remove_button(row_of_2), "enter")
+  expect tab.is_visible(question(2)) and tab.is_focused("Cancel")
+  tab.press("enter")
+  expect rows(tab) == [row_of_day, row_of_42, row_of_2] and not tab.is_visible(question(2))
+  expect tab.stored(:local, "rounds") == stored_without([])
+
+  for key in ["enter", "tab", "enter"] { tab.press(key) }
+  expect rows(tab) == [row_of_day, row_of_42] and tab.count(css("dialog")) == 1
+  expect tab.stored(:local, "rounds") == stored_without([2])
+  tab.reload()
+  tab.click("Course 1")
+  expect rows(tab) == [row_of_day, row_of_42] and reading(tab, "Strokes") == "1"
+  tab.visit("/?course=2")
+  expect scores(tab) == ["1/6", "0", "E"]
+}
+
+test "the question goes away if its round changes, and a tab on a removed round starts afresh" {
+  set_time_limit(120s)
+  (first, second) = (open_list(), open_course(42))
+  first.click(remove_button(row_of_42))
+  expect first.is_visible(question(42))
+  tap(second)
+  longer = "Course 42 · Hole 1 · 2 strokes"
+  expect not first.is_visible(question(42)) and rows(first) == [row_of_day, longer, row_of_2]
+
+  remove(first, longer)
+  expect rows(first) == [row_of_day, row_of_2] and reading(second, "Strokes") == "0"
+  tap(second)
+  expect rows(first) == [row_of_day, row_of_42, row_of_2] and first.count(css("dialog")) == 1
+}
+
+test "a yes erases no change that the tab had missed, whether to that round or another" {
+  set_time_limit(120s)
+  seed = each(42, 2)
+  tab = open_list()
+  tab.click(remove_button(row_of_42))
+  var newer = five_rounds()
+  newer[seed] = pressed_at(500)
+  tab.store(:local, "rounds", json.encode(newer), is_heard: false)
+  tab.click("Erase it")
+  if seed != 42 { newer[42] = [Replay { presses: [], ticks: 0 }] }
+  expect tab.stored(:local, "rounds") == json.encode(newer)
+  expect rows(tab).has(row_of_42) == (seed == 42)
+}
+
+test "a frozen tab can't bring back a round that was removed" {
+  set_time_limit(120s)
+  tab = open_list()
+  tab.click(row_of_42)
+  tab.store(:local, "rounds", stored_without([42]), is_heard: false)
+  tab.press("space")
+  expect reading(tab, "Strokes") == "0" and tab.stored(:local, "rounds") == stored_without([42])
+}
+
+test "the question stands through a stroke on a third course, but goes when the sheet does" {
+  set_time_limit(120s)
+  tab = open_list()
+  tab.click(remove_button(row_of_2))
+  tap(open_course(42))
+  expect tab.is_visible(question(2))
+  tap(open_course(1))
+  expect tab.count(css("dialog")) == 0
+  tab.click("Course 1")
+  expect tab.count(css("dialog")) == 1 and rows(tab).has(row_of_2)
+}
+
+test "Back takes the question away, even to the course that it's about" {
+  set_time_limit(120s)
+  tab = open_list()
+  for target in [row_of_42, "Course 42", remove_button("Course 1 · Hole 1 · 1 stroke")] {
+    tab.click(target)
+  }
+
+  expect tab.is_visible(question(1))
+  tab.back()
+  expect tab.count(css("dialog")) == 0 and tab.stored(:local, "rounds") == stored_without([])
 }

@@ -17,6 +17,13 @@ pub fn load(seed: Seed) -> Round { replay.resume(seed, @rounds.value.get(seed) e
 
 pub fn others(current: Seed) -> List<Summary> { shelf.others(@rounds.value, current) }
 
+pub fn record_of(seed: Seed) -> List<Replay>? { @rounds.value.get(seed) }
+
+// This is for a course other than the one that's being played.
+pub fn remove(seed: Seed, agreed: List<Replay>) {
+  @rounds.change(it => shelf.erase(edit it, seed, agreed))
+}
+
 // Whether the round has just the strokes that are saved for its course, and has run at least as
 // long. The strokes alone don't say whether the ball has dropped.
 pub fn agrees_with(round: Round) -> Bool {

@@ -22,3 +22,9 @@ pub fn others(shelf: Shelf, current: Seed) -> List<Summary> {
   found.sort_by(summary => -summary.seed)
   found
 }
+
+// Erases a course's round, unless it has changed from `agreed`. It leaves what starting over does,
+// since a tab on that course would take a missing record for one that it had yet to save.
+pub fn erase(edit shelf: Shelf, seed: Seed, agreed: List<Replay>) {
+  if shelf.get(seed) == agreed { shelf[seed] = [Replay { presses: [], ticks: 0 }] }
+}
