@@ -1,8 +1,9 @@
 // Keeps the player's best round on each course in the browser, as the text of its link. Each has a
 // key of its own, so damage to one costs no other, and no saved round.
 import storage
-import ./rules/course { Seed }
+import ./rules/course { Seed, hole_count }
 import ./rules/hole { Hole }
+import ./rules/replay { Replay }
 import ./rules/rival { Rival }
 import ./rules/round { Round }
 
@@ -26,6 +27,19 @@ live other_tabs = storage.watch(
 pub fn update(round: Round) -> Bool {
   laid_out = round.earlier.map(play => play.hole) + [round.play.hole]
   merge(round.seed, rival.of_round(round), laid_out)
+}
+
+// It does the same for a round on another course, and leaves this course's best as it is.
+pub fn update_other(round: Round) -> Bool {
+  (own_kept, own_seen) = (@kept, @seen)
+  is_stored = update(round)
+  (@kept, @seen) = (own_kept, own_seen)
+  is_stored
+}
+
+// Whether a saved round could be a best that isn't stored. This doesn't play it through.
+pub fn may_lack(seed: Seed, holes: [Replay]) -> Bool {
+  holes.size >= hole_count and Storage.get(:local, "{key_prefix}{seed}") != rival.text_of(holes)
 }
 
 pub fn is_set_by(round: Round) -> Bool { @kept is some(best) and best.is_same_as(round) }

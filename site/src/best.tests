@@ -205,3 +205,36 @@ test "a best that there's no room for isn't lost to starting over, and is stored
   expect tab.stored(:local, "best/1") == round_a
   expect tab.stored(:local, "rounds") == saved_text([played(1, [0], 0)])
 }
+
+// Removes course 1's round from course 2, without ever opening it.
+fn remove_from_elsewhere(best: Str?, plays: [Play], is_full: Bool = false) -> BrowserTab {
+  tab = open_course(2)
+  tab.store(:local, "best/1", best)
+  tab.store(:local, "rounds", saved_text(plays))
+  tab.set_storage_full(is_full)
+  for label in ["Course 2", "Remove", "Erase it"] { tab.click(label) }
+  tab
+}
+
+test "removing a round keeps its course's best, even if it was the only copy of that" {
+  set_time_limit(5m)
+  (before, after) =
+    each<(Text?, Text)>((none, round_a), (round_a, round_a), (worse, round_a), (tied, tied))
+  tab = remove_from_elsewhere(before, played_as(round_a))
+  expect tab.stored(:local, "rounds") == saved_text([played(1, [], 0)])
+  expect tab.stored(:local, "best/1") == after
+
+  // The course that's being played doesn't take it for its own.
+  tab.press("escape")
+  expect standing(tab) == "" and tab.stored(:local, "best/2") is none
+  expect_best(tab, none)
+}
+
+test "a round isn't removed while there's no room for the best that it holds" {
+  set_time_limit(5m)
+  plays = played_as(round_a)
+  tab = remove_from_elsewhere(none, plays, is_full: true)
+  expect tab.has_text(css("main"), "wouldn't store your best on course 1")
+  expect tab.is_visible("Course 1 · Hole 6 · 34 strokes")
+  expect tab.stored(:local, "rounds") == saved_text(plays)
+}

@@ -21,6 +21,12 @@ pub fn record_of(seed: Seed) -> List<Replay>? { @rounds.value.get(seed) }
 
 // This is for a course other than the one that's being played.
 pub fn remove(seed: Seed, agreed: List<Replay>) {
+  // The saved round may be the only copy of its course's best.
+  if best.may_lack(seed, agreed) and not best.update_other(load(seed)) {
+    toasts.show("This browser wouldn't store your best on course {seed}, so that round is kept.")
+    return
+  }
+
   @rounds.change(it => shelf.erase(edit it, seed, agreed))
 }
 

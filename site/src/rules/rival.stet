@@ -4,7 +4,7 @@ import ./ball { ticks_per_second }
 import ./course { HoleNumber, Seed, hole_count }
 import ./hole { Hole }
 import ./play { Play }
-import ./replay
+import ./replay { Replay }
 import ./round { Round }
 
 // These limits are for each hole. They keep a link short, and quick to play through.
@@ -86,9 +86,11 @@ pub fn of_round(round: Round) -> Rival? {
   Rival { seed: round.seed, plays }
 }
 
+pub fn Rival.text(self) -> Text { text_of(@plays.map(replay.of_play)) }
+
 // There are dots between presses, and underscores between holes.
-pub fn Rival.text(self) -> Text {
-  @plays.map(play => play.arcs.map(arc => "{arc.tick}").join(".")).join("_")
+pub fn text_of(holes: [Replay]) -> Text {
+  holes.map(hole => hole.presses.map(tick => "{tick}").join(".")).join("_")
 }
 
 // It's none if the text is malformed, or its presses don't give a round that qualifies. Laying
