@@ -1,5 +1,5 @@
 import json
-import test_tabs { BrowserTab, css, in_row, open_blank_tab, role, wait }
+import test_tabs { BoundingBox, BrowserTab, css, in_row, open_blank_tab, role, wait }
 import ./player { open_course, reading, tap }
 import ./rules/replay { Replay }
 import ./rules/shelf { Shelf }
@@ -217,4 +217,95 @@ test "Back takes the question away, even to the course that it's about" {
   expect tab.is_visible(question(1))
   tab.back()
   expect tab.count(css("dialog")) == 0 and tab.stored(:local, "rounds") == stored_without([])
+}
+
+test "a double click on Remove erases nothing, and one on Erase it erases just that round" {
+  set_time_limit(120s)
+  (width, height) = each((1280, 800), (340, 640))
+  tab = open_list(width: width, height: height)
+  tab.double_click(remove_button(row_of_day))
+  expect tab.is_visible(question(20270107)) and tab.is_focused("Cancel")
+  expect tab.stored(:local, "rounds") == stored_without([])
+  tab.double_click("Erase it")
+  expect rows(tab) == [row_of_42, row_of_2] and tab.count(css("dialog")) == 1
+  expect tab.address() == "/?course=1" and reading(tab, "Strokes") == "1"
+  expect tab.stored(:local, "rounds") == stored_without([20270107])
+}
+
+type Pointer = mouse | finger
+
+// Double-clicks or double-taps this point of the window, where the target is to begin with.
+fn press_twice(tab: BrowserTab, pointer: Pointer, target: Str, x: F64, y: F64) {
+  if pointer == :mouse {
+    box = tab.bounding_box(target)
+    tab.point_at(target, x - box.x, y - box.y)
+    tab.double_click(target)
+    return
+  }
+
+  // A finger doesn't come down on quite the same spot twice.
+  for slip in [0.0, 1.5] {
+    front = [css("dialog.confirm"), css("dialog"), css("main")].first_where(
+      it => tab.count(it) == 1
+    ) else panic("the page is blank")
+    box = tab.bounding_box(front)
+    tab.finger_down(front, x + slip - box.x, y - box.y)
+    tab.finger_up()
+    wait(200ms)
+  }
+}
+
+// The middle of a place where one of these boxes overlaps the other box.
+fn shared_point(boxes: [BoundingBox], other: BoundingBox) -> (F64, F64) {
+  for box in boxes {
+    (left, right) = (max(box.x, other.x), min(box.x + box.width, other.x + other.width))
+    (top, bottom) = (max(box.y, other.y), min(box.y + box.height, other.y + other.height))
+    if right - left > 4.0 and bottom - top > 4.0 {
+      return ((left + right) / 2.0, (top + bottom) / 2.0)
+    }
+  }
+
+  panic("none of them overlaps it")
+}
+
+test "where Erase it lies right over a Remove, neither takes the other's second click or touch" {
+  set_time_limit(3m)
+  pointer = each(Pointer.all)
+  tab = open_list(saved: year_of_rounds(), width: 390, height: 800)
+  tab.press_in(css("#remove-1365"), "enter")
+  (x, y) = shared_point(tab.bounding_boxes(css("li .ghost")), tab.bounding_box("Erase it"))
+  tab.press("escape")
+
+  press_twice(tab, pointer, css("dialog ul"), x, y)
+  expect tab.stored(:local, "rounds") == json.encode(year_of_rounds())
+
+  // A second touch presses nothing, but the browser still gives the focus to what it lands on.
+  expect tab.is_focused(if pointer == :mouse { "Cancel" } else { "Erase it" })
+  wait(1s)
+  press_twice(tab, pointer, "Erase it", x, y)
+  expect rows(tab).size == 364 and tab.count(css("dialog")) == 1
+}
+
+test "a second click or touch on a row doesn't press the button that was under the sheet" {
+  set_time_limit(3m)
+  pointer = each(Pointer.all)
+  tab = open_list(saved: year_of_rounds(), width: 390, height: 800)
+  (x, y) = shared_point(
+    tab.bounding_boxes(css(".round")),
+    tab.bounding_box(css("[aria-label='Restart the hole']")),
+  )
+  press_twice(tab, pointer, css("dialog ul"), x, y)
+  expect tab.address() != "/?course=1" and tab.count(css("dialog")) == 0
+  expect reading(tab, "Strokes") == "1"
+}
+
+test "a double click on Erase it presses nothing on the sheet that's left when the list goes" {
+  set_time_limit(120s)
+  var saved = Shelf()
+  saved[42] = pressed_at(192)
+  tab = open_list(saved: saved)
+  tab.click("Remove")
+  tab.double_click("Erase it")
+  expect tab.is_visible("New course") and not tab.is_visible(heading)
+  expect tab.address() == "/?course=1" and tab.count(css("dialog")) == 1
 }
