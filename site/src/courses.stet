@@ -24,7 +24,7 @@ pub view Courses() {
     <p>
       if address.seed == @today { "Today's course" } else { "You're playing" }
     </p>
-    <h2>"Course {address.seed}"</h2>
+    <h2 id="this-course" tabindex="-1">"Course {address.seed}"</h2>
   </hgroup>
   <p>"Each number is a course of six holes, the same for everyone. Your round on each is kept."</p>
   if best.kept is some(to_beat) {

@@ -26,9 +26,19 @@ pub view OtherRounds(on.choose: Seed) {
     Removal { seed, holes } = @removal else return
     if @is_unchanged and await game.ask("Erase your round on course {seed}?", "Erase it") {
       saving.remove(seed, holes)
+      focus_near(seed)
     }
 
     @removal = none
+  }
+
+  // This keeps the keyboard's place in a long list. It's never on a button, which a second Enter
+  // would press.
+  fn focus_near(seed: Seed) {
+    match @rounds.first_where(round => round.seed <= seed) else @rounds.last() {
+      some(round) => Window.focus("row-{round.seed}")
+      none => Window.focus("this-course")
+    }
   }
 
   if not @rounds.is_empty() {
@@ -36,7 +46,7 @@ pub view OtherRounds(on.choose: Seed) {
       <h3 id="other-rounds">"Your other rounds"</h3>
       <ul aria-labelledby="other-rounds">
         for round in @rounds {
-          <li>
+          <li id="row-{round.seed}" tabindex="-1">
             <button class="round" id="round-{round.seed}" on.click={on.choose(round.seed)}>
               {wording.saved_round(round)}
             </button>

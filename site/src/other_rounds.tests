@@ -309,3 +309,33 @@ test "a double click on Erase it presses nothing on the sheet that's left when t
   expect tab.is_visible("New course") and not tab.is_visible(heading)
   expect tab.address() == "/?course=1" and tab.count(css("dialog")) == 1
 }
+
+test "once a row is removed, the keyboard is on the next, or else the one before" {
+  set_time_limit(120s)
+  tab = open_list()
+  for (row, next) in [(row_of_42, row_of_2), (row_of_2, row_of_day)] {
+    tab.press_in(remove_button(row), "space")
+
+    // The second Enter is one too many, and presses nothing.
+    for key in ["tab", "enter", "enter", "tab"] { tab.press(key) }
+    expect not rows(tab).has(row) and tab.is_focused(next)
+  }
+
+  for key in ["tab", "enter", "tab", "enter", "enter", "tab"] { tab.press(key) }
+  expect not tab.is_visible(heading) and tab.is_focused("Course number")
+  tab.press("escape")
+  expect tab.count(css("dialog")) == 0 and reading(tab, "Strokes") == "1"
+}
+
+test "if another tab takes away the row that has the focus, Space is still no stroke" {
+  set_time_limit(120s)
+  (is_asking, gone) = (each(false, true), each<List<Int>>([42], [2, 42, 20270107]))
+  tab = open_list()
+  tab.focus(remove_button(row_of_42))
+  if is_asking { tab.press("enter") }
+  tab.store(:local, "rounds", stored_without(gone))
+  tab.press("space")
+  expect tab.count(css("dialog")) == 1 and tab.stored(:local, "rounds") == stored_without(gone)
+  tab.press("escape")
+  expect tab.count(css("dialog")) == 0 and reading(tab, "Strokes") == "1"
+}
