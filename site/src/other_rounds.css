@@ -35,4 +35,5 @@ button { height: auto; min-height: 2.5rem; padding: 0.25rem 0.5rem }
   min-width: 0;
   text-align: start;
   white-space: normal;
+  text-wrap: balance;
 }
