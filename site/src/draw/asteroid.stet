@@ -6,13 +6,11 @@ import ../rules/ball { cup_radius }
 import ../rules/hole { Hole, Rock }
 import ../rules/vector { Vector }
 import ./camera { Camera }
+import ./names
 import ./shapes { Pen }
 
 const toward_sun = Vector { x: -0.6, y: -0.8 }
 const corner_count = 22
-
-// How many pixels a name keeps from a tee orbit, so that the ball gets by.
-const name_margin = 4.0
 
 pub fn draw_rock(pen: Pen, camera: Camera, rock: Rock, edit rng: Rng) {
   (center, radius) = (camera.place(rock.center), rock.radius * camera.scale)
@@ -62,46 +60,31 @@ fn shade(pen: Pen, center: Vector, radius: F64) {
   shapes.glow(pen, center + toward_sun * (0.55 * radius), 1.65 * radius, "#fff4d818", "#070b22b8")
 }
 
-pub fn draw_flag(pen: Pen, camera: Camera, hole: Hole, pole_color: Str) {
+// The corners of the flag's cloth, starting at the top of its pole.
+pub fn pennant(camera: Camera, hole: Hole) -> List<Vector> {
   foot = camera.place(hole.cup())
   pole = (foot - camera.place(hole.green().center)).with_length(max(22.0 * camera.scale, 14.0))
-  tip = foot + pole * 0.76 + pole.turned() * 0.62
-  shapes.polygon(pen, [foot + pole, tip, foot + pole * 0.52], "#ff5d52")
-  shapes.line(pen, [foot, foot + pole], pole_color, width: max(1.2 * camera.scale, 1.2))
+  [foot + pole, foot + pole * 0.76 + pole.turned() * 0.62, foot + pole * 0.52]
 }
 
-// Names lie inside the tee orbits if they all have room there, and otherwise outside them.
+pub fn draw_flag(pen: Pen, camera: Camera, hole: Hole, pole_color: Str) {
+  (foot, corners) = (camera.place(hole.cup()), pennant(camera, hole))
+  shapes.polygon(pen, corners, "#ff5d52")
+  shapes.line(pen, [foot, corners[0]], pole_color, width: max(1.2 * camera.scale, 1.2))
+}
+
 pub fn draw_names(pen: Pen, camera: Camera, hole: Hole, color: Str) {
   size = (11.0 * camera.scale).clamp(9.0, 14.0)
-  is_inside = hole.rocks.all(rock => has_room_for_name(pen, camera, rock, size))
-  for index, rock in hole.rocks {
-    center = camera.place(rock.center)
-    inside = rock.radius * camera.scale + 0.9 * size
-    outside = rock.tee_radius() * camera.scale + name_margin + 0.6 * size
-    offset = Vector { y: if is_inside { inside } else { outside } }
+  widths = hole.rocks.map(rock => shapes.label_width(pen, rock.name, size))
+  is_inside = names.fit_inside(camera, hole, widths, size)
+  for index, plate in names.place(camera, hole, widths, size) {
+    name = hole.rocks[index].name
 
-    // Each name goes under its rock, or over it if the flag is in the way. In a hole that runs
-    // upward, so are the caddie's words and a rival's marks, if it's outside the orbit.
-    is_over = if index == hole.green_index() {
-      camera.place(hole.cup()).y > center.y
-    } else {
-      camera.is_turned and not is_inside
+    // Outside the orbit a name may find no place off dust, on which it would be lost.
+    if not is_inside {
+      shapes.outline_label(pen, name, plate.center, "#0f4440c0", size)
     }
 
-    at = if is_over { center - offset } else { center + offset }
-
-    // Outside the orbit there may be dust, on which a pale name would be lost.
-    if not is_inside { shapes.outline_label(pen, rock.name, at, "#0f4440c0", size) }
-    shapes.label(pen, rock.name, at, color, size: size)
+    shapes.label(pen, name, plate.center, color, size: size)
   }
-}
-
-// The orbit curves round a name, so it comes closest at the name's far corners.
-fn has_room_for_name(pen: Pen, camera: Camera, rock: Rock, size: F64) -> Bool {
-  corner = Vector {
-    x: shapes.label_width(pen, rock.name, size) / 2.0,
-    y: rock.radius * camera.scale + 1.4 * size,
-  }
-
-  corner.length() + name_margin <= rock.tee_radius() * camera.scale
 }

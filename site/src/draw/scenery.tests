@@ -73,7 +73,10 @@ test "every rock has its name, and no tee orbit runs through it or grazes it" {
     down = if scenery.camera.is_turned { Vector { x: -1.0 } } else { Vector { y: 1.0 } }
     is_flag_under = (hole.cup() - rock.center).dot(down) > 0.0
     is_over = if index == hole.green_index() { is_flag_under } else { screen == :phone }
-    toward_name = down.angle() + (if is_over { tau / 2.0 } else { 0.0 })
+
+    // On a phone, there's dust straight over the green.
+    aside = if screen == :phone and index == hole.green_index() { tau / 12.0 } else { 0.0 }
+    toward_name = down.angle() + (if is_over { tau / 2.0 } else { 0.0 }) + aside
     for step in -20..=20 {
       radius = rock.tee_radius() + [-3.0, 0.0, 3.0][step.floor_mod(3)] * pixel
       point = rock.center + Vector.polar(radius, toward_name + 0.03 * F64(step))
@@ -91,5 +94,20 @@ test "every rock has its name, and no tee orbit runs through it or grazes it" {
             + down.turned() * (8.0 * step.sin() * pixel),
         )
       )
+  }
+}
+
+test "on a phone, no letter is drawn on the dust that the last green is reached through" {
+  set_time_limit(3m)
+  play = played(6, [], 0)
+  scenery = Canvas(open_paused(6, play, screen: :phone), ".scenery", play)
+  bunker = play.hole.clouds[0]
+
+  // Stepping by the golden angle covers it evenly. Dust has more red than blue, and letters and
+  // their rims don't.
+  for step in 0..150 {
+    distance = 0.8 * bunker.radius * (F64(step) / 150.0).sqrt()
+    color = scenery.color_at(bunker.center + Vector.polar(distance, 2.4 * F64(step)))
+    expect color.r > color.b
   }
 }
