@@ -3,6 +3,7 @@ import icons { Icon }
 import widgets/dialog
 import widgets/toasts
 import widgets/tooltips
+import ./best
 import ./coaching
 import ./commands
 import ./controls { Controls, IconButton }
@@ -12,6 +13,7 @@ import ./instruments { Instruments }
 import ./rivalry
 import ./rules/course
 import ./rules/round { Round }
+import ./rules/shelf
 import ./saving
 import ./sheets { Sheets }
 import ./sound
@@ -22,6 +24,13 @@ import ./wording
 // A round is never erased unless the player has just agreed to that.
 claim before game.restart_round() { dialog.confirm returned true }
 claim never uses Round.new except [game.restart_round, saving.load]
+
+// Nor is one removed from the list, without a yes to a question that names its course.
+claim before saving.remove(seed, _) {
+  dialog.confirm(title: "Erase your round on course {seed}?") returned true
+}
+
+claim never uses shelf.erase except [saving.remove]
 
 // Nor is a hole that has a stroke.
 claim before Round.restart_hole(round) { round.play.strokes() == 0 or dialog.confirm returned true }
@@ -37,6 +46,14 @@ claim never uses saving.save except [
   game.next_hole,
   game.restart_round,
   game.tick,
+]
+
+// This is how a slot is written. Nothing else changes the saved rounds, so looking at them can't.
+claim never uses Storage.set_if_unchanged except [
+  saving.save,
+  saving.remove,
+  best.merge,
+  sound.toggle,
 ]
 
 view Page() {

@@ -11,6 +11,23 @@ pub data Summary { key seed: Seed, hole: Int, strokes: Int }
 
 // The rounds that have a stroke, apart from the current course's, with the highest number first.
 pub fn others(shelf: Shelf, current: Seed) -> List<Summary> {
+  claim every row in result {
+    row.seed != current
+      and shelf.get(row.seed) is some(holes)
+      and row.hole == holes.size
+      and row.strokes == holes.sum(hole => hole.presses.size) > 0
+  }
+
+  claim every number, holes in shelf {
+    if 1 <= number <= 99_999_999
+        and number != current
+        and holes.sum(hole => hole.presses.size) > 0 {
+      any row in result { row.seed == number }
+    }
+  }
+
+  claim every index in 1..result.size { result[index - 1].seed >= result[index].seed }
+
   var found = List<Summary>()
   for number, holes in shelf {
     // A damaged record may be under a number that no course has.
@@ -26,5 +43,19 @@ pub fn others(shelf: Shelf, current: Seed) -> List<Summary> {
 // Erases a course's round, unless it has changed from `agreed`. It leaves what starting over does,
 // since a tab on that course would take a missing record for one that it had yet to save.
 pub fn erase(edit shelf: Shelf, seed: Seed, agreed: List<Replay>) {
+  claim if (old shelf).get(seed) == agreed {
+    shelf.get(seed) is some(holes)
+      and holes.size == 1
+      and holes[0].presses.is_empty()
+      and holes[0].ticks == 0
+  }
+
+  // No other course is touched, and nothing is lost that the player didn't agree to lose.
+  claim every other: Int {
+    if other != seed { shelf.get(other) == (old shelf).get(other) }
+  }
+
+  claim if (old shelf).get(seed) != agreed { identical(shelf, old shelf) }
+
   if shelf.get(seed) == agreed { shelf[seed] = [Replay { presses: [], ticks: 0 }] }
 }
