@@ -22,3 +22,10 @@
   .controls { width: 100% }
   .stroke { flex: 1; min-width: 0 }
 }
+
+/* The look widens buttons for a finger. If they overflowed, a sheet would be off center too. */
+@media (max-width: 27rem) and (pointer: coarse) {
+  .controls .icon { width: 2rem; min-width: 0; padding-inline: 0 }
+  .caddie, .stroke { padding: 0 0.25rem }
+  .stroke { line-height: 1.1; white-space: normal }
+}

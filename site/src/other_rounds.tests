@@ -33,8 +33,14 @@ fn year_of_rounds() -> Shelf {
 }
 
 // Opens the Courses sheet on course 1, with these rounds saved.
-fn open_list(saved: Shelf = five_rounds(), width: Int = 1280, height: Int = 800) -> BrowserTab {
+fn open_list(
+  saved: Shelf = five_rounds(),
+  width: Int = 1280,
+  height: Int = 800,
+  is_touched: Bool = false,
+) -> BrowserTab {
   tab = open_blank_tab()
+  if is_touched { tab.add_touch_screen() }
   tab.set_frame_rate(10)
   tab.resize(width, height)
   if not saved.is_empty() { tab.store(:local, "rounds", json.encode(saved)) }
@@ -107,8 +113,8 @@ fn is_on_screen(tab: BrowserTab, target: Str, width: Int, height: Int) -> Bool {
 
 test "a year of rounds fits a phone, and scrolls without moving the sheet's other controls" {
   set_time_limit(3m)
-  (width, height) = each((340, 640), (800, 380))
-  tab = open_list(saved: year_of_rounds(), width: width, height: height)
+  (width, height, is_touched) = each((340, 640, false), (340, 640, true), (800, 380, false))
+  tab = open_list(saved: year_of_rounds(), width: width, height: height, is_touched: is_touched)
   (first, last) = ("Course 1365 · Hole 1 · 1 stroke", "Course 1001 · Hole 1 · 1 stroke")
   expect rows(tab).size == 365 and rows(tab)[0] == first
   for part in ["html", "dialog", "dialog ul"] { expect not tab.overflows_horizontally(css(part)) }
