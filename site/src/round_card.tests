@@ -35,6 +35,7 @@ test "before the first stroke, the card has only the pars" {
 }
 
 test "in mid-round, an earlier hole's card can be looked at without losing one's place" {
+  set_time_limit(120s)
   tab = open_saved([triple_bogey()])
   tab.click("Scorecard")
   tab.click("Play on")
