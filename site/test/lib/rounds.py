@@ -1,0 +1,34 @@
+"""Saved rounds for the scripts to start from, and the phone that they're played on."""
+import json
+import time
+
+from .chromium import Tab
+
+# It finishes course 1 in 34.
+ROUND_A = ("62.347.820_68.349.903.1199.1713_141.437.1033.1401_60.371.881.1205.1734.2012_"
+           "177.470.1001.1289.1848.2187.2762_147.443.811.1180.1654.1953.2477.2783.3300")
+
+
+def pressed_at(tick):
+    return [{"presses": [tick], "ticks": tick}]
+
+
+def storage_with(rounds):
+    """What a browser holds for these rounds, which are given by their courses' numbers."""
+    return {"rounds": json.dumps(list(rounds.items()))}
+
+
+def open_phone(browser):
+    return Tab(browser, 390, 800, is_phone=True)
+
+
+def double_tap_slowly(phone, label, gap):
+    """Taps a button twice, with the processor slowed four times."""
+    place = phone.middle_of(label)
+    phone.call("Emulation.setCPUThrottlingRate", rate=4)
+    first = time.time()
+    phone.point("finger", place, first)
+    time.sleep(gap)
+    phone.point("finger", place, first + gap)
+    phone.settle()
+    phone.call("Emulation.setCPUThrottlingRate", rate=1)

@@ -1,0 +1,39 @@
+#!/usr/bin/env -S python3 -B
+"""Double taps on a phone that's slow to act on the first of them."""
+import time
+
+from lib.chromium import open_browser
+from lib.rounds import ROUND_A, double_tap_slowly, open_phone, pressed_at, storage_with
+
+
+def opening_a_round_takes_no_stroke(phone, label, gap):
+    phone.open_course(42, {**storage_with({1: pressed_at(62)}), "best/1": ROUND_A})
+    phone.choose("Course 42")
+    if label == "Play it":
+        phone.run("document.querySelector('dialog input').focus()")
+        phone.call("Input.insertText", text="1")
+        phone.settle()
+
+    double_tap_slowly(phone, label, gap)
+    assert phone.texts(".course") == ["Course 1"]
+    assert phone.strokes() == 1, f"a double tap on {label} left Strokes {phone.strokes()}"
+
+    phone.open_course(1)
+    assert phone.strokes() == 1
+
+
+def a_later_tap_is_a_stroke(phone):
+    phone.open_course(42, storage_with({1: pressed_at(62)}))
+    phone.choose("Course 42")
+    double_tap_slowly(phone, "round-1", 0.2)
+    time.sleep(1)
+    phone.point("finger", (195, 400), time.time())
+    phone.settle()
+    assert phone.strokes() == 2
+
+
+with open_browser() as browser:
+    phone = open_phone(browser)
+    opening_a_round_takes_no_stroke(phone, "Course 1 · Hole 1 · 1 stroke", 0.3)
+    opening_a_round_takes_no_stroke(phone, "Play it", 0.1)
+    a_later_tap_is_a_stroke(phone)
