@@ -1,0 +1,51 @@
+#!/usr/bin/env -S python3 -B
+"""What a click or a touch does depends on when it was made, and not on when the page gets it."""
+import itertools
+import time
+
+from lib.chromium import open_browser
+from lib.rounds import open_phone
+
+# The keyboard presses all but the last of each of these buttons, and the pointer presses that one.
+WAYS_TO_CLOSE = [
+    ["How to play", "Play on"],
+    ["Scorecard", "Close"],
+    ["Course 42", "outside"],
+    ["Restart the hole", "Cancel"],
+    ["Restart the hole", "Restart it"],
+    ["Course 42", "Start this one over", "Erase it"],
+]
+
+# Longer than the half second, in seconds.
+BUSY = 0.6
+
+
+def only_the_first_half_second_is_held_back(tab, pointer, labels, is_late):
+    """The page gets the presses either long after the closing one, or right after it."""
+    places = [(195, 250), tab.middle_of("Stroke")]
+    for label in labels[:-1]:
+        tab.choose(label)
+
+    closing_place = (4, 4) if labels[-1] == "outside" else tab.middle_of(labels[-1])
+    closed_at = time.time() - (0 if is_late else BUSY)
+    tab.point(pointer, closing_place, closed_at - 0.04)
+    tab.wait_for("!document.querySelector('dialog')")
+    before = tab.strokes()
+    time.sleep(BUSY if is_late else 0)
+
+    # The last that's held back begins within the half second, and ends after it.
+    for gap, place, strokes in zip([0.1, 0.48, 0.55, 0.6], places * 2, [0, 0, 1, 2]):
+        tab.point(pointer, place, closed_at + gap)
+        tab.settle()
+        taken = tab.strokes() - before
+        assert taken == strokes, f"{taken} strokes by {gap} s after {labels}, with a {pointer}"
+
+
+with open_browser() as browser:
+    tab = open_phone(browser)
+    tab.open_course(42)
+    tab.press_key("p", 80)
+    time.sleep(BUSY)
+    only_the_first_half_second_is_held_back(tab, "mouse", WAYS_TO_CLOSE[0], is_late=False)
+    for pointer, labels in itertools.product(["finger", "mouse"], WAYS_TO_CLOSE):
+        only_the_first_half_second_is_held_back(tab, pointer, labels, is_late=True)
