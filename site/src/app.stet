@@ -9,6 +9,7 @@ import ./commands
 import ./controls { Controls, IconButton }
 import ./game
 import ./hints
+import ./input
 import ./instruments { Instruments }
 import ./rivalry
 import ./rules/course
@@ -57,7 +58,12 @@ claim never uses Storage.set_if_unchanged except [
 ]
 
 view Page() {
-  <main class="game dark" on.keydown={commands.hear(event)}>
+  <main
+    class="game dark"
+    on.keydown={commands.hear(event)}
+    on.pointerdown={input.hear_down(event)}
+    on.pointerup={input.hear_up(event)}
+  >
     <header>
       <h1>"Golf " <em>"among the"</em> " Asteroids"</h1>
       <div class="scores">

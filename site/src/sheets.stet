@@ -6,6 +6,7 @@ import ./courses { Courses }
 import ./game
 import ./help { Help }
 import ./hole_card { HoleCard }
+import ./input
 import ./rivalry
 import ./round_card { RoundCard }
 import ./rules/course { HoleNumber }
@@ -46,7 +47,13 @@ view HoleSheet(number: HoleNumber) {
 }
 
 view Paper(label: Literal, children: view()) {
-  <dialog.Dialog class="paper light" aria-label={label} on.close={game.close_sheet()}>
+  // The page outside a sheet doesn't hear the pointer go down in it.
+  <dialog.Dialog
+    class="paper light"
+    aria-label={label}
+    on.close={game.close_sheet()}
+    on.pointerdown={input.hear_down(event)}
+  >
     <button class="ghost icon close" aria-label="Close" on.click={game.close_sheet()}>
       <Icon name={icons.x}/>
     </button>

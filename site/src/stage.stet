@@ -8,6 +8,7 @@ import ./draw/scenery
 import ./draw/shapes { Pen }
 import ./game
 import ./hints
+import ./input
 import ./rivalry
 import ./rules/vector { Vector }
 import ./screen
@@ -76,7 +77,10 @@ pub view Stage() {
     role="img"
     aria-label="The hole, from {@route}"
     on.mount={watch_size(element)}
-    on.pointerdown={if event.button == 0 { game.press() }}
+    on.pointerdown={
+      input.hear_down(event)
+      if event.button == 0 { game.press() }
+    }
   >
     <canvas class="scenery" on.mount={@scenery_canvas = element}></canvas>
     <canvas class="action" on.mount={@action_canvas = element}></canvas>

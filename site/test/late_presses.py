@@ -41,11 +41,27 @@ def only_the_first_half_second_is_held_back(tab, pointer, labels, is_late):
         assert taken == strokes, f"{taken} strokes by {gap} s after {labels}, with a {pointer}"
 
 
+def touches_that_pile_up_keep_their_own_times(tab):
+    stroke = tab.middle_of("Stroke")
+    tab.choose("How to play")
+    closed_at = time.time()
+    tab.point("finger", tab.middle_of("Play on"), closed_at - 0.04)
+    tab.wait_for("!document.querySelector('dialog')")
+    before = tab.strokes()
+    tab.send("Runtime.evaluate", expression="for (const end = Date.now() + 1500; Date.now() < end;);")
+    time.sleep(BUSY)
+    tab.point("finger", stroke, closed_at + 0.2, waits=False)
+    tab.point("finger", stroke, closed_at + 0.6)
+    tab.settle()
+    assert tab.strokes() == before + 1, f"{tab.strokes() - before} strokes from touches that piled up"
+
+
 with open_browser() as browser:
     tab = open_phone(browser)
     tab.open_course(42)
     tab.press_key("p", 80)
     time.sleep(BUSY)
     only_the_first_half_second_is_held_back(tab, "mouse", WAYS_TO_CLOSE[0], is_late=False)
+    touches_that_pile_up_keep_their_own_times(tab)
     for pointer, labels in itertools.product(["finger", "mouse"], WAYS_TO_CLOSE):
         only_the_first_half_second_is_held_back(tab, pointer, labels, is_late=True)

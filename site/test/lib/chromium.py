@@ -164,8 +164,8 @@ class Tab:
         self.run(f"{self.button(label)}.focus()")
         self.press_key("Enter", 13)
 
-    def point(self, pointer, place, made_at, lasting=0.04, count=1):
-        """Makes a touch or a click. The page may get it long after the time that it was made."""
+    def point(self, pointer, place, made_at, waits=True):
+        """Makes a touch or a click of 0.04 s. The page may get it long after it was made."""
         x, y = place
         if pointer == "finger":
             method, down = "Input.dispatchTouchEvent", {"type": "touchStart"}
@@ -173,9 +173,9 @@ class Tab:
             up = {"type": "touchEnd", "touchPoints": []}
         else:
             method, down = "Input.dispatchMouseEvent", {"type": "mousePressed"}
-            down.update(x=x, y=y, button="left", clickCount=count)
+            down.update(x=x, y=y, button="left", clickCount=1)
             up = {**down, "type": "mouseReleased"}
 
         # Waiting for a busy page in between would make it a long press.
         self.send(method, timestamp=made_at, **down)
-        self.call(method, timestamp=made_at + lasting, **up)
+        (self.call if waits else self.send)(method, timestamp=made_at + 0.04, **up)
