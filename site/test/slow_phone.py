@@ -3,7 +3,7 @@
 import time
 
 from lib.chromium import open_browser
-from lib.rounds import ROUND_A, double_tap_slowly, open_phone, pressed_at, storage_with
+from lib.rounds import ROUND_A, double_tap_slowly, open_phone, pressed_at, round_a, storage_with
 
 
 def opening_a_round_takes_no_stroke(phone, label, gap):
@@ -32,8 +32,20 @@ def a_later_tap_is_a_stroke(phone):
     assert phone.strokes() == 2
 
 
+def erasing_a_round_asks_about_no_other(phone, gap):
+    others = {seed: pressed_at(192) for seed in [42, *range(100, 130)]}
+    phone.open_course(42, storage_with({1: round_a(), **others}))
+    phone.choose("Course 42")
+    phone.choose("remove-1")
+    double_tap_slowly(phone, "Erase it", gap)
+    assert phone.texts("dialog h2") == ["Course 42"], phone.texts("dialog h2")
+    assert len(phone.texts(".round")) == 30 and phone.strokes() == 1
+
+
 with open_browser() as browser:
     phone = open_phone(browser)
     opening_a_round_takes_no_stroke(phone, "Course 1 · Hole 1 · 1 stroke", 0.3)
     opening_a_round_takes_no_stroke(phone, "Play it", 0.1)
     a_later_tap_is_a_stroke(phone)
+    erasing_a_round_asks_about_no_other(phone, 0.1)
+    erasing_a_round_asks_about_no_other(phone, 0.3)

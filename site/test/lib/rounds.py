@@ -8,6 +8,14 @@ from .chromium import Tab
 ROUND_A = ("62.347.820_68.349.903.1199.1713_141.437.1033.1401_60.371.881.1205.1734.2012_"
            "177.470.1001.1289.1848.2187.2762_147.443.811.1180.1654.1953.2477.2783.3300")
 
+# The tick at which each of its balls drops.
+DROPS = [1064, 1967, 2125, 2296, 3025, 3606]
+
+
+def round_a():
+    return [{"presses": [int(tick) for tick in hole.split(".")], "ticks": drop}
+            for hole, drop in zip(ROUND_A.split("_"), DROPS)]
+
 
 def pressed_at(tick):
     return [{"presses": [tick], "ticks": tick}]
