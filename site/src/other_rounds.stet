@@ -1,6 +1,7 @@
 // The list of the rounds that are saved for other courses.
 import ./address
 import ./game
+import ./input
 import ./rules/course { Seed }
 import ./rules/replay { Replay }
 import ./saving
@@ -25,6 +26,7 @@ pub view OtherRounds(on.choose: Seed) {
 
     Removal { seed, holes } = @removal else return
     if @is_unchanged and await game.ask("Erase your round on course {seed}?", "Erase it") {
+      input.drop_second_half()
       saving.remove(seed, holes)
       focus_near(seed)
     }

@@ -66,11 +66,11 @@ with open_browser() as browser:
         second_tap_presses_nothing(tab, pointer, (x, y), (x + slip, y))
 
         # After Erase it, the second tap may land anywhere.
-        tab.choose("remove-128")
+        tab.choose("remove-127")
         second_tap_presses_nothing(tab, pointer, (x, y), close)
 
         tab.choose("Course 42")
-        tab.choose("remove-127")
+        tab.choose("remove-126")
         second_tap_presses_nothing(tab, pointer, cancel_over_row, cancel_over_row)
 
         tab.choose(tab.texts(".course")[0])
