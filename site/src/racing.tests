@@ -1,0 +1,74 @@
+// Two windows save at the same moment, before either has heard of the other's save. Each is given a
+// browser of its own, and then one gets what the other wrote, as it would a moment later.
+import json
+import test_tabs { BrowserTab, css, in_row, open_blank_tab }
+import ./player { played_as, reading }
+import ./rules/replay { Replay }
+import ./rules/samples { round_a }
+import ./rules/shelf { Shelf }
+
+with test_tabs
+
+fn pressed_at(tick: Int) -> List<Replay> { [Replay { presses: [tick], ticks: tick }] }
+
+fn open_window(name: Str, seed: Int, saved: Shelf) -> BrowserTab {
+  tab = open_blank_tab(browser: name)
+  tab.set_frame_rate(10)
+  tab.store(:local, "rounds", json.encode(saved))
+  tab.visit("/?course={seed}")
+  tab
+}
+
+fn storage_of(tab: BrowserTab) -> Map<Text, Text?> {
+  Map.of(tab.stored_keys(:local), key => (key, tab.stored(:local, key)))
+}
+
+// Takes these steps in one window, and gives the other window whatever they wrote.
+fn overtake(writer: BrowserTab, other: BrowserTab, steps: fn()) {
+  before = storage_of(writer)
+  steps()
+  after = storage_of(writer)
+  expect after != before
+  for key in before.keys() + after.keys() {
+    text = after.get(key) else none
+    if text != (before.get(key) else none) { other.store(:local, key, text) }
+  }
+}
+
+fn rows(tab: BrowserTab) -> List<Text> {
+  tab.click(css(".course"))
+  tab.texts(css(".other-rounds .round"))
+}
+
+test "removing a long round doesn't erase a stroke that's taken meanwhile on another course" {
+  set_time_limit(5m)
+  is_finished = each(false, true)
+  var saved = Shelf()
+  saved[1] = played_as(round_a).map(replay.of_play)
+  if not is_finished { saved[1][5] = Replay { presses: [147], ticks: 147 } }
+  saved[42] = pressed_at(192)
+  (first, second) = (open_window("first", 5, saved), open_window("second", 42, saved))
+
+  second.press("space")
+  overtake(first, second, () => {
+    for target in ["Course 5", css("#remove-1"), "Erase it"] { first.click(target) }
+  })
+
+  expect reading(second, "Strokes") == "2"
+  second.reload()
+  expect reading(second, "Strokes") == "2" and rows(second).is_empty()
+  expect second.stored(:local, "best/1") == (if is_finished { round_a } else { none })
+}
+
+test "two first strokes at the same moment, on different courses, are both kept" {
+  set_time_limit(120s)
+  (first, second) = (open_window("first", 5, Shelf()), open_window("second", 42, Shelf()))
+  second.press("space")
+  overtake(first, second, () => first.press("space"))
+
+  for (seed, other) in [(42, 5), (5, 42)] {
+    second.visit("/?course={seed}")
+    expect reading(second, "Strokes") == "1"
+    expect rows(second) == ["Course {other} · Hole 1 · 1 stroke"]
+  }
+}
