@@ -1,7 +1,7 @@
 // Two windows save at the same moment, before either has heard of the other's save. Each is given a
 // browser of its own, and then one gets what the other wrote, as it would a moment later.
 import json
-import test_tabs { BrowserTab, css, in_row, open_blank_tab }
+import test_tabs { BrowserTab, css, open_blank_tab, wait }
 import ./player { played_as, reading }
 import ./rules/replay { Replay }
 import ./rules/samples { round_a }
@@ -71,4 +71,50 @@ test "two first strokes at the same moment, on different courses, are both kept"
     expect reading(second, "Strokes") == "1"
     expect rows(second) == ["Course {other} · Hole 1 · 1 stroke"]
   }
+}
+
+// Everything that saves a round.
+type Deed = stroke | drop | restart | next_hole | start_over | removal
+
+// Course 1 as that needs it, and two more courses with a stroke each.
+fn Deed.start(self) -> Shelf {
+  var saved = Shelf()
+  saved[1] = [
+    Replay { presses: [62, 347, 820], ticks: if self == :next_hole { 1064 } else { 1000 } },
+  ]
+  for seed in [7, 42] { saved[seed] = pressed_at(192) }
+  saved
+}
+
+fn Deed.perform(self, tab: BrowserTab) {
+  match self {
+    :stroke => tab.press("space")
+    :drop => {
+      tab.press("p")
+      wait(1500ms)
+    }
+    :restart => for label in ["Restart the hole", "Restart it"] { tab.click(label) }
+    :next_hole => for label in ["Scorecard", "Play on"] { tab.click(label) }
+    :start_over => for label in ["Course 1", "Start this one over", "Erase it"] { tab.click(label) }
+    :removal => for target in ["Course 5", css("#remove-1"), "Erase it"] { tab.click(target) }
+  }
+}
+
+test "nothing that's done to one course changes another's round, whether that's saved or not" {
+  set_time_limit(5m)
+  (deed, is_full) = (each(Deed.all), each(false, true))
+  first = open_window("first", if deed == :removal { 5 } else { 1 }, deed.start())
+  first.press("p")
+  second = open_window("second", 42, deed.start())
+  for target in ["Course 42", css("#remove-7"), "Erase it"] { second.click(target) }
+  second.press("escape")
+  second.set_storage_full(is_full)
+  second.press("space")
+  second.set_storage_full(false)
+
+  overtake(first, second, () => deed.perform(first))
+  expect reading(second, "Strokes") == "2"
+  second.reload()
+  expect reading(second, "Strokes") == (if is_full { "1" } else { "2" })
+  expect rows(second).all(row => not row.starts_with("Course 7 "))
 }
