@@ -36,9 +36,15 @@ fn hear(pointing: Pointing?) {
 
 task listen {
   document.on_pointerdown(_ => hear(none), capture: true)
-  document.on_keydown(event => if not event.repeat { hear(none) }, capture: true)
+  document.on_keydown(event => if not event.repeat { hear_key() }, capture: true)
   document.on_click(event => hear_click(event), capture: true)
   await until false
+}
+
+// Clicks that have a key between them aren't a double one.
+fn hear_key() {
+  hear(none)
+  @last_click = none
 }
 
 // The views call these two, since only their events keep to the page's clock in a test.
