@@ -36,7 +36,7 @@ fn save_round(tab: BrowserTab, finished: Int, strokes_on_next: Int?) {
     plays.push(play)
   }
 
-  tab.store(:local, "rounds", saved_text(plays, seed: 20270301))
+  tab.store(:local, "round/20270301", saved_text(plays))
 }
 
 table Progress  | finished: Int | strokes_on_next: Int? | reloads_as: Int {

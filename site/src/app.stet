@@ -3,6 +3,7 @@ import icons { Icon }
 import widgets/dialog
 import widgets/toasts
 import widgets/tooltips
+import ./address
 import ./best
 import ./coaching
 import ./commands
@@ -49,13 +50,9 @@ claim never uses saving.save except [
   game.tick,
 ]
 
-// This is how a slot is written. Nothing else changes the saved rounds, so looking at them can't.
-claim never uses Storage.set_if_unchanged except [
-  saving.save,
-  saving.remove,
-  best.merge,
-  sound.toggle,
-]
+// Nothing else changes the saved rounds, so looking at them can't.
+claim never uses saving.store except [saving.save, saving.remove]
+claim never uses Storage.set except [saving.store, best.merge, sound.toggle, address.remember_day]
 
 view Page() {
   <main

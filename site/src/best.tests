@@ -34,7 +34,7 @@ fn open_with(best: Str?, plays: [Play], is_full: Bool = false) -> BrowserTab {
   tab = open_blank_tab()
   tab.set_frame_rate(10)
   tab.store(:local, "best/1", best)
-  tab.store(:local, "rounds", saved_text(plays))
+  tab.store(:local, "round/1", saved_text(plays))
   tab.set_storage_full(is_full)
   reopen(tab)
   tab
@@ -102,7 +102,7 @@ test "as the last ball drops, a round is the best if it qualifies and has fewer 
   // Once it's loaded again, a round has a rival only if the best is another round.
   reopen(tab)
   expect (standing(tab) != "") == (after == round_a and text != round_a)
-  expect tab.stored(:local, "rounds") == saved_text(played_as(text))
+  expect tab.stored(:local, "round/1") == saved_text(played_as(text))
     and tab.is_visible("In the cup!")
   expect_best(tab, after)
 }
@@ -144,7 +144,7 @@ test "a damaged best is ignored, costs no saved round, and gives way to a real o
   plays = about_to_finish(worse)
   tab = open_with(each("[what", a_with("62.347")), plays)
   expect_best(tab, none)
-  expect tab.stored(:local, "rounds") == saved_text(plays) and reading(tab, "Hole") == "6/6"
+  expect tab.stored(:local, "round/1") == saved_text(plays) and reading(tab, "Hole") == "6/6"
   let_drop(tab)
   expect_best(tab, worse)
 }
@@ -154,7 +154,7 @@ test "if a tab finishes unaware that another has finished and started over, the 
   (own, other) = each((worse, better), (better, round_a))
   tab = open_with(a_with_late_presses(2), about_to_finish(own))
   tab.store(:local, "best/1", other, is_heard: false)
-  tab.store(:local, "rounds", saved_text([played(1, [], 0)]), is_heard: false)
+  tab.store(:local, "round/1", saved_text([played(1, [], 0)]), is_heard: false)
   let_drop(tab)
   expect reading(tab, "Hole") == "1/6" and tab.stored(:local, "best/1") == better
   reopen(tab)
@@ -198,19 +198,19 @@ test "a best that there's no room for isn't lost to starting over, and is stored
   tab = open_with(none, plays, is_full: true)
   start_over(tab)
   expect tab.has_text(css("main"), "wouldn't store your best round")
-  expect tab.stored(:local, "best/1") is none and tab.stored(:local, "rounds") == saved_text(plays)
+  expect tab.stored(:local, "best/1") is none and tab.stored(:local, "round/1") == saved_text(plays)
 
   tab.set_storage_full(false)
   tab.press("space")
   expect tab.stored(:local, "best/1") == round_a
-  expect tab.stored(:local, "rounds") == saved_text([played(1, [0], 0)])
+  expect tab.stored(:local, "round/1") == saved_text([played(1, [0], 0)])
 }
 
 // Removes course 1's round from course 2, without ever opening it.
 fn remove_from_elsewhere(best: Str?, plays: [Play], is_full: Bool = false) -> BrowserTab {
   tab = open_course(2)
   tab.store(:local, "best/1", best)
-  tab.store(:local, "rounds", saved_text(plays))
+  tab.store(:local, "round/1", saved_text(plays))
   tab.set_storage_full(is_full)
   for label in ["Course 2", "Remove", "Erase it"] { tab.click(label) }
   tab
@@ -221,7 +221,7 @@ test "removing a round keeps its course's best, even if it was the only copy of 
   (before, after) =
     each<(Text?, Text)>((none, round_a), (round_a, round_a), (worse, round_a), (tied, tied))
   tab = remove_from_elsewhere(before, played_as(round_a))
-  expect tab.stored(:local, "rounds") == saved_text([played(1, [], 0)])
+  expect tab.stored(:local, "round/1") == saved_text([played(1, [], 0)])
   expect tab.stored(:local, "best/1") == after
 
   // The course that's being played doesn't take it for its own.
@@ -236,5 +236,5 @@ test "a round isn't removed while there's no room for the best that it holds" {
   tab = remove_from_elsewhere(none, plays, is_full: true)
   expect tab.has_text(css("main"), "wouldn't store your best on course 1")
   expect tab.is_visible("Course 1 · Hole 6 · 34 strokes")
-  expect tab.stored(:local, "rounds") == saved_text(plays)
+  expect tab.stored(:local, "round/1") == saved_text(plays)
 }

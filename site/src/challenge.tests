@@ -21,7 +21,7 @@ test "a challenge gives the score to beat, and a double click on Play on is no s
 
   // The game stood still under the sheet.
   tab.press("space")
-  expect tab.stored(:local, "rounds") == saved_text([played(1, [0], 0)])
+  expect tab.stored(:local, "round/1") == saved_text([played(1, [0], 0)])
 }
 
 test "the page opens before its link has been checked, and a check that's left behind is dropped" {
@@ -45,7 +45,7 @@ test "a challenge keeps the player's round, asks before starting it over, and th
   plays = [played(1, [54, 388], 2000)]
   tab = open_challenge(round_a, plays: plays)
   for label in ["Start this one over", "Cancel"] { tab.click(label) }
-  expect tab.stored(:local, "rounds") == saved_text(plays) and reading(tab, "Strokes") == "2"
+  expect tab.stored(:local, "round/1") == saved_text(plays) and reading(tab, "Strokes") == "2"
   for label in ["Start this one over", "Erase it"] { tab.click(label) }
   expect tab.count(css("dialog")) == 0 and reading(tab, "Strokes") == "0"
   tab.reload()
@@ -76,7 +76,7 @@ test "a damaged challenge says so, and opens its course with the saved round unt
   plays = [played(1, [62], 62)]
   tab = open_challenge(each(a_with("62.347"), a_with("1000000000000"), ""), plays: plays)
   expect is_said_to_be_damaged(tab) and tab.count(css("dialog")) == 0
-  expect reading(tab, "Strokes") == "1" and tab.stored(:local, "rounds") == saved_text(plays)
+  expect reading(tab, "Strokes") == "1" and tab.stored(:local, "round/1") == saved_text(plays)
 }
 
 test "so does a challenge that names the wrong course, or none" {

@@ -100,7 +100,7 @@ fn restart_round() {
 
 // Keeping up with other tabs stops one that was left open from saving over a longer round.
 task load_round {
-  restart on address.seed, saving.outside_changes
+  restart on address.seed, saving.record_of(address.seed)
 
   if address.seed != @round.seed or not saving.agrees_with(@round) { take_saved_round() }
 

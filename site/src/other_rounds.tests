@@ -32,6 +32,22 @@ fn year_of_rounds() -> Shelf {
   Map.of(List.filled_by(365, day => 1001 + day), n => (n, pressed_at(62)))
 }
 
+fn store_rounds(tab: BrowserTab, saved: Shelf, is_heard: Bool = true) {
+  for seed, holes in saved {
+    tab.store(:local, "round/{seed}", json.encode(holes), is_heard: is_heard)
+  }
+}
+
+fn stored_rounds(tab: BrowserTab) -> Shelf {
+  var found = Shelf()
+  for key in tab.stored_keys(:local) {
+    seed = key.strip_prefix("round/")?.to_int() else continue
+    found[seed] = json.decode<List<Replay>>(tab.stored(:local, key) else panic("{key} has gone"))
+  }
+
+  found
+}
+
 // Opens the Courses sheet on course 1, with these rounds saved.
 fn open_list(
   saved: Shelf = five_rounds(),
@@ -43,7 +59,7 @@ fn open_list(
   if is_touched { tab.add_touch_screen() }
   tab.set_frame_rate(10)
   tab.resize(width, height)
-  if not saved.is_empty() { tab.store(:local, "rounds", json.encode(saved)) }
+  store_rounds(tab, saved)
   tab.visit("/?course=1")
   tab.click("Course 1")
   tab
@@ -61,7 +77,7 @@ test "the other rounds that have a stroke are listed, and looking at them change
   expect tab.is_visible(heading) and rows(tab) == [row_of_day, row_of_42, row_of_2]
   wait(2s)
   tab.click("Close")
-  expect tab.stored(:local, "rounds") == json.encode(five_rounds())
+  expect stored_rounds(tab) == five_rounds()
 }
 
 test "with no other round, there's no list and no heading" {
@@ -138,10 +154,10 @@ fn remove(tab: BrowserTab, row: Str) {
 }
 
 // The five rounds as they're stored, once these have been removed.
-fn stored_without(seeds: [Int]) -> Text {
+fn stored_without(seeds: [Int]) -> Shelf {
   var saved = five_rounds()
   for seed in seeds { saved[seed] = [Replay { presses: [], ticks: 0 }] }
-  json.encode(saved)
+  saved
 }
 
 test "Remove asks first, and a yes erases just that round and leaves the sheet open" {
@@ -151,11 +167,11 @@ test "Remove asks first, and a yes erases just that round and leaves the sheet o
   expect tab.is_visible(question(2)) and tab.is_focused("Cancel")
   tab.press("enter")
   expect rows(tab) == [row_of_day, row_of_42, row_of_2] and not tab.is_visible(question(2))
-  expect tab.stored(:local, "rounds") == stored_without([])
+  expect stored_rounds(tab) == stored_without([])
 
   for key in ["enter", "tab", "enter"] { tab.press(key) }
   expect rows(tab) == [row_of_day, row_of_42] and tab.count(css("dialog")) == 1
-  expect tab.stored(:local, "rounds") == stored_without([2])
+  expect stored_rounds(tab) == stored_without([2])
   tab.reload()
   tab.click("Course 1")
   expect rows(tab) == [row_of_day, row_of_42] and reading(tab, "Strokes") == "1"
@@ -185,10 +201,10 @@ test "a yes erases no change that the tab had missed, whether to that round or a
   tab.click(remove_button(row_of_42))
   var newer = five_rounds()
   newer[seed] = pressed_at(500)
-  tab.store(:local, "rounds", json.encode(newer), is_heard: false)
+  store_rounds(tab, newer, is_heard: false)
   tab.click("Erase it")
   if seed != 42 { newer[42] = [Replay { presses: [], ticks: 0 }] }
-  expect tab.stored(:local, "rounds") == json.encode(newer)
+  expect stored_rounds(tab) == newer
   expect rows(tab).has(row_of_42) == (seed == 42)
 }
 
@@ -196,9 +212,9 @@ test "a frozen tab can't bring back a round that was removed" {
   set_time_limit(120s)
   tab = open_list()
   tab.click(row_of_42)
-  tab.store(:local, "rounds", stored_without([42]), is_heard: false)
+  store_rounds(tab, stored_without([42]), is_heard: false)
   tab.press("space")
-  expect reading(tab, "Strokes") == "0" and tab.stored(:local, "rounds") == stored_without([42])
+  expect reading(tab, "Strokes") == "0" and stored_rounds(tab) == stored_without([42])
 }
 
 test "the question stands through a stroke on a third course, but goes when the sheet does" {
@@ -222,7 +238,7 @@ test "Back takes the question away, even to the course that it's about" {
 
   expect tab.is_visible(question(1))
   tab.back()
-  expect tab.count(css("dialog")) == 0 and tab.stored(:local, "rounds") == stored_without([])
+  expect tab.count(css("dialog")) == 0 and stored_rounds(tab) == stored_without([])
 }
 
 test "a double click on Remove erases nothing, and one on Erase it erases just that round" {
@@ -231,11 +247,11 @@ test "a double click on Remove erases nothing, and one on Erase it erases just t
   tab = open_list(width: width, height: height)
   tab.double_click(remove_button(row_of_day))
   expect tab.is_visible(question(20270107)) and tab.is_focused("Cancel")
-  expect tab.stored(:local, "rounds") == stored_without([])
+  expect stored_rounds(tab) == stored_without([])
   tab.double_click("Erase it")
   expect rows(tab) == [row_of_42, row_of_2] and tab.count(css("dialog")) == 1
   expect tab.address() == "/?course=1" and reading(tab, "Strokes") == "1"
-  expect tab.stored(:local, "rounds") == stored_without([20270107])
+  expect stored_rounds(tab) == stored_without([20270107])
 }
 
 type Pointer = mouse | finger
@@ -283,7 +299,7 @@ test "where Erase it lies right over a Remove, neither takes the other's second 
   tab.press("escape")
 
   press_twice(tab, pointer, css("dialog ul"), x, y)
-  expect tab.stored(:local, "rounds") == json.encode(year_of_rounds())
+  expect stored_rounds(tab) == year_of_rounds()
 
   // A second touch presses nothing, but the browser still gives the focus to what it lands on.
   expect tab.is_focused(if pointer == :mouse { "Cancel" } else { "Erase it" })
@@ -339,9 +355,9 @@ test "if another tab takes away the row that has the focus, Space is still no st
   tab = open_list()
   tab.focus(remove_button(row_of_42))
   if is_asking { tab.press("enter") }
-  tab.store(:local, "rounds", stored_without(gone))
+  store_rounds(tab, stored_without(gone))
   tab.press("space")
-  expect tab.count(css("dialog")) == 1 and tab.stored(:local, "rounds") == stored_without(gone)
+  expect tab.count(css("dialog")) == 1 and stored_rounds(tab) == stored_without(gone)
   tab.press("escape")
   expect tab.count(css("dialog")) == 0 and reading(tab, "Strokes") == "1"
 }

@@ -52,14 +52,12 @@ pub fn played_by_caddie(count: Int, seed: Seed = 1) -> List<Play> {
 }
 
 // What the browser keeps for someone who has played these holes of a course.
-pub fn saved_text(plays: [Play], seed: Seed = 1) -> Text {
-  json.encode(Map.of([seed], key => (key, plays.map(replay.of_play))))
-}
+pub fn saved_text(plays: [Play]) -> Text { json.encode(plays.map(replay.of_play)) }
 
 // Opens course 1 as someone who has already played these holes.
 pub fn open_saved(plays: [Play]) -> BrowserTab {
   tab = open_course()
-  tab.store(:local, "rounds", saved_text(plays))
+  tab.store(:local, "round/1", saved_text(plays))
   tab.reload()
   tab
 }
@@ -94,7 +92,7 @@ pub fn copied_by(tab: BrowserTab, button: Str) -> Text {
 pub fn open_challenge(beat: Str, plays: [Play] = []) -> BrowserTab {
   tab = open_blank_tab()
   tab.set_frame_rate(10)
-  if not plays.is_empty() { tab.store(:local, "rounds", saved_text(plays)) }
+  if not plays.is_empty() { tab.store(:local, "round/1", saved_text(plays)) }
   tab.visit("/?course=1&beat={beat}")
   wait_for_check()
   tab
@@ -106,6 +104,6 @@ pub fn wait_for_check() { wait(20ms) }
 // Gives a tab these holes as another tab's save, which closes any sheet. On a busy machine, laying
 // out six holes can outlast the 30 seconds that a test gives a page to open.
 pub fn with_saved(tab: BrowserTab, plays: [Play]) -> BrowserTab {
-  tab.store(:local, "rounds", saved_text(plays))
+  tab.store(:local, "round/1", saved_text(plays))
   tab
 }

@@ -48,12 +48,12 @@ test "however a restart is asked for, nothing goes until the yes, which is good 
   plays = played_by_caddie(1)
   tab = open_saved(plays)
   ask(tab, way)
-  expect tab.stored(:local, "rounds") == saved_text(plays) and tab.is_focused("Cancel")
+  expect tab.stored(:local, "round/1") == saved_text(plays) and tab.is_focused("Cancel")
   tab.click(yes(way))
-  expect tab.stored(:local, "rounds") == saved_text([played(1, [], 0)])
+  expect tab.stored(:local, "round/1") == saved_text([played(1, [], 0)])
   expect tab.count(css("dialog")) == 0
   for key in ["space", "r"] { tab.press(key) }
-  expect tab.stored(:local, "rounds") == saved_text([played(1, [0], 0)])
+  expect tab.stored(:local, "round/1") == saved_text([played(1, [0], 0)])
 }
 
 test "however a restart is asked for, a yes erases nothing once another tab has changed the round" {
@@ -63,10 +63,10 @@ test "however a restart is asked for, a yes erases nothing once another tab has 
   tab = open_saved(plays)
   ask(tab, way)
   newer = saved_text(plays + [played(2, [5], 5)])
-  tab.store(:local, "rounds", newer, is_heard: is_heard)
+  tab.store(:local, "round/1", newer, is_heard: is_heard)
   expect tab.is_visible(yes(way)) == not is_heard
   if not is_heard { tab.click(yes(way)) }
-  expect tab.stored(:local, "rounds") == newer
+  expect tab.stored(:local, "round/1") == newer
   expect tab.texts(css(".score dd")) == ["2/6", "5", "1", "E"]
 }
 
@@ -76,7 +76,7 @@ test "a hole with no strokes restarts at once" {
   tab.press("r")
   expect tab.count(css("dialog")) == 0
   tap(tab)
-  expect tab.stored(:local, "rounds") == saved_text([played(1, [0], 0)])
+  expect tab.stored(:local, "round/1") == saved_text([played(1, [0], 0)])
 }
 
 test "while the question is open nothing is a stroke, and the ball goes on from where it was" {
@@ -91,7 +91,7 @@ test "while the question is open nothing is a stroke, and the ball goes on from 
   if each(true, false) { tab.press("escape") } else { tab.click("Cancel") }
   expect reading(tab, "Strokes") == "1" and reading(tab, "Speed") == "108 m/s"
   tab.press("space")
-  expect tab.stored(:local, "rounds") == saved_text([played(1, [0, 0], 0)])
+  expect tab.stored(:local, "round/1") == saved_text([played(1, [0, 0], 0)])
   expect reading(tab, "Speed") == "120 m/s"
   wait(1s)
   expect reading(tab, "Speed") != "120 m/s"

@@ -117,7 +117,7 @@ fn readings(tab: BrowserTab) -> List<Text> {
   }
 
   tab.press("space")
-  all + [tab.stored(:local, "rounds") else panic("nothing is saved")]
+  all + [tab.stored(:local, "round/1") else panic("nothing is saved")]
 }
 
 test "a ghost that's hit and drops opens no card, and changes nothing of the player's" {

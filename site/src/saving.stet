@@ -1,45 +1,82 @@
-// Keeps the player's round on each course in the browser.
+// Keeps the player's round on each course in the browser. A tab hears of another's save only later,
+// so each course has a key of its own, and no save can undo one on another course.
+import json
 import storage
 import widgets/toasts
 import ./best
 import ./rules/course { Seed }
 import ./rules/replay { Replay }
 import ./rules/round { Round }
-import ./rules/shelf { Summary }
+import ./rules/shelf { Shelf, Summary }
 
-// This counts the saves that other tabs have made.
-pub var outside_changes = 0
+const key_prefix = "round/"
 
-live rounds =
-  storage.slot("rounds", Map<Int, List<Replay>>(), on.outside_change: @outside_changes += 1)
+// Earlier versions kept all the rounds here. It's never written now, and counts only for a course
+// that has no key of its own.
+live old_rounds = storage.slot("rounds", Shelf(), on.outside_change: catch_up())
+live other_tabs = storage.watch(key_prefix, on.outside_change: catch_up())
 
-pub fn load(seed: Seed) -> Round { replay.resume(seed, @rounds.value.get(seed) else []) }
+// What the browser held when this tab last looked or saved.
+var stored = read_rounds()
 
-pub fn others(current: Seed) -> List<Summary> { shelf.others(@rounds.value, current) }
+// The same, but with any of this tab's changes that the browser wouldn't store.
+var rounds = @stored
 
-pub fn record_of(seed: Seed) -> List<Replay>? { @rounds.value.get(seed) }
+fn read_rounds() -> Shelf {
+  var found = @old_rounds.value
+  for key in Storage.keys(:local) {
+    number = key.strip_prefix(key_prefix)?.to_int() else continue
+    text = Storage.get(:local, key) else continue
+
+    // A damaged record counts as none, and doesn't bring back the older one that it replaced.
+    found[number] = json.decode_saved<List<Replay>>(text) catch _ {
+      _ = found.swap_remove(number)
+      continue
+    }
+  }
+
+  found
+}
+
+fn catch_up() {
+  now = read_rounds()
+  @rounds = shelf.caught_up(@rounds, @stored, now)
+  @stored = now
+}
+
+pub fn load(seed: Seed) -> Round { replay.resume(seed, @rounds.get(seed) else []) }
+
+pub fn others(current: Seed) -> List<Summary> { shelf.others(@rounds, current) }
+
+pub fn record_of(seed: Seed) -> List<Replay>? { @rounds.get(seed) }
 
 // This is for a course other than the one that's being played.
 pub fn remove(seed: Seed, agreed: List<Replay>) {
+  claim before Storage.set(_, key, _) { key == "round/{seed}" or key == "best/{seed}" }
+
   // The saved round may be the only copy of its course's best.
   if best.may_lack(seed, agreed) and not best.update_other(load(seed)) {
     toasts.show("This browser wouldn't store your best on course {seed}, so that round is kept.")
     return
   }
 
-  @rounds.change(it => shelf.erase(edit it, seed, agreed))
+  catch_up()
+  shelf.erase(edit @rounds, seed, agreed)
+  store(seed)
 }
 
 // Whether the round has just the strokes that are saved for its course, and has run at least as
 // long. The strokes alone don't say whether the ball has dropped.
 pub fn agrees_with(round: Round) -> Bool {
-  saved = @rounds.value.get(round.seed) else return true
+  saved = @rounds.get(round.seed) else return true
   saved.map(hole => hole.presses) == replay.of_round(round).map(hole => hole.presses)
     and saved[saved.size - 1].ticks <= round.play.ticks
 }
 
-// A frozen tab can miss another's save. Then that round is kept, and counts as an outside change.
+// A frozen tab can miss another's save. Then that round is kept, and this one isn't saved.
 pub fn save(round: Round) {
+  claim before Storage.set(_, key, _) { key == "round/{round.seed}" or key == "best/{round.seed}" }
+
   // Until a best has been stored, the saved round may be the only copy of it.
   if not best.update(round) and not best.is_set_by(round) {
     toasts.show("This browser wouldn't store your best round, so further play can't be saved.")
@@ -54,6 +91,19 @@ pub fn save(round: Round) {
     return
   }
 
-  known = copy @rounds.value.get(seed)
-  @rounds.change(it => if not it.has(seed) or it.get(seed) == known { it[seed] = copy holes })
+  known = copy @rounds.get(seed)
+  catch_up()
+  if @rounds.has(seed) and @rounds.get(seed) != known { return }
+  @rounds[seed] = holes
+  store(seed)
+}
+
+fn store(seed: Seed) {
+  holes = @rounds.get(seed) else return
+  if @stored.get(seed) == holes { return }
+  if Storage.set(:local, "{key_prefix}{seed}", json.encode(holes)) {
+    @stored[seed] = holes
+  } else {
+    toasts.show("Your changes couldn't be saved on this device.", kind: :error)
+  }
 }

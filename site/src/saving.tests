@@ -4,6 +4,7 @@ import ./looking { played }
 import ./player { open_course, open_saved, played_by_caddie, reading, saved_text, tap }
 import ./rules/caddie
 import ./rules/play { Play }
+import ./rules/samples { round_a }
 
 with test_tabs
 
@@ -29,11 +30,11 @@ test "a reload remembers which hole the player is on" {
 
 test "the game can be played with storage that's damaged and full" {
   tab = open_course()
-  tab.store(:local, "rounds", "[what")
+  tab.store(:local, each("round/1", "rounds"), "[what")
   tab.set_storage_full(true)
   tab.reload()
   tap(tab)
-  expect reading(tab, "Strokes") == "1"
+  expect reading(tab, "Strokes") == "1" and tab.has_text(css("main"), "couldn't be saved")
 }
 
 test "tabs on one course share its round, and leave another course's alone" {
@@ -60,7 +61,7 @@ test "a tab whose ball is still in flight can't undo a hole that another has fin
 test "a tab that was frozen can't erase the holes that another played meanwhile" {
   set_time_limit(120s)
   tab = open_course()
-  tab.store(:local, "rounds", saved_text(played_by_caddie(3)), is_heard: false)
+  tab.store(:local, "round/1", saved_text(played_by_caddie(3)), is_heard: false)
   tap(tab)
   tab.reload()
   expect reading(tab, "Hole") == "3/6"
@@ -95,7 +96,7 @@ test "wherever a tab is in its round, it follows another to any later point" {
   start = each(0..Progress.all.size - 1)
   for later in Progress.all[start + 1..] {
     tab = open_saved(Progress.all[start].plays())
-    tab.store(:local, "rounds", saved_text(later.plays()))
+    tab.store(:local, "round/1", saved_text(later.plays()))
     expect shown_in(tab) == later.shown
     tab.close()
   }
@@ -110,7 +111,7 @@ test "whatever makes a tab save, it takes a round that it had missed, and leaves
   for missed in [Progress.under_way, Progress.on_next_hole] {
     tab = open_saved(start.plays())
     newest = saved_text(missed.plays())
-    tab.store(:local, "rounds", newest, is_heard: false)
+    tab.store(:local, "round/1", newest, is_heard: false)
     match occasion {
       :stroke => tap(tab)
       :drop => wait(1500ms)
@@ -121,7 +122,7 @@ test "whatever makes a tab save, it takes a round that it had missed, and leaves
       }
     }
 
-    expect tab.stored(:local, "rounds") == newest and shown_in(tab) == missed.shown
+    expect tab.stored(:local, "round/1") == newest and shown_in(tab) == missed.shown
     tab.close()
   }
 }
@@ -129,7 +130,7 @@ test "whatever makes a tab save, it takes a round that it had missed, and leaves
 test "a missed save of another course costs neither round anything" {
   set_time_limit(120s)
   tab = open_course(2)
-  tab.store(:local, "rounds", saved_text(Progress.under_way.plays()), is_heard: false)
+  tab.store(:local, "round/1", saved_text(Progress.under_way.plays()), is_heard: false)
   tap(tab)
   tab.reload()
   expect reading(tab, "Strokes") == "1"
@@ -153,7 +154,7 @@ test "a hole that's in play is saved as it was at its latest stroke, whatever is
   tap(tab)
   wait(1s)
   for label in ["Scorecard", "Play on"] { tab.click(label) }
-  expect tab.stored(:local, "rounds") == saved_text([played(1, [0], 0)])
+  expect tab.stored(:local, "round/1") == saved_text([played(1, [0], 0)])
 }
 
 // Course 1's first hole finished in three, and its second with one press and its clock at `ticks`.
@@ -162,14 +163,14 @@ fn with_second_hole_at(ticks: Int) -> Text {
     Replay { presses: [62, 347, 820], ticks: 1064 },
     Replay { presses: [ticks], ticks },
   ]
-  json.encode(Map.of([1], seed => (seed, holes)))
+  json.encode(holes)
 }
 
 // Replaying 48 hours on a busy machine can outlast the 30 seconds that a test gives a page to open,
 // so such a round is loaded as another tab's save.
 fn open_long_round(saved: Str) -> BrowserTab {
   tab = open_course()
-  tab.store(:local, "rounds", saved)
+  tab.store(:local, "round/1", saved)
   tab
 }
 
@@ -182,7 +183,7 @@ fn expect_second_hole(tab: BrowserTab, strokes: Str) {
 test "a saved hole whose clock is over 48 hours starts afresh, and the one before it is kept" {
   set_time_limit(120s)
   tab = open_blank_tab()
-  tab.store(:local, "rounds", with_second_hole_at(each(10_368_001, 1_000_000_000_000)))
+  tab.store(:local, "round/1", with_second_hole_at(each(10_368_001, 1_000_000_000_000)))
   tab.visit("/?course=1")
   expect_second_hole(tab, "0")
 }
@@ -204,14 +205,84 @@ test "a hole that runs past 48 hours on the screen keeps the strokes that were s
   tab = open_long_round(saved_text([play]))
   expect reading(tab, "Hole") == "1/6" and reading(tab, "Strokes") == "3"
   expect becomes_true(10s, () => tab.is_visible("In the cup!"))
-  expect tab.stored(:local, "rounds") == saved_text([play])
+  expect tab.stored(:local, "round/1") == saved_text([play])
 
   // These go to the next hole, restart it and take a stroke, each of which would save the long one.
   wait(2s)
   for key in ["enter", "r", "space"] {
     tab.press(key)
-    expect tab.stored(:local, "rounds") == saved_text([play])
+    expect tab.stored(:local, "round/1") == saved_text([play])
   }
 
   expect reading(tab, "Hole") == "2/6" and tab.has_text(css("main"), "can't be saved")
+}
+
+// As the version that kept every round under one key wrote them.
+const old_rounds_text = `[[1,[{"presses":[62],"ticks":62}]],`
+  + `[2,[{"presses":[156,446,947],"ticks":1256},{"presses":[42],"ticks":42}]],`
+  + `[42,[{"presses":[192],"ticks":192}]]]`
+
+const row_of_42 = "Course 42 · Hole 1 · 1 stroke"
+const row_of_2 = "Course 2 · Hole 2 · 4 strokes"
+
+fn open_with_old_rounds(seed: Int) -> BrowserTab {
+  tab = open_blank_tab()
+  tab.set_frame_rate(10)
+  tab.store(:local, "rounds", old_rounds_text)
+  tab.visit("/?course={seed}")
+  tab
+}
+
+fn listed(tab: BrowserTab) -> List<Text> {
+  tab.click(css(".course"))
+  rows = tab.texts(css(".other-rounds .round"))
+  tab.press("escape")
+  rows
+}
+
+test "rounds that an earlier version saved open as they did, and one that's removed stays gone" {
+  set_time_limit(5m)
+  tab = open_with_old_rounds(1)
+  expect reading(tab, "Strokes") == "1" and listed(tab) == [row_of_42, row_of_2]
+  for target in ["Course 1", css("#remove-2"), "Erase it"] { tab.click(target) }
+  tab.reload()
+  expect reading(tab, "Strokes") == "1" and listed(tab) == [row_of_42]
+
+  tab.store(:local, "best/1", round_a)
+  tab.click("Course 1")
+  expect tab.texts(css(".best span")) == ["Your best here is 34 strokes."]
+  tab.visit("/?course=2")
+  expect reading(tab, "Hole") == "1/6" and reading(tab, "Strokes") == "0"
+}
+
+test "a tab that still runs the earlier version is followed, but can't undo a newer save" {
+  set_time_limit(120s)
+  tab = open_with_old_rounds(42)
+  tap(tab)
+  tab.store(:local, "rounds", old_rounds_text.replace("[62]", "[0,62]"))
+  expect reading(tab, "Strokes") == "2"
+  expect listed(tab) == [row_of_2, "Course 1 · Hole 1 · 2 strokes"]
+  tab.reload()
+  expect reading(tab, "Strokes") == "2"
+}
+
+test "a damaged record costs no other course's round, and brings back no older one" {
+  set_time_limit(120s)
+  tab = open_with_old_rounds(1)
+  tap(tab)
+  tab.store(:local, "round/2", `[{"presses":["x"],"ticks":0}]`)
+  tab.reload()
+  expect reading(tab, "Strokes") == "2" and listed(tab) == [row_of_42]
+}
+
+test "a round that there's no room for is still there on coming back from another course" {
+  set_time_limit(120s)
+  tab = open_with_old_rounds(1)
+  tab.set_storage_full(true)
+  tap(tab)
+  for target in ["Course 1", row_of_42] { tab.click(target) }
+  tab.press("space")
+  tab.back()
+  expect reading(tab, "Strokes") == "2"
+  expect listed(tab) == ["Course 42 · Hole 1 · 2 strokes", row_of_2]
 }

@@ -113,7 +113,7 @@ test "a click that closes nothing holds nothing back" {
 test "nor does the click that opened a sheet, if another tab then closes it" {
   tab = open_course()
   tab.click("How to play")
-  tab.store(:local, "rounds", saved_text([played(1, [0], 0)]))
+  tab.store(:local, "round/1", saved_text([played(1, [0], 0)]))
   expect try_each_press(tab) == 4
 }
 

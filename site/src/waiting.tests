@@ -92,7 +92,7 @@ test "a waiting tab follows another's stroke, and then waits again" {
   set_time_limit(5m)
   tab = slowed(open_course())
   expect_to_wait_after(tab, 5m)
-  tab.store(:local, "rounds", saved_text([played(1, [0], 0)]))
+  tab.store(:local, "round/1", saved_text([played(1, [0], 0)]))
   expect reading(tab, "Strokes") == "1"
   expect_to_wait_after(tab, 5m)
 }

@@ -40,6 +40,25 @@ pub fn others(shelf: Shelf, current: Seed) -> List<Summary> {
   found
 }
 
+// A tab's own rounds, once it has found that what's stored has gone from `known` to `now`.
+pub fn caught_up(own: Shelf, known: Shelf, now: Shelf) -> Shelf {
+  // A course that has changed is taken as it's stored, and that costs no other its unstored round.
+  claim every number: Int {
+    if now.get(number) != known.get(number) { result.get(number) == now.get(number) }
+  }
+
+  claim every number, holes in own {
+    if now.get(number) == known.get(number) { result.get(number) == holes }
+  }
+
+  var merged = now
+  for number, holes in own {
+    if now.get(number) == known.get(number) { merged[number] = holes }
+  }
+
+  merged
+}
+
 // Erases a course's round, unless it has changed from `agreed`. It leaves what starting over does,
 // since a tab on that course would take a missing record for one that it had yet to save.
 pub fn erase(edit shelf: Shelf, seed: Seed, agreed: List<Replay>) {
