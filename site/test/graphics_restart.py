@@ -29,16 +29,22 @@ def every_canvas_comes_back(browser, tab, count):
     assert len(before) == count and all(any(picture) for picture in before)
 
     restart_graphics(browser, tab)
-    for index, (old, new) in enumerate(zip(before, tab.run(PICTURES), strict=True)):
-        changed = sum(abs(one - other) > 8 for one, other in zip(old, new))
-        assert changed == 0, f"canvas {index} of {count} differs in {changed} of {len(old)} values"
+    after = tab.run(PICTURES)
+    changed = [index for index in range(count) if after[index] != before[index]]
+    assert not changed, f"of {count} canvases, {changed} aren't as they were"
     assert tab.strokes() == strokes
 
 
-for sharpness in [1, 2]:
+# Between them, these have every canvas that the page shows. Chromium gives up its GPU at the third
+# crash, so each browser gets two.
+for sharpness, card in [(1, "round"), (2, "hole")]:
     with open_browser(*FLAGS) as browser:
         tab = Tab(browser, 800, 600, sharpness)
         tab.open_course(1, storage_with({1: pressed_at(62)}))
         tab.press_key("p", 80)
-        for _ in range(2):
-            every_canvas_comes_back(browser, tab, 2)
+        every_canvas_comes_back(browser, tab, 2)
+
+        tab.choose("Scorecard")
+        if card == "hole":
+            tab.run("document.querySelector('.tile').click()")
+        every_canvas_comes_back(browser, tab, 3)
