@@ -31,18 +31,22 @@ pub view HoleCard(number: HoleNumber, play: Play, opponent: Opponent?) {
 pub view Chart(play: Play, rival_arcs: [Arc] = []) {
   var canvas: HTMLCanvasElement? = none
   var size = Vector {}
+  var wipes = 0
   live under = if rival_arcs.is_empty() { "" } else { ", over the rival's {rival_arcs.size}" }
 
-  fn watch_size(element: HTMLCanvasElement) {
+  fn watch(element: HTMLCanvasElement) {
     @canvas = element
     ResizeObserver(_ => @size = screen.size_of(element)).observe(element)
+
+    // When the browser's graphics restart, it gives the canvas back blank.
+    element.on_contextrestored(_ => @wipes += 1)
   }
 
   // It needn't follow `play`, since the game stands still while a card is open. The rival
   // can change, by Back or from another tab.
   task paint {
     run while @size.x > 0.0
-    restart on @size, screen.sharpness, rival_arcs
+    restart on @size, screen.sharpness, @wipes, rival_arcs
 
     if @canvas is some(canvas) {
       chart.draw(
@@ -57,7 +61,7 @@ pub view Chart(play: Play, rival_arcs: [Arc] = []) {
   <canvas
     role="img"
     aria-label="A chart of {play.strokes().with_noun("arc", "arcs")}{@under}"
-    on.mount={watch_size(element)}
+    on.mount={watch(element)}
   ></canvas>
 }
 

@@ -17,16 +17,20 @@ var size = Vector {}
 var scenery_canvas: HTMLCanvasElement? = none
 var action_canvas: HTMLCanvasElement? = none
 
+// When the browser's graphics restart, it gives each canvas back blank, with a new pen.
+var wipes = 0
+
 live camera = Camera(game.hole, @size)
 live mark_places = rivalry.play.map(play => chart.place_numbers(@camera, play)) else []
 
-fn watch_size(element: HTMLElement) {
+fn watch(element: HTMLElement) {
   ResizeObserver(_ => @size = screen.size_of(element)).observe(element)
+  element.on_contextrestored(_ => @wipes += 1, capture: true)
 }
 
 task paint {
   run while @scenery_canvas is not none and @action_canvas is not none
-  restart on @size, screen.sharpness, game.hole
+  restart on @size, screen.sharpness, @wipes, game.hole
 
   (some(back), some(front)) = (@scenery_canvas, @action_canvas) else return
   scenery.draw(shapes.prepare(back, @size, screen.sharpness), @camera, game.hole)
@@ -76,7 +80,7 @@ pub view Stage() {
     class="stage"
     role="img"
     aria-label="The hole, from {@route}"
-    on.mount={watch_size(element)}
+    on.mount={watch(element)}
     on.pointerdown={
       input.hear_down(event)
       if event.button == 0 { game.press() }

@@ -10,9 +10,15 @@ FLAGS = ["--enable-gpu", "--use-angle=swiftshader", "--enable-unsafe-swiftshader
 # Chromium moves a canvas off the GPU if its pixels are read, so this reads a small copy of each.
 PICTURES = """[...document.querySelectorAll("canvas")].map(canvas => {
   const pen = new OffscreenCanvas(160, 100).getContext("2d")
+  pen.fillStyle = "gray"
+  pen.fillRect(0, 0, 160, 100)
+  pen.imageSmoothingQuality = "high"
   pen.drawImage(canvas, 0, 0, 160, 100)
   return [...pen.getImageData(0, 0, 160, 100).data]
 })"""
+
+# Chromium smooths edges a little differently on a canvas that it has given back. This is out of 255.
+ROUNDING = 2
 
 
 def restart_graphics(browser, tab):
@@ -26,12 +32,12 @@ def restart_graphics(browser, tab):
 def every_canvas_comes_back(browser, tab, count):
     tab.settle()
     before, strokes = tab.run(PICTURES), tab.strokes()
-    assert len(before) == count and all(any(picture) for picture in before)
+    assert len(before) == count and all(len(set(picture)) > 20 for picture in before)
 
     restart_graphics(browser, tab)
-    after = tab.run(PICTURES)
-    changed = [index for index in range(count) if after[index] != before[index]]
-    assert not changed, f"of {count} canvases, {changed} aren't as they were"
+    errors = [max(abs(one - other) for one, other in zip(old, new))
+              for old, new in zip(before, tab.run(PICTURES), strict=True)]
+    assert max(errors) <= ROUNDING, f"the canvases' colors are off by as much as {errors}"
     assert tab.strokes() == strokes
 
 
@@ -39,7 +45,7 @@ def every_canvas_comes_back(browser, tab, count):
 # crash, so each browser gets two.
 for sharpness, card in [(1, "round"), (2, "hole")]:
     with open_browser(*FLAGS) as browser:
-        tab = Tab(browser, 800, 600, sharpness)
+        tab = Tab(browser, 640, 480, sharpness)
         tab.open_course(1, storage_with({1: pressed_at(62)}))
         tab.press_key("p", 80)
         every_canvas_comes_back(browser, tab, 2)
