@@ -29,9 +29,9 @@ fn read_rounds() -> Shelf {
     text = Storage.get(:local, key) else continue
 
     // A damaged record counts as none, and doesn't bring back the older one that it replaced.
-    found[number] = json.decode_saved<List<Replay>>(text) catch _ {
-      _ = found.swap_remove(number)
-      continue
+    match json.try_decode<List<Replay>>(text) {
+      some(holes) => found[number] = holes
+      none => _ = found.swap_remove(number)
     }
   }
 

@@ -11,7 +11,7 @@ pub const most_ticks = 48 * 60 * 60 * ticks_per_second
 
 // The tick of each press on one hole, and how many ticks have passed in all.
 pub data Replay { presses: List<Int>, ticks: Int }
-pub Replay is Json
+pub Replay is Json { is_saved = true }
 
 pub fn of_play(play: Play) -> Replay {
   Replay { presses: play.arcs.map(arc => arc.tick), ticks: play.ticks }
