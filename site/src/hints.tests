@@ -1,7 +1,9 @@
+import json
 import test_tabs { becomes_true, css, wait }
 import ./player {
   follow_caddie, is_time_to_tap, open_course, open_saved, played_by_caddie, reading,
 }
+import ./rules/replay { Replay }
 
 with test_tabs
 
@@ -40,4 +42,29 @@ test "the caddie steps back after the first hole, and can be called again" {
   expect not becomes_true(5s, () => is_time_to_tap(tab))
   tab.click("Caddie")
   expect becomes_true(5s, () => is_time_to_tap(tab))
+}
+
+test "Stroke isn't lit at a tick that goes out of bounds, though it is at those nearby" {
+  set_time_limit(5m)
+  (seed, holes) = each<(Int, List<Replay>)>(
+    (21, [Replay { presses: [54], ticks: 54 }]),
+    (
+      20270325,
+      [Replay { presses: [54, 407, 993], ticks: 2000 }, Replay { presses: [245], ticks: 245 }],
+    ),
+  )
+  tab = open_course(seed)
+  tab.store(:local, "round/{seed}", json.encode(holes))
+  if holes.size > 1 { tab.click("Caddie") }
+
+  // These are the ticks from 395 to 425, or from 540 to 570.
+  wait(if seed == 21 { 5700ms } else { 4900ms })
+  tab.set_frame_rate(60)
+  var seen = Set<(Bool, Bool)>()
+  for _ in 0..32 {
+    seen.add((is_time_to_tap(tab), reading(tab, "If you tap") == "Out of bounds"))
+    wait(16ms)
+  }
+
+  expect seen.has((true, false)) and seen.has((false, true)) and not seen.has((true, true))
 }

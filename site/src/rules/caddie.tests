@@ -1,4 +1,5 @@
 import ./ball { teed_up }
+import ./course { HoleNumber, Seed }
 import ./hole { Cloud }
 import ./samples { at, lone_rock, rock_at }
 
@@ -41,4 +42,39 @@ test "there's no advice in mid-flight, or when no shot would help" {
   // Without dust, no forward kick can bring an orbit down to the cup.
   expect advise(lone_rock(), teed_up(lone_rock(), 0)) is none
   expect play_out(lone_rock(), 9) is none
+}
+
+// What comes of a press now, by playing it. It's true for a later rock or the cup.
+fn pays_off(take play: Play) -> Bool {
+  from = play.ball.rock
+  play.press()
+  for _ in 0..1800 {
+    events = play.advance()
+    if events.has(:lost) { return false }
+    if play.is_holed() or play.ball.motion == :rising(0) {
+      return play.is_holed() or play.ball.rock > from
+    }
+  }
+
+  false
+}
+
+test "a tick that goes out of bounds isn't gold, even between two that reach the next rock" {
+  (seed, number, press, bad_ticks) =
+    each<(Seed, HoleNumber, Int, List<Int>)>((21, 1, 54, [409, 410]), (20270325, 2, 245, [555]))
+  var play = Play(course.lay_out(seed, number))
+  play.wait(press)
+  play.press()
+  advice = advise(play.hole, play.ball) else panic("there's no gold")
+  expect advice.presses == 1
+
+  gold = press + advice.wait
+  for tick in press..600 {
+    if gold <= tick < gold + advice.stretch.size { expect pays_off(play) }
+    if bad_ticks.has(tick) {
+      expect play.preview_of_press().ending == :lost and not advice.covers(play.ball)
+    }
+
+    play.advance()
+  }
 }
