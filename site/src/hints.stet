@@ -11,7 +11,7 @@ pub live is_on = @choice else (game.round.number() == 1)
 pub var best_shot: Advice? = none
 pub live advice = if @is_on { @best_shot } else { none }
 
-pub live is_time_to_press = @advice is some(advice) and advice.covers(game.play.ball)
+pub live is_time_to_press = @advice is some(advice) and advice.is_due(game.hole, game.play.ball)
 
 live is_steady = game.preview.is_steady()
 live minute = game.play.ticks / (60 * ticks_per_second)

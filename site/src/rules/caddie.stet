@@ -15,14 +15,31 @@ const most_presses = 3
 // ticks. The stretch has a point for each tick.
 pub data Advice { presses: Int, wait: Int, stretch: List<Ball> }
 
-// Whether the ball is on the stretch, on this lap or a later one.
-pub fn Advice.covers(self, ball: Ball) -> Bool {
+// Whether a press now would send the ball to a later rock or into the cup.
+spec fn is_good_shot(hole: Hole, ball: Ball) -> Bool {
+  ending = Forecast(hole, ball.kicked()).ending
+  ending == :holed or (ending is :landing(rock) and rock > ball.rock)
+}
+
+// Whether to press now, on this lap or a later one.
+pub fn Advice.is_due(self, hole: Hole, ball: Ball) -> Bool {
+  claim if result and @presses == 1 { is_good_shot(hole, ball) }
+
+  @covers(ball)
+}
+
+fn Advice.covers(self, ball: Ball) -> Bool {
   one_tick = ball.speed() / F64(ticks_per_second)
   @stretch.any(point => point.position.distance_to(ball.position) < 0.6 * one_tick)
 }
 
 // There's advice only for a ball in a steady orbit, and only if it has a fair shot.
 pub fn advise(hole: Hole, ball: Ball) -> Advice? {
+  // A last press is good at every tick of its stretch.
+  claim if result is some(advice) and advice.presses == 1 {
+    every point in advice.stretch { is_good_shot(hole, point) }
+  }
+
   forecast = Forecast(hole, ball)
   if not forecast.is_steady() { return none }
 

@@ -78,3 +78,47 @@ test "a tick that goes out of bounds isn't gold, even between two that reach the
     play.advance()
   }
 }
+
+// The most ticks in a row at which a press pays off, among those that the caddie looks at.
+fn widest_stretch(take play: Play) -> Int {
+  last = play.preview().path.size + 71
+  play.wait(24)
+  var widest = 0, width = 0
+  for _ in 24..=last {
+    width = if pays_off(play) { width + 1 } else { 0 }
+    widest = max(widest, width)
+    play.advance()
+  }
+
+  widest
+}
+
+test "the gold for a last press is the widest stretch that's good at every tick, if that has 13" {
+  set_time_limit(5m)
+  (seed, number) = (each(1, 21, 42, 20270325), each(1, 2, 3))
+  hole = course.lay_out(seed, number)
+  for delay in 0..200 by 25 {
+    var play = Play(hole)
+    play.wait(delay)
+    play.press()
+    if not play.preview().is_steady() { continue }
+
+    widest = widest_stretch(play)
+    advice = advise(hole, play.ball)
+    expect (advice?.presses == 1) == (widest >= 13)
+    if advice is some(gold) and gold.presses == 1 {
+      expect gold.stretch.size == widest
+      play.wait(gold.wait)
+      for point in gold.stretch {
+        expect play.ball == point and gold.is_due(hole, play.ball) and pays_off(play)
+        play.advance()
+      }
+
+      // On later laps, the ball falls between those ticks.
+      for _ in 0..1200 {
+        if gold.is_due(hole, play.ball) { expect pays_off(play) }
+        play.advance()
+      }
+    }
+  }
+}
