@@ -4,16 +4,17 @@
   gap: 0.4rem;
 }
 
+/* If its gold faded, it would still show for some ticks after the time to press. */
 .stroke {
   min-width: 6rem;
   touch-action: manipulation;
+  transition: none;
 }
 
 .stroke.now {
   background: #ffc93c;
   box-shadow: 0 0 1.2rem #ffc93c80;
   color: #2b1d00;
-  transition: none;
 }
 
 .caddie[aria-pressed="true"] { color: #ffd76a }

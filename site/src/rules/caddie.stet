@@ -25,7 +25,8 @@ spec fn is_good_shot(hole: Hole, ball: Ball) -> Bool {
 pub fn Advice.is_due(self, hole: Hole, ball: Ball) -> Bool {
   claim if result and @presses == 1 { is_good_shot(hole, ball) }
 
-  @covers(ball)
+  // On a later lap the ball falls between the stretch's points, and a press there may not pay off.
+  @covers(ball) and (@presses != 1 or pays_off(hole, ball))
 }
 
 fn Advice.covers(self, ball: Ball) -> Bool {
@@ -40,12 +41,59 @@ pub fn advise(hole: Hole, ball: Ball) -> Advice? {
     every point in advice.stretch { is_good_shot(hole, point) }
   }
 
+  orbit = try orbit_of(hole, ball)
+  last_press(hole, orbit) else rough_shot(hole, orbit, 2)
+}
+
+// Holes are laid out by this, so any change to its answers would change the courses. It's never
+// shown, since its last press may go wrong between the ticks that were tried.
+fn estimate(hole: Hole, ball: Ball) -> Advice? { rough_shot(hole, try orbit_of(hole, ball), 1) }
+
+pub fn has_shot(hole: Hole, ball: Ball) -> Bool { estimate(hole, ball) is not none }
+
+// The ball at each tick from now, if its orbit is steady.
+fn orbit_of(hole: Hole, ball: Ball) -> List<Ball>? {
   forecast = Forecast(hole, ball)
   if not forecast.is_steady() { return none }
 
   // Looking beyond one lap keeps a stretch whole if the ball is in the middle of it now.
   var orbit = copy forecast.path
   for _ in 0..3 * reaction_time { orbit.push(step(hole, orbit[orbit.size - 1])) }
+  orbit
+}
+
+// The widest stretch on which one press pays off at every tick, if that's wide enough.
+fn last_press(hole: Hole, orbit: [Ball]) -> Advice? {
+  claim if result is some(advice) {
+    every point in advice.stretch { is_good_shot(hole, point) }
+  }
+
+  var best = (0, 0), start = reaction_time
+  while start + narrowest_stretch < orbit.size {
+    // Any stretch that's wide enough and starts by this tick has this tick in it.
+    if not pays_off(hole, orbit[start + narrowest_stretch]) {
+      start += narrowest_stretch + 1
+      continue
+    }
+
+    var end = start
+    while end < orbit.size and pays_off(hole, orbit[end]) { end += 1 }
+    if end - start > best.1 - best.0 { best = (start, end) }
+    start = end + 1
+  }
+
+  (first, after) = best
+  if after - first <= narrowest_stretch { return none }
+  Advice { presses: 1, wait: first, stretch: orbit[first..after] }
+}
+
+fn pays_off(hole: Hole, ball: Ball) -> Bool {
+  is_progress(ball, Forecast(hole, ball.kicked()).ending)
+}
+
+// The shot that takes the fewest presses, but at least `least`. It tries only some of the ticks.
+fn rough_shot(hole: Hole, orbit: [Ball], least: Int) -> Advice? {
+  claim if result is some(advice) { advice.presses >= least }
 
   var tries = List<Ball?>()
   for tick in reaction_time..orbit.size by between_tries { tries.push(orbit[tick]) }
@@ -53,7 +101,7 @@ pub fn advise(hole: Hole, ball: Ball) -> Advice? {
   for presses in 1..=most_presses {
     (first, count) = longest_run(press_each(hole, edit tries))
     (wait, width) = (reaction_time + first * between_tries, (count - 1) * between_tries)
-    if width >= narrowest_stretch {
+    if presses >= least and width >= narrowest_stretch {
       return Advice { presses, wait, stretch: orbit[wait..=wait + width] }
     }
   }
@@ -103,7 +151,7 @@ pub fn play_out(hole: Hole, most_strokes: Int) -> Play? {
 
   var play = Play(hole)
   while play.strokes() < most_strokes {
-    advice = try advise(hole, play.ball)
+    advice = try estimate(hole, play.ball)
     play.wait(advice.wait + advice.stretch.size / 2)
     play.press()
     if advice.presses == 1 { settle(edit play) }

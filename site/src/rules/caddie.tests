@@ -45,7 +45,7 @@ test "there's no advice in mid-flight, or when no shot would help" {
 }
 
 // What comes of a press now, by playing it. It's true for a later rock or the cup.
-fn pays_off(take play: Play) -> Bool {
+fn gains_ground(take play: Play) -> Bool {
   from = play.ball.rock
   play.press()
   for _ in 0..1800 {
@@ -70,7 +70,7 @@ test "a tick that goes out of bounds isn't gold, even between two that reach the
 
   gold = press + advice.wait
   for tick in press..600 {
-    if gold <= tick < gold + advice.stretch.size { expect pays_off(play) }
+    if gold <= tick < gold + advice.stretch.size { expect gains_ground(play) }
     if bad_ticks.has(tick) {
       expect play.preview_of_press().ending == :lost and not advice.covers(play.ball)
     }
@@ -85,7 +85,7 @@ fn widest_stretch(take play: Play) -> Int {
   play.wait(24)
   var widest = 0, width = 0
   for _ in 24..=last {
-    width = if pays_off(play) { width + 1 } else { 0 }
+    width = if gains_ground(play) { width + 1 } else { 0 }
     widest = max(widest, width)
     play.advance()
   }
@@ -110,13 +110,13 @@ test "the gold for a last press is the widest stretch that's good at every tick,
       expect gold.stretch.size == widest
       play.wait(gold.wait)
       for point in gold.stretch {
-        expect play.ball == point and gold.is_due(hole, play.ball) and pays_off(play)
+        expect play.ball == point and gold.is_due(hole, play.ball) and gains_ground(play)
         play.advance()
       }
 
       // On later laps, the ball falls between those ticks.
       for _ in 0..1200 {
-        if gold.is_due(hole, play.ball) { expect pays_off(play) }
+        if gold.is_due(hole, play.ball) { expect gains_ground(play) }
         play.advance()
       }
     }

@@ -42,7 +42,7 @@ pub fn lay_out(seed: Seed, number: HoleNumber) -> Hole {
 fn is_fair(hole: Hole, strokes: Int) -> Bool {
   if not boundary.is_chain(hole.rocks) or not is_spaced(hole) { return false }
   for tee in 0..hole.rocks.size {
-    if caddie.advise(hole, teed_up(hole, tee)) is none { return false }
+    if not caddie.has_shot(hole, teed_up(hole, tee)) { return false }
   }
 
   caddie.play_out(hole, strokes) is not none
