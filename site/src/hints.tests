@@ -1,8 +1,11 @@
 import json
 import test_tabs { becomes_true, css, wait }
+import ./looking { Canvas, played }
 import ./player {
-  follow_caddie, is_time_to_tap, open_course, open_saved, played_by_caddie, reading,
+  follow_caddie, is_time_to_tap, open_course, open_saved, played_by_caddie, reading, saved_text,
 }
+import ./rules/course
+import ./rules/play { Play }
 import ./rules/replay { Replay }
 
 with test_tabs
@@ -67,4 +70,39 @@ test "Stroke isn't lit at a tick that goes out of bounds, though it is at those 
   }
 
   expect seen.has((true, false)) and seen.has((false, true)) and not seen.has((true, true))
+}
+
+test "the gold is drawn up to its last good tick, and not over the bad ones just after it" {
+  set_time_limit(120s)
+  var play = Play(course.lay_out(21, 1))
+  play.wait(54)
+  play.press()
+  tab = open_course(21)
+  tab.press("p")
+  tab.store(:local, "round/21", saved_text([play]))
+  tab.resize(1280, 800, pixel_ratio: 3.0)
+  wait(200ms)
+
+  (canvas, rock) = (Canvas(tab, ".action", play), play.hole.rocks[0].center)
+  for (tick, is_gold) in [(407, true), (409, false), (410, false)] {
+    play.wait(tick - play.ticks)
+
+    // The preview's dots run along the middle of the gold, and the thin line is outside it.
+    color = canvas.color_at(play.ball.position + (rock - play.ball.position).with_length(3.0))
+    expect (color.r > 200 and color.b < 100) == is_gold
+  }
+}
+
+test "the caddie looks again if another tab's round has as many strokes, but at other ticks" {
+  set_time_limit(120s)
+  tab = open_saved([played(1, [62], 62)])
+  tab.store(:local, "round/1", saved_text([played(1, [30], 30)]))
+  model = played(1, [30], 30)
+  stretch = caddie.advise(model.hole, model.ball)?.stretch else panic("there's no advice")
+  tab.press("p")
+  wait(200ms)
+  middle = stretch[stretch.size / 2]
+  color = Canvas(tab, ".action", model)
+    .color_at(middle.position + middle.velocity.turned().with_length(3.0))
+  expect color.r > 200 and color.b < 100
 }
