@@ -14,6 +14,7 @@ pub live advice = if @is_on { @best_shot } else { none }
 pub live is_time_to_press = @advice is some(advice) and advice.is_due(game.hole, game.play.ball)
 
 live is_steady = game.preview.is_steady()
+live presses = game.play.arcs.map(arc => arc.tick)
 live minute = game.play.ticks / (60 * ticks_per_second)
 
 pub fn toggle() { @choice = not @is_on }
@@ -21,7 +22,7 @@ pub fn toggle() { @choice = not @is_on }
 // The search is too slow for every frame, and its answer holds for as long as the orbit does. An
 // orbit does turn very slowly, from the size of the ticks, so the caddie looks again each minute.
 task consult {
-  restart on @is_steady, @minute, game.hole, game.play.strokes()
+  restart on @is_steady, @minute, game.hole, @presses
 
   @best_shot = caddie.advise(game.hole, game.play.ball)
 }

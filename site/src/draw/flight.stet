@@ -72,8 +72,13 @@ pub fn draw_ball(pen: Pen, camera: Camera, ball: Vector) {
 pub fn draw_advice(pen: Pen, camera: Camera, hole: Hole, advice: Advice, room: F64) {
   stretch = advice.stretch.map(ball => camera.place(ball.position))
   width = (10.0 * camera.scale).clamp(9.0, 16.0)
+
+  // Round ends would cover the ticks just beyond it, at which a press may go wrong.
+  pen.save()
+  pen.line_cap = :butt
   shapes.line(pen, stretch, "#ffc93c30", width: 1.7 * width)
   shapes.line(pen, stretch, "#ffc93cc0", width: width)
+  pen.restore()
 
   middle = stretch[stretch.size / 2]
   away = (middle - camera.place(hole.rocks[advice.stretch[0].rock].center)).with_length(1.0)
