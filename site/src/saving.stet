@@ -10,6 +10,7 @@ import ./rules/round { Round }
 import ./rules/shelf { Shelf, Summary }
 
 const key_prefix = "round/"
+const notice_time = 5s
 
 // Earlier versions kept all the rounds here. It's never written now, and counts only for a course
 // that has no key of its own.
@@ -104,6 +105,14 @@ fn store(seed: Seed) {
   if Storage.set(:local, "{key_prefix}{seed}", json.encode(holes)) {
     @stored[seed] = holes
   } else {
-    toasts.show("Your changes couldn't be saved on this device.", kind: :error)
+    report_failure()
   }
+}
+
+// Every stroke may fail, and a pile of notices would cover the hole.
+action report_failure() {
+  skip if running
+
+  toasts.show("Your changes couldn't be saved on this device.", kind: :error, duration: notice_time)
+  await sleep(notice_time)
 }

@@ -145,6 +145,7 @@ test "strokes that were taken while storage was full are saved once there's room
     tap(tab)
   }
 
+  expect tab.screen().split_text("couldn't be saved").list().size == 2
   tab.reload()
   expect reading(tab, "Strokes") == "4"
 }
