@@ -53,6 +53,7 @@ claim never uses saving.save except [
 // Nothing else changes the saved rounds, so looking at them can't.
 claim never uses saving.store except [saving.save, saving.remove]
 claim never uses Storage.set except [saving.store, best.merge, sound.toggle, address.remember_day]
+claim never uses Storage.set_if_unchanged except [best.merge, sound.toggle]
 
 view Page() {
   <main

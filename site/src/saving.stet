@@ -53,7 +53,9 @@ pub fn record_of(seed: Seed) -> List<Replay>? { @rounds.get(seed) }
 
 // This is for a course other than the one that's being played.
 pub fn remove(seed: Seed, agreed: List<Replay>) {
-  claim before Storage.set(_, key, _) { key == "round/{seed}" or key == "best/{seed}" }
+  // It writes to no key but this course's own.
+  claim before Storage.set(_, key, _) { key == "round/{seed}" }
+  claim before Storage.set_if_unchanged(_, key, _, _) { key == "best/{seed}" }
 
   // The saved round may be the only copy of its course's best.
   if best.may_lack(seed, agreed) and not best.update_other(load(seed)) {
@@ -76,7 +78,9 @@ pub fn agrees_with(round: Round) -> Bool {
 
 // A frozen tab can miss another's save. Then that round is kept, and this one isn't saved.
 pub fn save(round: Round) {
-  claim before Storage.set(_, key, _) { key == "round/{round.seed}" or key == "best/{round.seed}" }
+  // It writes to no key but this course's own.
+  claim before Storage.set(_, key, _) { key == "round/{round.seed}" }
+  claim before Storage.set_if_unchanged(_, key, _, _) { key == "best/{round.seed}" }
 
   // Until a best has been stored, the saved round may be the only copy of it.
   if not best.update(round) and not best.is_set_by(round) {
