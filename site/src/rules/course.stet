@@ -38,7 +38,7 @@ pub fn lay_out(seed: Seed, number: HoleNumber) -> Hole {
   }
 }
 
-// A hole is fair if the caddie has a shot from every tee, and can make par.
+// A hole is fair if, by the caddie's estimate, there's a shot from every tee and par can be made.
 fn is_fair(hole: Hole, strokes: Int) -> Bool {
   if not boundary.is_chain(hole.rocks) or not is_spaced(hole) { return false }
   for tee in 0..hole.rocks.size {
