@@ -17,7 +17,7 @@ PICTURES = """[...document.querySelectorAll("canvas")].map(canvas => {
   return [...pen.getImageData(0, 0, 160, 100).data]
 })"""
 
-# Chromium smooths edges a little differently on a canvas that it has given back. This is out of 255.
+# Chromium smooths edges a little differently on a canvas that it has given back. It's out of 255.
 ROUNDING = 2
 
 

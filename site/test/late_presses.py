@@ -48,12 +48,26 @@ def touches_that_pile_up_keep_their_own_times(tab):
     tab.point("finger", tab.middle_of("Play on"), closed_at - 0.04)
     tab.wait_for("!document.querySelector('dialog')")
     before = tab.strokes()
-    tab.send("Runtime.evaluate", expression="for (const end = Date.now() + 1500; Date.now() < end;);")
+    tab.keep_busy(1.5)
     time.sleep(BUSY)
     tab.point("finger", stroke, closed_at + 0.2, waits=False)
     tab.point("finger", stroke, closed_at + 0.6)
     tab.settle()
-    assert tab.strokes() == before + 1, f"{tab.strokes() - before} strokes from touches that piled up"
+    assert tab.strokes() == before + 1, f"{tab.strokes() - before} strokes from two touches"
+
+
+def so_do_those_that_pile_up_with_the_closing_one(tab, labels):
+    for label in labels[:-1]:
+        tab.choose(label)
+
+    place, before = tab.middle_of(labels[-1]), tab.strokes()
+    tab.keep_busy(1.5)
+    made_at = time.time()
+    time.sleep(BUSY)
+    tab.point("finger", place, made_at, waits=False)
+    tab.point("finger", place, made_at + 0.3)
+    tab.settle()
+    assert not tab.texts("dialog") and tab.strokes() == (0 if "Restart it" in labels else before)
 
 
 with open_browser() as browser:
@@ -63,5 +77,7 @@ with open_browser() as browser:
     time.sleep(BUSY)
     only_the_first_half_second_is_held_back(tab, "mouse", WAYS_TO_CLOSE[0], is_late=False)
     touches_that_pile_up_keep_their_own_times(tab)
+    for labels in [["Scorecard", "Close"], ["Restart the hole", "Restart it"]]:
+        so_do_those_that_pile_up_with_the_closing_one(tab, labels)
     for pointer, labels in itertools.product(["finger", "mouse"], WAYS_TO_CLOSE):
         only_the_first_half_second_is_held_back(tab, pointer, labels, is_late=True)

@@ -1,6 +1,6 @@
 #!/usr/bin/env -S python3 -B
-"""Two real windows save at about the same moment, on different courses. racing.tests has more cases,
-but plays the browser's part itself."""
+"""Two real windows save at about the same moment, on different courses. racing.tests has more
+cases, but plays the browser's part itself."""
 import time
 
 from lib.chromium import Tab, open_browser
@@ -37,7 +37,8 @@ def first_strokes_are_both_kept(first, second):
         tab.open_course(seed)
         tab.choose(f"Course {seed}")
         tab.wait_for("document.querySelector('.round')")
-        assert tab.strokes() == 1 and tab.texts(".round") == [f"Course {other} · Hole 1 · 1 stroke"]
+        assert tab.strokes() == 1
+        assert tab.texts(".round") == [f"Course {other} · Hole 1 · 1 stroke"]
 
 
 for check in [a_removal_keeps_a_stroke, first_strokes_are_both_kept]:

@@ -114,8 +114,14 @@ class Tab:
 
     def settle(self):
         """Waits until the page has done what it was given, and has drawn the result."""
-        self.run("(async () => { for (let i = 0; i < 4; i++) await new Promise(requestAnimationFrame)"
-                 "; await Promise.allSettled(document.getAnimations().map(it => it.finished)) })()")
+        self.run("""(async () => {
+          for (let i = 0; i < 4; i++) await new Promise(requestAnimationFrame)
+          await Promise.allSettled(document.getAnimations().map(it => it.finished))
+        })()""")
+
+    def keep_busy(self, seconds):
+        script = f"for (const end = Date.now() + {seconds * 1000}; Date.now() < end;);"
+        self.send("Runtime.evaluate", expression=script)
 
     def visit(self, path):
         self.run("window.isOld = true")
