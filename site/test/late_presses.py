@@ -27,7 +27,7 @@ def only_the_first_half_second_is_held_back(tab, pointer, labels, is_late):
         tab.choose(label)
 
     closing_place = (4, 4) if labels[-1] == "outside" else tab.middle_of(labels[-1])
-    closed_at = time.time() - (0 if is_late else BUSY)
+    closed_at = time.monotonic() - (0 if is_late else BUSY)
     tab.point(pointer, closing_place, closed_at - 0.04)
     tab.wait_for("!document.querySelector('dialog')")
     before = tab.strokes()
@@ -44,7 +44,7 @@ def only_the_first_half_second_is_held_back(tab, pointer, labels, is_late):
 def touches_that_pile_up_keep_their_own_times(tab):
     stroke = tab.middle_of("Stroke")
     tab.choose("How to play")
-    closed_at = time.time()
+    closed_at = time.monotonic()
     tab.point("finger", tab.middle_of("Play on"), closed_at - 0.04)
     tab.wait_for("!document.querySelector('dialog')")
     before = tab.strokes()
@@ -62,7 +62,7 @@ def so_do_those_that_pile_up_with_the_closing_one(tab, labels):
 
     place, before = tab.middle_of(labels[-1]), tab.strokes()
     tab.keep_busy(1.5)
-    made_at = time.time()
+    made_at = time.monotonic()
     time.sleep(BUSY)
     tab.point("finger", place, made_at, waits=False)
     tab.point("finger", place, made_at + 0.3)

@@ -31,7 +31,7 @@ def state_of(tab):
 
 
 def second_tap_presses_nothing(tab, pointer, first, second):
-    start, made_at = state_of(tab), time.time()
+    start, made_at = state_of(tab), time.monotonic()
     tab.point(pointer, first, made_at)
     tab.settle()
     once = state_of(tab)
@@ -45,7 +45,7 @@ def second_tap_presses_nothing(tab, pointer, first, second):
     tab.point(pointer, second, made_at + 0.6)
     tab.settle()
     assert state_of(tab) != once, f"a later {pointer} did nothing to {once}"
-    time.sleep(max(made_at + 2 * BUSY - time.time(), 0))
+    time.sleep(max(made_at + 2 * BUSY - time.monotonic(), 0))
 
 
 with open_browser() as browser:

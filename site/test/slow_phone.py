@@ -27,7 +27,7 @@ def a_later_tap_is_a_stroke(phone):
     phone.choose("Course 42")
     double_tap_slowly(phone, "round-1", 0.2)
     time.sleep(1)
-    phone.point("finger", (195, 400), time.time())
+    phone.point("finger", (195, 400), time.monotonic())
     phone.settle()
     assert phone.strokes() == 2
 

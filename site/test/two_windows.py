@@ -16,7 +16,7 @@ def a_removal_keeps_a_stroke(first, second):
     open_both(first, second, {1: round_a(), 42: pressed_at(192)})
     first.choose("Course 5")
     first.choose("remove-1")
-    first.point("mouse", first.middle_of("Erase it"), time.time(), waits=False)
+    first.point("mouse", first.middle_of("Erase it"), time.monotonic(), waits=False)
     time.sleep(0.05)
     second.press_key(" ", 32)
 
@@ -30,7 +30,7 @@ def a_removal_keeps_a_stroke(first, second):
 def first_strokes_are_both_kept(first, second):
     open_both(first, second, {})
     for tab in [first, second]:
-        tab.point("mouse", (400, 300), time.time(), waits=False)
+        tab.point("mouse", (400, 300), time.monotonic(), waits=False)
 
     for tab, seed, other in [(first, 5, 42), (second, 42, 5)]:
         tab.wait_for("document.querySelectorAll('.score dd')[2].textContent == '1'")

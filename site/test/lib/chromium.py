@@ -171,7 +171,12 @@ class Tab:
         self.press_key("Enter", 13)
 
     def point(self, pointer, place, made_at, waits=True):
-        """Makes a touch or a click of 0.04 s. The page may get it long after it was made."""
+        """Makes a touch or a click of 0.04 s. The page may get it long after it was made.
+
+        `made_at` is on the monotonic clock. Chromium wants the wall clock, which can jump between
+        two presses, so each is converted as it's sent.
+        """
+        timestamp = made_at + time.time() - time.monotonic()
         x, y = place
         if pointer == "finger":
             method, down = "Input.dispatchTouchEvent", {"type": "touchStart"}
@@ -183,5 +188,5 @@ class Tab:
             up = {**down, "type": "mouseReleased"}
 
         # Waiting for a busy page in between would make it a long press.
-        self.send(method, timestamp=made_at, **down)
-        (self.call if waits else self.send)(method, timestamp=made_at + 0.04, **up)
+        self.send(method, timestamp=timestamp, **down)
+        (self.call if waits else self.send)(method, timestamp=timestamp + 0.04, **up)

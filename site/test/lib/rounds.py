@@ -34,7 +34,7 @@ def double_tap_slowly(phone, label, gap):
     """Taps a button twice, with the processor slowed four times."""
     place = phone.middle_of(label)
     phone.call("Emulation.setCPUThrottlingRate", rate=4)
-    first = time.time()
+    first = time.monotonic()
     phone.point("finger", place, first)
     time.sleep(gap)
     phone.point("finger", place, first + gap)
