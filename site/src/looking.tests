@@ -11,6 +11,8 @@ import ./rules/vector { Vector }
 pub table Screen | width: Int | height: Int {
   laptop         | 1280       | 800
   phone          | 390        | 800
+  small_phone    | 340        | 640
+  sideways       | 800        | 380
 }
 
 // A hole of course 1, after so many ticks and with a press at each of those given.
