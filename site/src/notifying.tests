@@ -76,3 +76,125 @@ test "with storage full, four taps on Stroke are four strokes" {
 
   expect reading(tab, "Strokes") == "4" and notices(tab) == [unsaved]
 }
+
+// Brings up four notices at once, with one stroke, and leaves a sheet open.
+fn pile_up(screen: Screen) -> BrowserTab {
+  tab = open_on(screen, "/?course=abc&beat=62")
+  tab.set_storage_full(true)
+  for key in ["p", "space"] { tab.press(key) }
+  for target in [css(".course"), "Copy link"] { tab.press_in(target, "enter") }
+  wait(300ms)
+  expect notices(tab) == [copied, unsaved, damaged, bad_course]
+  tab
+}
+
+fn strokes(tab: BrowserTab) -> Int {
+  reading(tab, "Strokes").to_int() else panic("the strokes aren't a number")
+}
+
+fn holds(box: BoundingBox, x: F64, y: F64) -> Bool {
+  box.x <= x <= box.x + box.width and box.y <= y <= box.y + box.height
+}
+
+// The test fails if something other than the target gets the press.
+fn press_at(tab: BrowserTab, screen: Screen, target: Str, x: F64, y: F64) {
+  box = tab.bounding_box(target)
+  if screen == :laptop {
+    tab.point_at(target, x - box.x, y - box.y)
+    tab.pointer_down()
+    tab.pointer_up()
+  } else {
+    tab.finger_down(target, x - box.x, y - box.y)
+    tab.finger_up()
+  }
+}
+
+// The start, the middle and the end of each notice's words.
+fn points_on_notices(tab: BrowserTab) -> List<(F64, F64)> {
+  tab.bounding_boxes(css(".toast > span")).flat_map(
+    box => [0.02, 0.5, 0.9].map(part => (box.x + part * box.width, box.y + box.height / 2.0))
+  )
+}
+
+fn expect_clear_of_buttons(tab: BrowserTab, screen: Screen) {
+  window = BoundingBox { x: 0.0, y: 0.0, width: F64(screen.width), height: F64(screen.height) }
+  buttons = tab.bounding_boxes(css(".game > :is(header, footer) button"))
+  for box in tab.bounding_boxes(css(".toast")) {
+    expect holds(window, box.x, box.y) and holds(window, box.x + box.width, box.y + box.height)
+    expect not buttons.any(button => button.overlaps(box))
+  }
+}
+
+test "a notice covers no button and doesn't move the hole, and closing it is no stroke" {
+  set_time_limit(5m)
+  screen = Screen.all[each(0..Screen.all.size)]
+  tab = open_on(screen, "/?course=1")
+  hole = tab.bounding_box(css(".stage"))
+  tab.set_storage_full(true)
+  press(tab, screen, "Stroke")
+  wait(1s)
+  expect notices(tab) == [unsaved] and tab.bounding_box(css(".stage")) == hole
+  expect_clear_of_buttons(tab, screen)
+
+  press(tab, screen, "Dismiss")
+  expect notices(tab).is_empty() and strokes(tab) == 1 and tab.bounding_box(css(".stage")) == hole
+}
+
+test "a pile of notices covers no button, and each press on the hole under it is one stroke" {
+  set_time_limit(5m)
+  screen = Screen.all[each(0..Screen.all.size)]
+  tab = pile_up(screen)
+  expect_clear_of_buttons(tab, screen)
+  tab.press("escape")
+  expect_clear_of_buttons(tab, screen)
+
+  hole = tab.bounding_box(css(".stage"))
+  over_hole = points_on_notices(tab).filter(((x, y)) => holds(hole, x, y))
+  expect not over_hole.is_empty()
+  for index, (x, y) in over_hole {
+    press_at(tab, screen, css(".stage"), x, y)
+    expect strokes(tab) == 2 + index and notices(tab).size == 4
+  }
+}
+
+test "while a sheet or a question is open, a press on a notice presses nothing under it" {
+  set_time_limit(5m)
+  screen = each(Screen.laptop, Screen.small_phone, Screen.sideways)
+  tab = pile_up(screen)
+  for label in ["Copy link", "Start this one over"] {
+    tab.press_in(label, "enter")
+    before = tab.screen()
+    for (x, y) in points_on_notices(tab) { press_at(tab, screen, css(".toasts"), x, y) }
+    expect tab.screen() == before
+  }
+
+  expect tab.is_visible("Erase it")
+}
+
+test "a double press on a notice's close button presses nothing that's under it" {
+  set_time_limit(5m)
+  screen = each(Screen.laptop, Screen.small_phone)
+  tab = pile_up(screen)
+  for (front, dialogs) in [("dialog", 1), ("main", 0)] {
+    close = tab.bounding_boxes(css(".toast-dismiss"))[0]
+    (x, y) = (close.x + close.width / 2.0, close.y + close.height / 2.0)
+    for _ in 0..2 { press_at(tab, screen, css(front), x, y) }
+    expect notices(tab).size == 2 + dialogs
+    expect strokes(tab) == 1 and tab.count(css("dialog")) == dialogs
+    tab.press("escape")
+  }
+}
+
+test "a touch on the hole doesn't close the notice that it brings up under the finger" {
+  set_time_limit(120s)
+  tab = open_on(:laptop, "/?course=1")
+  tab.set_storage_full(true)
+  tab.press("space")
+  wait(1s)
+  (hole, close) = (tab.bounding_box(css(".stage")), tab.bounding_box("Dismiss"))
+  wait(5s)
+  tab.finger_down(css(".stage"), close.x + 10.0 - hole.x, close.y + 10.0 - hole.y)
+  wait(100ms)
+  tab.finger_up()
+  expect notices(tab) == [unsaved] and strokes(tab) == 2
+}
