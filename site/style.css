@@ -135,8 +135,48 @@ dialog.paper:has(.other-rounds) { display: flex; flex-direction: column }
 .paper :is(td, th) { height: auto; padding: 0.25rem 0.5rem }
 .paper hgroup h2 { margin: 0; font: 700 clamp(1.7rem, 5vw, 2.4rem) / 1.15 var(--font-heading) }
 
+.stage { anchor-name: --hole }
+.controls { anchor-name: --controls }
+
+/* Notices have the room between the header and the buttons, and pile up from its foot. If they
+   don't all fit, the longest gives way, and its words scroll. */
+.toasts {
+  --foot: anchor(--hole bottom);
+  --toasts-inset: anchor(--hole top) 0.75rem calc(var(--foot) + 0.5rem);
+
+  display: grid;
+  grid-auto-rows: minmax(0, max-content);
+  gap: 0.25rem;
+  place-content: end;
+  justify-items: end;
+  width: auto;
+  height: auto;
+  max-height: none !important; /* The widget sets one on the element itself. */
+}
+
+/* A small hole has no room to spare, so there a notice lies over the readings first. */
+@media (max-width: 48rem), (max-height: 30rem) {
+  .toasts { --foot: anchor(--controls top) }
+}
+
+@supports not (anchor-name: --hole) {
+  .toasts { --toasts-inset: 33dvh 0.75rem 4.5rem }
+}
+
 /* A notice may have a challenge's link in it, which is one long word. */
-.toast { overflow-wrap: anywhere }
+.toast {
+  margin: 0;
+  padding-block: 0;
+  font-size: 0.875rem;
+  line-height: 1.25;
+  overflow-wrap: anywhere;
+}
+
+.toast > span { max-height: 100%; padding-block: 0.5rem; overflow-y: auto }
+
+/* A press goes through a notice to the hole, but never to a sheet or a question. */
+.toasts { pointer-events: none }
+.toast-dismiss, dialog .toast { pointer-events: auto }
 
 /* A rival's score needs more room, so the scores get their own row sooner. */
 @media (max-width: 68rem) {

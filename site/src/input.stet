@@ -13,7 +13,7 @@ const mouse_slip = 4.0
 pub var count = 0
 
 // A click or a touch. Until it's let go, it ends when it began.
-data Pointing { began: F64, ended: F64, place: Vector, slip: F64 }
+data Pointing { began: F64, ended: F64, place: Vector, slip: F64, is_on_notice: Bool }
 
 // It's none if the latest was a key.
 var latest: Pointing? = none
@@ -54,6 +54,7 @@ pub fn hear_down(event: PointerEvent) {
     ended: event.time_stamp,
     place: Vector { x: event.client_x, y: event.client_y },
     slip: if event.touch or event.pen { finger_slip } else { mouse_slip },
+    is_on_notice: is_in_notice(browser.event_of(event.handle)?.target),
   }
 
   @unclicked[event.id] = pointing
@@ -69,7 +70,9 @@ fn hear_click(event: browser.PointerEvent) {
   // which pointer a click is from.
   hear(if event.detail == 0 { none } else { @unclicked.swap_remove(event.pointer_id) else @latest })
   pointing = @latest else return
-  if is_second_half(pointing) {
+
+  // If a notice comes or goes under a finger, its click lands on something that it never touched.
+  if is_second_half(pointing) or is_in_notice(event.target) != pointing.is_on_notice {
     event.prevent_default()
     event.stop_immediate_propagation()
   } else {
@@ -85,6 +88,10 @@ fn is_second_half(pointing: Pointing) -> Bool {
   pointing.began - first.ended <= half_second
     and pointing.place.distance_to(first.place) <= first.slip
     and control_at(spot) != control
+}
+
+fn is_in_notice(target: EventTarget?) -> Bool {
+  target?.as<Element>()?.closest(".toast") is not none
 }
 
 fn control_at(spot: Vector) -> Element? {
