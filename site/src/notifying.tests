@@ -1,6 +1,7 @@
 import test_tabs { BoundingBox, BrowserTab, css, open_blank_tab, wait }
 import ./looking { Screen }
-import ./player { reading }
+import ./player { played_as, reading, saved_text, with_saved }
+import ./rules/samples { round_a }
 
 with test_tabs
 
@@ -197,4 +198,36 @@ test "a touch on the hole doesn't close the notice that it brings up under the f
   wait(100ms)
   tab.finger_up()
   expect notices(tab) == [unsaved] and strokes(tab) == 2
+}
+
+test "strokes that can't be saved for want of room for a best bring just one notice" {
+  set_time_limit(5m)
+  plays = played_as(round_a)
+  tab = open_on(:phone, "/?course=1")
+  tab.set_storage_full(true)
+  _ = with_saved(tab, plays)
+  for label in ["Course 1", "Start this one over", "Erase it"] { tab.tap(label) }
+  for _ in 0..3 {
+    tab.press("space")
+    wait(700ms)
+  }
+
+  expect strokes(tab) == 3
+  expect notices(tab)
+    == ["This browser wouldn't store your best round, so further play can't be saved."]
+  expect tab.stored(:local, "round/1") == saved_text(plays)
+}
+
+test "a notice goes on time, even if the mouse rests on it" {
+  set_time_limit(120s)
+  tab = open_on(:laptop, "/?course=1")
+  tab.set_storage_full(true)
+  tab.press("space")
+  if each(false, true) { tab.press("?") }
+  wait(1s)
+  tab.hover("Dismiss")
+  wait(3900ms)
+  expect notices(tab) == [unsaved]
+  wait(200ms)
+  expect notices(tab).is_empty()
 }
