@@ -55,6 +55,9 @@ claim never uses saving.store except [saving.save, saving.remove]
 claim never uses Storage.set except [saving.store, best.merge, sound.toggle, address.remember_day]
 claim never uses Storage.set_if_unchanged except [best.merge, sound.toggle]
 
+// That would add a notice even if the same one is showing, and nothing could take it down on time.
+claim never uses toasts.show
+
 view Page() {
   <main
     class="game dark"

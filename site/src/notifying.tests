@@ -1,6 +1,6 @@
 import test_tabs { BoundingBox, BrowserTab, css, open_blank_tab, wait }
 import ./looking { Screen }
-import ./player { played_as, reading, saved_text, with_saved }
+import ./player { played_as, reading, saved_text, wait_for_check, with_saved }
 import ./rules/samples { round_a }
 
 with test_tabs
@@ -228,6 +228,33 @@ test "a notice goes on time, even if the mouse rests on it" {
   tab.hover("Dismiss")
   wait(3900ms)
   expect notices(tab) == [unsaved]
+  wait(200ms)
+  expect notices(tab).is_empty()
+}
+
+// The player brings up the same notice again after each pause, and may have closed it first.
+test "however often a notice comes, there's one of it until its time after the latest" {
+  set_time_limit(5m)
+  (text, time) = each((copied, 5s), (damaged, 10s))
+  tab = open_on(:laptop, "/?course=1&beat=62")
+  wait(11s)
+  for label in ["Course 1", "Play today's", "Scorecard"] { tab.press_in(label, "enter") }
+  for (pause, is_closed) in [(0s, false), (0s, false), (4900ms, false), (1s, true), (1s, false)] {
+    wait(pause)
+    if is_closed { tab.click("Dismiss") }
+    if text == copied {
+      tab.press_in("Copy link", "enter")
+    } else {
+      tab.back()
+      wait_for_check()
+      tab.forward()
+    }
+
+    expect notices(tab) == [text]
+  }
+
+  wait(time - 100ms)
+  expect notices(tab) == [text]
   wait(200ms)
   expect notices(tab).is_empty()
 }
