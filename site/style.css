@@ -174,6 +174,9 @@ dialog.paper:has(.other-rounds) { display: flex; flex-direction: column }
 
 .toast > span { max-height: 100%; padding-block: 0.5rem; overflow-y: auto }
 
+/* These are the blank button that notifying.stet asks for, and the hint about its key. */
+.toast > :is(button:empty, kbd) { display: none }
+
 /* A press goes through a notice to the hole, but never to a sheet or a question. */
 .toasts { pointer-events: none }
 .toast-dismiss, dialog .toast { pointer-events: auto }

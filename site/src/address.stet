@@ -4,7 +4,7 @@ import browser
 import locale
 import router
 import worker
-import widgets/toasts
+import ./notifying
 import ./rules/course { Seed }
 import ./rules/rival { Rival }
 import ./rules/round { Round }
@@ -59,7 +59,7 @@ task check_challenge {
 // A link may be opened in a tab that's behind another, so this waits until it can be seen.
 fn warn(text: Str) {
   if not Window.is_visible() { _ = await Window.next_frame() }
-  toasts.show(text, kind: :warning, duration: 10s)
+  notifying.show(text, kind: :warning, duration: 10s)
 }
 
 // The round that the page opens on. Loading one is slow, so the kept one isn't loaded twice.

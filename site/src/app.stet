@@ -12,6 +12,7 @@ import ./game
 import ./hints
 import ./input
 import ./instruments { Instruments }
+import ./notifying
 import ./rivalry
 import ./rules/course
 import ./rules/round { Round }
@@ -55,8 +56,9 @@ claim never uses saving.store except [saving.save, saving.remove]
 claim never uses Storage.set except [saving.store, best.merge, sound.toggle, address.remember_day]
 claim never uses Storage.set_if_unchanged except [best.merge, sound.toggle]
 
-// That would add a notice even if the same one is showing, and nothing could take it down on time.
+// Every notice goes through the code that keeps it from showing twice, and takes it down.
 claim never uses toasts.show
+claim never uses toasts.show_with_button except [notifying.show, notifying.show_uncopied]
 
 view Page() {
   <main

@@ -1,8 +1,8 @@
 // The sheet for choosing a course.
-import widgets/toasts
 import ./address
 import ./best
 import ./game
+import ./notifying
 import ./other_rounds { OtherRounds }
 import ./rules/course { Seed }
 import ./rules/rival { Rival }
@@ -92,8 +92,8 @@ action copy_link(link: Text, notice: Text) {
   skip if running
 
   if await Clipboard.write(link) {
-    toasts.show(notice, kind: :success)
+    notifying.show(notice, kind: :success)
   } else {
-    toasts.show("This browser wouldn't copy the link, which is {link}", kind: :error)
+    notifying.show_uncopied(link)
   }
 }

@@ -258,3 +258,17 @@ test "however often a notice comes, there's one of it until its time after the l
   wait(200ms)
   expect notices(tab).is_empty()
 }
+
+test "a touch on a notice that goes meanwhile presses nothing on the sheet under it" {
+  set_time_limit(120s)
+  tab = open_on(:sideways, "/?course=1")
+  for target in ["Course 1", "Copy link"] { tab.tap(target) }
+  wait(4950ms)
+  (notice, button) = (tab.bounding_box(css(".toast")), tab.bounding_box("New course"))
+  (x, y) = (button.x + button.width / 2.0, max(notice.y, button.y) + 5.0)
+  expect holds(notice, x, y) and holds(button, x, y)
+  tab.finger_down(css(".toast"), x - notice.x, y - notice.y)
+  wait(100ms)
+  tab.finger_up()
+  expect notices(tab).is_empty() and tab.texts(css("dialog h2")) == ["Course 1"]
+}

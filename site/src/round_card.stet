@@ -1,11 +1,11 @@
 // The card for a whole round, with a small chart of each hole.
 import browser
-import widgets/toasts
 import ./courses { ChallengeFriend, CopyLink, NewCourse }
 import ./draw/poster
 import ./draw/shapes
 import ./game
 import ./hole_card { Chart }
+import ./notifying
 import ./rivalry
 import ./rules/course { HoleNumber, hole_count }
 import ./rules/rival
@@ -73,6 +73,6 @@ fn save_picture() {
   match await canvas.blob("image/png") {
     some(picture) =>
       Files.download(File([picture], "golf-course-{game.round.seed}.png", type: "image/png"))
-    none => toasts.show("This browser wouldn't make the picture.", kind: :error)
+    none => notifying.show("This browser wouldn't make the picture.", kind: :error)
   }
 }

@@ -2,15 +2,14 @@
 // so each course has a key of its own, and no save can undo one on another course.
 import json
 import storage
-import widgets/toasts
 import ./best
+import ./notifying
 import ./rules/course { Seed }
 import ./rules/replay { Replay }
 import ./rules/round { Round }
 import ./rules/shelf { Shelf, Summary }
 
 const key_prefix = "round/"
-const notice_time = 5s
 
 // Earlier versions kept all the rounds here. It's never written now, and counts only for a course
 // that has no key of its own.
@@ -59,7 +58,7 @@ pub fn remove(seed: Seed, agreed: List<Replay>) {
 
   // The saved round may be the only copy of its course's best.
   if best.may_lack(seed, agreed) and not best.update_other(load(seed)) {
-    toasts.show("This browser wouldn't store your best on course {seed}, so that round is kept.")
+    notifying.show("This browser wouldn't store your best on course {seed}, so that round is kept.")
     return
   }
 
@@ -84,7 +83,7 @@ pub fn save(round: Round) {
 
   // Until a best has been stored, the saved round may be the only copy of it.
   if not best.update(round) and not best.is_set_by(round) {
-    toasts.show("This browser wouldn't store your best round, so further play can't be saved.")
+    notifying.show("This browser wouldn't store your best round, so further play can't be saved.")
     return
   }
 
@@ -92,7 +91,7 @@ pub fn save(round: Round) {
 
   // Such a record would be taken for damaged, so the last good one is left in place.
   if holes.any(hole => hole.ticks > replay.most_ticks) {
-    toasts.show("A hole has run for over 48 hours, so further play can't be saved.")
+    notifying.show("A hole has run for over 48 hours, so further play can't be saved.")
     return
   }
 
@@ -113,10 +112,10 @@ fn store(seed: Seed) {
   }
 }
 
-// Every stroke may fail, and a pile of notices would cover the hole.
+// Every stroke may fail, so if the player closes this, it stays away for the rest of its time.
 action report_failure() {
   skip if running
 
-  toasts.show("Your changes couldn't be saved on this device.", kind: :error, duration: notice_time)
-  await sleep(notice_time)
+  notifying.show("Your changes couldn't be saved on this device.", kind: :error)
+  await sleep(notifying.usual_time)
 }
