@@ -272,3 +272,12 @@ test "a touch on a notice that goes meanwhile presses nothing on the sheet under
   tab.finger_up()
   expect notices(tab).is_empty() and tab.texts(css("dialog h2")) == ["Course 1"]
 }
+
+test "if the choice of sound can't be saved, the notice is like any other" {
+  set_time_limit(120s)
+  tab = open_on(:phone, "/?course=1")
+  tab.set_storage_full(true)
+  for label in ["Turn sound off", "Stroke"] { tab.tap(label) }
+  expect strokes(tab) == 1 and tab.screen().split_text(unsaved).list().size == 2
+  expect tab.is_visible("Turn sound on")
+}
