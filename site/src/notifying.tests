@@ -1,4 +1,4 @@
-import test_tabs { BoundingBox, BrowserTab, css, open_blank_tab, wait }
+import test_tabs { BoundingBox, BrowserTab, css, open_blank_tab, role, wait }
 import ./looking { Screen }
 import ./player { played_as, reading, saved_text, wait_for_check, with_saved }
 import ./rules/samples { round_a }
@@ -280,4 +280,19 @@ test "if the choice of sound can't be saved, the notice is like any other" {
   for label in ["Turn sound off", "Stroke"] { tab.tap(label) }
   expect strokes(tab) == 1 and tab.screen().split_text(unsaved).list().size == 2
   expect tab.is_visible("Turn sound on")
+}
+
+// Stet's own notices have the role alert. They lie at the foot of the window, and don't time out.
+test "with storage full, no button of the main screen brings up one of Stet's own notices" {
+  set_time_limit(5m)
+  tab = open_on(:laptop, "/?course=1")
+  tab.set_storage_full(true)
+  for _ in 0..tab.count(css("button")) {
+    for key in ["tab", "enter"] { tab.press(key) }
+    expect tab.texts(role(:alert)).is_empty()
+    tab.press("escape")
+  }
+
+  // Stroke is the last of them.
+  expect strokes(tab) == 1 and notices(tab) == [unsaved]
 }
