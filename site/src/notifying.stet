@@ -18,6 +18,10 @@ action keep_up(text: Text, kind: Kind) {
   await toast(text, kind, 0s)
 }
 
+pub fn show_unsaved() {
+  show("Your changes couldn't be saved on this device.", kind: :error)
+}
+
 // This one stays while the pointer is on it, so that the link can be selected.
 pub action show_uncopied(link: Text) {
   restart if running for link

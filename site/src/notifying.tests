@@ -280,6 +280,15 @@ test "if the choice of sound can't be saved, the notice is like any other" {
   for label in ["Turn sound off", "Stroke"] { tab.tap(label) }
   expect strokes(tab) == 1 and tab.screen().split_text(unsaved).list().size == 2
   expect tab.is_visible("Turn sound on")
+
+  // It comes for the sound alone, and not once there's room.
+  for is_full in [true, false] {
+    wait(5100ms)
+    expect notices(tab).is_empty()
+    tab.set_storage_full(is_full)
+    tab.press("m")
+    expect notices(tab).has(unsaved) == is_full
+  }
 }
 
 // Stet's own notices have the role alert. They lie at the foot of the window, and don't time out.

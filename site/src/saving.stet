@@ -116,6 +116,6 @@ fn store(seed: Seed) {
 action report_failure() {
   skip if running
 
-  notifying.show("Your changes couldn't be saved on this device.", kind: :error)
+  notifying.show_unsaved()
   await sleep(notifying.usual_time)
 }

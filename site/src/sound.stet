@@ -1,18 +1,22 @@
 // The game's sounds, which are all made of short tones.
 import browser
 import storage
+import ./notifying
 import ./rules/event
 
 // These are the notes of a pentatonic scale. Each rock has one, so the tune climbs along a hole.
 const notes = [392.0, 440.0, 523.25, 587.33, 659.25, 783.99]
 
-live choice = storage.slot("sound", true)
+live choice = storage.slot("sound", true, shows_notice: false)
 pub live is_on = @choice.value
 
 // A browser allows sound only after a press, so this is made at the first stroke.
 var audio: AudioContext? = none
 
-pub fn toggle() { @choice.set(not @is_on) }
+pub fn toggle() {
+  @choice.set(not @is_on)
+  if @choice.has_failed { notifying.show_unsaved() }
+}
 
 pub fn play_stroke() {
   if not @is_on or not window.supports("AudioContext") { return }
