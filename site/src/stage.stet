@@ -3,6 +3,7 @@ import browser
 import ./draw/camera { Camera }
 import ./draw/chart
 import ./draw/flight
+import ./draw/gold
 import ./draw/phantom
 import ./draw/scenery
 import ./draw/shapes { Pen }
@@ -54,7 +55,7 @@ fn draw_action(pen: Pen) {
   if hints.advice is some(advice) {
     // A rival's strokes are often just where the caddie's are.
     room_for_marks = if rivalry.play is none { 0.0 } else { 14.0 }
-    flight.draw_advice(pen, @camera, game.hole, advice, room_for_marks)
+    gold.draw(pen, @camera, advice, gold.place_words(@camera, game.hole, advice, room_for_marks))
   }
 
   draw_rival(pen)

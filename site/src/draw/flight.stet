@@ -1,7 +1,7 @@
 // Draws the ball, the rock that's pulling it, and the paths ahead of it.
 import browser
 import ../rules/boundary
-import ../rules/caddie { Advice }
+import ../rules/caddie
 import ../rules/forecast { Forecast }
 import ../rules/hole { Hole }
 import ../rules/vector { Vector }
@@ -66,23 +66,4 @@ pub fn draw_ball(pen: Pen, camera: Camera, ball: Vector) {
   shapes.glow(pen, center, 3.5 * radius, "#ffffff60", "#ffffff00")
   shapes.disc(pen, center, radius, "#c3d0e0")
   shapes.disc(pen, center - Vector { x: 0.1, y: 0.14 } * radius, 0.82 * radius, "#ffffff")
-}
-
-// Paints the caddie's stretch of the orbit gold. Its words keep `room` more pixels away from it.
-pub fn draw_advice(pen: Pen, camera: Camera, hole: Hole, advice: Advice, room: F64) {
-  stretch = advice.stretch.map(ball => camera.place(ball.position))
-  width = (10.0 * camera.scale).clamp(9.0, 16.0)
-
-  // Round ends would cover the ticks just beyond it, at which a press may go wrong.
-  pen.save()
-  pen.line_cap = :butt
-  shapes.line(pen, stretch, "#ffc93c30", width: 1.7 * width)
-  shapes.line(pen, stretch, "#ffc93cc0", width: width)
-  pen.restore()
-
-  middle = stretch[stretch.size / 2]
-  away = (middle - camera.place(hole.rocks[advice.stretch[0].rock].center)).with_length(1.0)
-  at = middle + Vector { x: away.x * (width + 52.0), y: away.y * (width + 22.0) } + away * room
-  shapes.label(pen, "Tap when the", at - Vector { y: 7.0 }, "#ffd76a")
-  shapes.label(pen, "ball is here", at + Vector { y: 7.0 }, "#ffd76a")
 }
