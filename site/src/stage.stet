@@ -4,6 +4,7 @@ import ./draw/camera { Camera }
 import ./draw/chart
 import ./draw/flight
 import ./draw/gold
+import ./draw/names { Plate }
 import ./draw/phantom
 import ./draw/scenery
 import ./draw/shapes { Pen }
@@ -24,6 +25,14 @@ var wipes = 0
 live camera = Camera(game.hole, @size)
 live mark_places = rivalry.play.map(play => chart.place_numbers(@camera, play)) else []
 
+// The letters of the caddie's words, as this browser's font has them.
+var letters = List<Plate>()
+
+// A rival's strokes are often just where the caddie's are.
+live room_for_marks = if rivalry.play is none { 0.0 } else { 14.0 }
+live words_place =
+  hints.advice.map(advice => gold.place_words(@camera, game.hole, advice, @letters, @room_for_marks))
+
 fn watch(element: HTMLElement) {
   ResizeObserver(_ => @size = screen.size_of(element)).observe(element)
   element.on_contextrestored(_ => @wipes += 1, capture: true)
@@ -36,6 +45,7 @@ task paint {
   (some(back), some(front)) = (@scenery_canvas, @action_canvas) else return
   scenery.draw(shapes.prepare(back, @size, screen.sharpness), @camera, game.hole)
   pen = shapes.prepare(front, @size, screen.sharpness)
+  @letters = gold.measure_letters(pen)
   loop {
     draw_action(pen)
     _ = await Window.next_frame()
@@ -52,10 +62,8 @@ fn draw_action(pen: Pen) {
 
   ball = game.ball_position()
   flight.draw_pull(pen, @camera, game.hole, ball)
-  if hints.advice is some(advice) {
-    // A rival's strokes are often just where the caddie's are.
-    room_for_marks = if rivalry.play is none { 0.0 } else { 14.0 }
-    gold.draw(pen, @camera, advice, gold.place_words(@camera, game.hole, advice, room_for_marks))
+  if (hints.advice, @words_place) is (some(advice), some(place)) {
+    gold.draw(pen, @camera, advice, place)
   }
 
   draw_rival(pen)

@@ -1,7 +1,6 @@
+import ../rules/ball { step, teed_up }
 import ../rules/course
-import ../rules/play { Play }
 import ../rules/samples { at }
-import ./names { Plate }
 
 // The room that a hole has on a laptop, on two phones, and on one that's on its side.
 const laptop = at(1280.0, 638.0)
@@ -15,11 +14,11 @@ fn words_of(width: F64) -> List<Plate> {
   ]
 }
 
-fn advice_after(hole: Hole, press: Int) -> Advice? {
-  var play = Play(hole)
-  play.wait(press)
-  play.press()
-  caddie.advise(hole, play.ball)
+// The advice for a ball that has had one press, so many ticks after it was teed up.
+fn advice_after(hole: Hole, tee: Int, press: Int) -> Advice? {
+  var ball = teed_up(hole, tee)
+  for _ in 0..press { ball = step(hole, ball) }
+  caddie.advise(hole, ball.kicked())
 }
 
 // Points all along both edges of the gold, and across it.
@@ -28,10 +27,10 @@ fn points_on_gold(camera: Camera, advice: Advice) -> List<Vector> {
   var points = List<Vector>()
   for i in 1..advice.stretch.size {
     from = camera.place(advice.stretch[i - 1].position)
-    step = camera.place(advice.stretch[i].position) - from
+    piece = camera.place(advice.stretch[i].position) - from
     for along in [0.0, 0.5, 1.0] {
       for across in [-0.5, -0.25, 0.0, 0.25, 0.5] {
-        points.push(from + step * along + step.turned().with_length(across * width))
+        points.push(from + piece * along + piece.turned().with_length(across * width))
       }
     }
   }
@@ -64,23 +63,23 @@ fn are_whole(words: [Plate], place: Vector, size: Vector) -> Bool {
 fn usual_place(camera: Camera, hole: Hole, advice: Advice, room: F64) -> Vector {
   width = (10.0 * camera.scale).clamp(9.0, 16.0)
   middle = camera.place(advice.stretch[advice.stretch.size / 2].position)
-  angle = (middle - camera.place(hole.rocks[0].center)).angle()
+  angle = (middle - camera.place(hole.rocks[advice.stretch[0].rock].center)).angle()
   middle + at((width + 52.0 + room) * angle.cos(), (width + 22.0 + room) * angle.sin())
 }
 
 test "the words are whole, near the gold and not on it, and move only if they have to" {
   set_time_limit(5m)
   var moves = 0, stays = 0
-  for (seed, number) in [(1, 1), (20270112, 1), (20270120, 1), (21, 1), (2, 1), (3, 1), (1, 2)] {
+  for (seed, number) in [(1, 1), (20270112, 1), (20270120, 1), (21, 1), (2, 1), (1, 2), (1, 6)] {
     hole = course.lay_out(seed, number)
-    for press in 0..200 by 13 {
-      advice = advice_after(hole, press) else continue
+    for press in 0..200 by 7 {
+      advice = advice_after(hole, press % hole.rocks.size, press) else continue
       for size in pictures {
         camera = Camera(hole, size)
         gold = points_on_gold(camera, advice)
         for (width, room) in [(72.0, 0.0), (90.0, 0.0), (100.0, 0.0), (90.0, 14.0)] {
           words = words_of(width)
-          place = place_words(camera, hole, advice, room)
+          place = place_words(camera, hole, advice, words, room)
           expect are_whole(words, place, size) and 0.0 < gap(words, place, gold) < 32.0 + room
 
           usual = usual_place(camera, hole, advice, room)
@@ -102,8 +101,8 @@ test "the words are whole, near the gold and not on it, and move only if they ha
 
 test "on a laptop, the words for course 21 after a press at 54 are where they always were" {
   hole = course.lay_out(21, 1)
-  advice = advice_after(hole, 54) else panic("there's no advice")
+  advice = advice_after(hole, 0, 54) else panic("there's no advice")
   expect 54 + advice.wait == 306 and 54 + advice.wait + advice.stretch.size - 1 == 408
-  place = place_words(Camera(hole, laptop), hole, advice, 0.0)
+  place = place_words(Camera(hole, laptop), hole, advice, words_of(90.0), 0.0)
   expect place.distance_to(at(315.2, 184.6)) < 0.1
 }

@@ -8,12 +8,18 @@ import ./camera { Camera }
 // How many pixels a name keeps from a tee orbit, so that the ball gets by.
 const margin = 4.0
 
-// The box round a name's letters. `half` is half of its width and height.
+// The box round some letters. `half` is half of its width and height.
 pub data Plate { center: Vector, half: Vector }
 
-fn Plate.distance_to(self, point: Vector) -> F64 {
+pub fn Plate.distance_to(self, point: Vector) -> F64 {
   offset = point - @center
   Vector { x: max(offset.x.abs() - @half.x, 0.0), y: max(offset.y.abs() - @half.y, 0.0) }.length()
+}
+
+// Whether it's all in a picture of this size.
+pub fn Plate.is_within(self, size: Vector) -> Bool {
+  (low, high) = (@center - @half, @center + @half)
+  low.x >= 0.0 and low.y >= 0.0 and high.x <= size.x and high.y <= size.y
 }
 
 fn Plate.overlaps(self, other: Plate) -> Bool {
@@ -101,11 +107,7 @@ fn is_on_dust(camera: Camera, hole: Hole, plate: Plate, spread: F64) -> Bool {
 
 // Whether it's all in the picture, and clear of the flag and of every tee orbit.
 fn is_in_the_open(camera: Camera, hole: Hole, plate: Plate) -> Bool {
-  (low, high) = (plate.center - plate.half, plate.center + plate.half)
-  low.x >= 0.0
-    and low.y >= 0.0
-    and high.x <= camera.size.x
-    and high.y <= camera.size.y
+  plate.is_within(camera.size)
     and asteroid.pennant(camera, hole).all(corner => plate.distance_to(corner) >= margin)
     and hole.rocks.all(
       rock => plate.distance_to(camera.place(rock.center)) >= clearance(camera, rock)
