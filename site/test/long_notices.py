@@ -1,6 +1,8 @@
 #!/usr/bin/env -S python3 -B
 """If the browser won't copy a challenge's link, a notice has all of it. However long that is, the
 notice covers no button of the main screen, and can be read to its end."""
+import time
+
 from lib.chromium import Tab, open_browser
 from lib.rounds import DROPS, ROUND_A
 
@@ -8,10 +10,9 @@ from lib.rounds import DROPS, ROUND_A
 LONGEST = "_".join(hole + f".{drop - 1}" * (98 - hole.count("."))
                    for hole, drop in zip(ROUND_A.split("_"), DROPS))
 
-# A page test can't refuse a copy. This also stops the page's timers, so that the notice stays.
+# A page test can't refuse a copy.
 REFUSE = """navigator.clipboard.writeText = () => Promise.reject(new DOMException("No"))
-  document.execCommand = () => false
-  window.setTimeout = () => 0"""
+  document.execCommand = () => false"""
 
 WORDS = "document.querySelector('.toast > span')"
 END_SHOWS = f"{WORDS}.scrollHeight - {WORDS}.scrollTop - {WORDS}.clientHeight < 1"
@@ -42,6 +43,9 @@ with open_browser() as browser:
         tab.open_course(1, {"best/1": best})
         tab.choose("Course 1")
         tab.run(REFUSE)
+
+        # This stops the page's timers, so that the notice stays.
+        tab.run("window.setTimeout = () => 0")
         tab.choose("Challenge a friend")
         tab.wait_for(WORDS)
         assert tab.texts(".toast > span")[0].endswith(f"?course=1&beat={best}")
@@ -60,3 +64,18 @@ with open_browser() as browser:
 
         tab.press_key("Escape", 27)
         notice_is_clear(tab, width, height)
+
+    # On a sheet, it outstays its five seconds while the mouse is on it, and then goes by itself.
+    tab = Tab(browser, 1280, 800)
+    tab.open_course(1, {})
+    tab.choose("Course 1")
+    tab.run(REFUSE)
+    [hole] = boxes(tab, ".stage")
+    tab.call("Input.dispatchMouseEvent", type="mouseMoved", x=1100, y=hole["bottom"] - 25)
+    tab.choose("Copy link")
+    tab.wait_for(WORDS)
+    tab.call("Input.dispatchMouseEvent", type="mouseMoved", x=1101, y=hole["bottom"] - 25)
+    time.sleep(6)
+    assert len(tab.texts(".toast")) == 1
+    tab.press_key("Escape", 27)
+    tab.wait_for(f"!{WORDS}")
