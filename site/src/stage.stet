@@ -29,9 +29,10 @@ live mark_places = rivalry.play.map(play => chart.place_numbers(@camera, play)) 
 var letters = List<Plate>()
 
 // A rival's strokes are often just where the caddie's are.
-live room_for_marks = if rivalry.play is none { 0.0 } else { 14.0 }
+live mark_room = if rivalry.play is none { 0.0 } else { 14.0 }
+
 live words_place =
-  hints.advice.map(advice => gold.place_words(@camera, game.hole, advice, @letters, @room_for_marks))
+  hints.advice.map(advice => gold.place_words(@camera, game.hole, advice, @letters, @mark_room))
 
 fn watch(element: HTMLElement) {
   ResizeObserver(_ => @size = screen.size_of(element)).observe(element)

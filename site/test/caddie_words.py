@@ -45,7 +45,7 @@ GOLD = "pen => { pen.lineWidth = gold.width; pen.stroke(gold.path) }"
 
 
 def look(tab, seed, tick):
-    """Checks the words on hole 1 after a press, and says whether their middle is left of the gold."""
+    """Checks the words on hole 1 after a press, and says if they're left of the gold."""
     tab.open_course(seed, storage_with({seed: pressed_at(tick)}))
     tab.press_key("p", 80)
     tab.run(LISTEN)
