@@ -12,7 +12,7 @@ import ./game
 import ./hints
 import ./input
 import ./instruments { Instruments }
-import ./notifying
+import ./notifying { Notices }
 import ./rivalry
 import ./rules/course
 import ./rules/round { Round }
@@ -58,7 +58,7 @@ claim never uses Storage.set_if_unchanged except [best.merge, sound.toggle]
 
 // Every notice goes through the code that keeps it from showing twice, and takes it down.
 claim never uses toasts.show
-claim never uses toasts.show_with_button except [notifying.show, notifying.show_uncopied]
+claim never uses toasts.show_with_button except [Notices, notifying.show_uncopied]
 
 view Page() {
   <main
@@ -83,7 +83,7 @@ view Page() {
     </footer>
     <Sheets/>
     <dialog.ConfirmDialog/>
-    <toasts.ToastList/>
+    <Notices/>
     <tooltips.Tooltips/>
   </main>
 }

@@ -3,19 +3,20 @@ import widgets/toasts { Kind }
 
 pub const usual_time = 5s
 
+// `repeats` counts the times that it has come again while it was showing.
+data Notice { key id: Int, text: Text, kind: Kind, duration: Duration, repeats: Int = 0 }
+
+var showing: List<Notice> = []
+var last_id = 0
+
 // If it's already showing, its time starts again. It goes on time even under a resting pointer.
-pub action show(text: Text, kind: Kind = :info, duration: Duration = usual_time) {
-  restart if running for text
-
-  keep_up(text, kind)
-  await sleep(duration)
-  keep_up.stop_for(text)
-}
-
-action keep_up(text: Text, kind: Kind) {
-  skip if running for text
-
-  await toast(text, kind, 0s)
+pub fn show(text: Str, kind: Kind = :info, duration: Duration = usual_time) {
+  if edit @showing.first_where(notice => notice.text == text) is some(notice) {
+    notice.repeats += 1
+  } else {
+    @last_id += 1
+    @showing.push(Notice { id: @last_id, text, kind, duration })
+  }
 }
 
 pub fn show_unsaved() {
@@ -27,6 +28,27 @@ pub action show_uncopied(link: Text) {
   restart if running for link
 
   await toast("This browser wouldn't copy the link, which is {link}", :error, usual_time)
+}
+
+pub view Notices() {
+  <toasts.ToastList/>
+  for notice in @showing { <Lifetime notice={notice}/> }
+}
+
+view Lifetime(notice: Notice) {
+  fn end() { @showing.retain(other => other.id != notice.id) }
+
+  task keep_up {
+    await toast(notice.text, notice.kind, 0s)
+    end()
+  }
+
+  task time_out {
+    restart on notice.repeats
+
+    await sleep(notice.duration)
+    end()
+  }
 }
 
 // Only a toast with a button says when it has been closed, and goes when its caller is stopped. So
