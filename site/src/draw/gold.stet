@@ -79,10 +79,13 @@ pub fn place_words(
     return usual
   }
 
+  // Assigning to a Vector's x or y, even once, slows the whole page's physics by about a third.
   var half = Vector {}
   for letter in letters {
-    half.x = max(half.x, letter.center.x.abs() + letter.half.x + margin)
-    half.y = max(half.y, letter.center.y.abs() + letter.half.y + margin)
+    half = Vector {
+      x: max(half.x, letter.center.x.abs() + letter.half.x + margin),
+      y: max(half.y, letter.center.y.abs() + letter.half.y + margin),
+    }
   }
 
   // This looks further and further round that place, and keeps off the glow and the rock too.
