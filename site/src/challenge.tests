@@ -34,6 +34,16 @@ test "the page opens before its link has been checked, and a check that's left b
   expect not is_said_to_be_damaged(tab)
 }
 
+test "a sheet that's closed while its link is being checked opens again with the score" {
+  set_time_limit(5m)
+  tab = open_tab("/?course=1&beat={round_a}")
+  expect tab.is_visible("Checking the link…")
+  tab.press("escape")
+  expect tab.count(css("dialog")) == 0
+  wait_for_check()
+  expect tab.is_visible("The score to beat is 34") and reading(tab, "Strokes") == "0"
+}
+
 test "the longest holes that qualify, in strokes and in time, open as challenges" {
   set_time_limit(5m)
   (beat, strokes) = each((a_with_late_presses(96), 130), (a_with("214781.215066.215677"), 34))

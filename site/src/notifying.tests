@@ -1,6 +1,6 @@
 import test_tabs { BoundingBox, BrowserTab, css, open_blank_tab, role, wait }
 import ./looking { Screen }
-import ./player { played_as, reading, saved_text, wait_for_check, with_saved }
+import ./player { notices, played_as, reading, saved_text, unsaved, wait_for_check, with_saved }
 import ./rules/samples { round_a }
 
 with test_tabs
@@ -8,7 +8,6 @@ with test_tabs
 const copied = "The link to this course is copied."
 const bad_course = "The address has a bad course number, so this is today's course."
 const damaged = "This challenge's link is damaged, so the course opens without it."
-const unsaved = "Your changes couldn't be saved on this device."
 
 // A laptop has a mouse, and the others have touch.
 fn open_on(screen: Screen, address: Str) -> BrowserTab {
@@ -23,9 +22,6 @@ fn open_on(screen: Screen, address: Str) -> BrowserTab {
 fn press(tab: BrowserTab, screen: Screen, target: Str) {
   if screen == :laptop { tab.click(target) } else { tab.tap(target) }
 }
-
-// The words of each notice that's showing, with the newest first.
-fn notices(tab: BrowserTab) -> List<Text> { tab.texts(css(".toast > span")) }
 
 test "Stroke can be pressed just after a link has been copied" {
   set_time_limit(120s)
@@ -257,6 +253,21 @@ test "however often a notice comes, there's one of it until its time after the l
   expect notices(tab) == [text]
   wait(200ms)
   expect notices(tab).is_empty()
+}
+
+test "once it's closed, the notice about an unsaved round stays away for its five seconds" {
+  set_time_limit(120s)
+  tab = open_on(:laptop, "/?course=1")
+  tab.set_storage_full(true)
+  tab.press("space")
+  wait(1s)
+  tab.click("Dismiss")
+  wait(1s)
+  tab.press("space")
+  expect notices(tab).is_empty()
+  wait(4s)
+  tab.press("space")
+  expect notices(tab) == [unsaved] and strokes(tab) == 3
 }
 
 test "a touch on a notice that goes meanwhile presses nothing on the sheet under it" {

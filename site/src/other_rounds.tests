@@ -332,6 +332,22 @@ test "a double click on Erase it presses nothing on the sheet that's left when t
   expect tab.address() == "/?course=1" and tab.count(css("dialog")) == 1
 }
 
+test "a click anywhere does nothing for half a second after Erase it, but not after Cancel" {
+  set_time_limit(120s)
+  (answer, pause, dialogs) =
+    each(("Erase it", 400ms, 1), ("Erase it", 600ms, 0), ("Cancel", 100ms, 0))
+  var saved = Shelf()
+  saved[42] = pressed_at(192)
+  saved[2] = [Replay { presses: [156, 446, 947], ticks: 1256 }] + pressed_at(42)
+  tab = open_list(saved: saved)
+  tab.click(css("#remove-2"))
+  wait(1s)
+  tab.click(answer)
+  wait(pause)
+  tab.click("Close")
+  expect tab.count(css("dialog")) == dialogs and reading(tab, "Strokes") == "0"
+}
+
 test "once a row is removed, the keyboard is on the next, or else the one before" {
   set_time_limit(120s)
   tab = open_list()

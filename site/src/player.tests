@@ -25,6 +25,11 @@ pub fn reading(tab: BrowserTab, heading: Str) -> Text {
 // The rival's name, its strokes on this hole and the player's lead, or nothing if there's no rival.
 pub fn standing(tab: BrowserTab) -> Text { tab.texts(css(".standing dl > div")).join(", ") }
 
+// The words of each notice that's showing, with the newest first.
+pub fn notices(tab: BrowserTab) -> List<Text> { tab.texts(css(".toast > span")) }
+
+pub const unsaved = "Your changes couldn't be saved on this device."
+
 pub fn tap(tab: BrowserTab) { tab.click(css(".stage")) }
 
 pub fn is_time_to_tap(tab: BrowserTab) -> Bool { tab.count(css(".stroke.now")) == 1 }

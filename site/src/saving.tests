@@ -1,7 +1,9 @@
 import json
-import test_tabs { BrowserTab, becomes_true, css, open_blank_tab, wait }
+import test_tabs { BrowserTab, becomes_true, css, open_blank_tab, role, wait }
 import ./looking { played }
-import ./player { open_course, open_saved, played_by_caddie, reading, saved_text, tap }
+import ./player {
+  notices, open_course, open_saved, played_by_caddie, reading, saved_text, tap, unsaved,
+}
 import ./rules/caddie
 import ./rules/play { Play }
 import ./rules/samples { round_a }
@@ -286,4 +288,56 @@ test "a round that there's no room for is still there on coming back from anothe
   tab.back()
   expect reading(tab, "Strokes") == "2"
   expect listed(tab) == ["Course 42 · Hole 1 · 2 strokes", row_of_2]
+}
+
+// Courses 42 and 2, as they're saved under their own keys.
+const round_of_42 = `[{"presses":[192],"ticks":192}]`
+const round_of_2 = `[{"presses":[156,446,947],"ticks":1256},{"presses":[42],"ticks":42}]`
+
+fn open_with_two_rounds(seed: Int, old_text: Str? = none) -> BrowserTab {
+  tab = open_blank_tab()
+  tab.set_frame_rate(10)
+  tab.store(:local, "round/42", round_of_42)
+  tab.store(:local, "round/2", round_of_2)
+  tab.store(:local, "rounds", old_text)
+  tab.visit("/?course={seed}")
+  tab
+}
+
+test "if the old key can't be read, rounds under their own keys go on, and its text is left" {
+  set_time_limit(120s)
+  tab = open_with_two_rounds(42, old_text: "[what")
+  expect reading(tab, "Strokes") == "1" and notices(tab).is_empty()
+  expect tab.texts(role(:alert)).is_empty()
+  tab.press("space")
+  tab.reload()
+  expect reading(tab, "Strokes") == "2" and listed(tab) == [row_of_2]
+  expect tab.stored(:local, "rounds") == "[what"
+}
+
+test "a removal that there's no room to store says so, and lasts only until a reload" {
+  set_time_limit(120s)
+  tab = open_with_two_rounds(1)
+  tab.set_storage_full(true)
+  for target in ["Course 1", css("#remove-2"), "Erase it"] { tab.click(target) }
+  expect tab.texts(css(".other-rounds .round")) == [row_of_42] and notices(tab) == [unsaved]
+  tab.reload()
+  expect listed(tab) == [row_of_42, row_of_2]
+}
+
+test "a round that there was no room for is stored at its own next save, and not at another's" {
+  set_time_limit(120s)
+  tab = open_course()
+  tab.store(:local, "round/42", round_of_42)
+  tab.set_storage_full(true)
+  tab.press("space")
+  tab.set_storage_full(false)
+  for target in ["Course 1", row_of_42] { tab.click(target) }
+  tab.press("space")
+  expect reading(tab, "Strokes") == "2" and tab.stored(:local, "round/1") is none
+  tab.back()
+  expect reading(tab, "Strokes") == "1"
+  tab.press("space")
+  tab.reload()
+  expect reading(tab, "Strokes") == "2"
 }

@@ -19,6 +19,20 @@ test "the friend is the rival for as long as the challenge is in the address" {
   expect standing(tab) == "Friend 3, You're Level"
 }
 
+test "hiding the ghost leaves the rival's score, and lasts only until a reload" {
+  set_time_limit(5m)
+  tab = open_challenge(round_a)
+  tab.click("Close")
+  tab.press("g")
+  expect tab.attribute("Ghost", "aria-pressed") == "false"
+  expect standing(tab) == "Friend 3, You're Level"
+  tab.reload()
+  wait_for_check()
+  expect tab.is_visible("The score to beat is 34")
+  tab.click("Close")
+  expect tab.attribute("Ghost", "aria-pressed") == "true"
+}
+
 test "the lead counts a hole from when its ball drops until it's restarted" {
   set_time_limit(5m)
   second = played(2, [68, 349, 903, 1199, 1713], 1966)
