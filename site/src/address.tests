@@ -1,5 +1,5 @@
 import test_tabs { BrowserTab, css, open_tab, wait }
-import ./player { played_by_caddie, reading, saved_text, tap }
+import ./player { finished_holes, reading, saved_text, tap }
 import ./rules/play { Play }
 
 with test_tabs
@@ -29,7 +29,7 @@ test "reloads after midnight stay on the round in play, and a new tab has today'
 
 // Saves a round of 1 March that has so many holes finished, and perhaps has begun the next.
 fn save_round(tab: BrowserTab, finished: Int, strokes_on_next: Int?) {
-  var plays = played_by_caddie(finished, seed: 20270301)
+  var plays = finished_holes(finished, seed: 20270301)
   if strokes_on_next is some(strokes) {
     var play = Play(course.lay_out(20270301, finished + 1))
     for _ in 0..strokes { play.press() }

@@ -14,6 +14,7 @@ import ./input
 import ./instruments { Instruments }
 import ./notifying { Notices }
 import ./rivalry
+import ./rules/caddie
 import ./rules/course
 import ./rules/round { Round }
 import ./rules/shelf
@@ -59,6 +60,9 @@ claim never uses Storage.set_if_unchanged except [best.merge, sound.toggle]
 // Every notice goes through the code that keeps it from showing twice, and takes it down.
 claim never uses toasts.show
 claim never uses toasts.show_with_button except [Notices, notifying.show_uncopied]
+
+// The caddie's advice is only ever shown, so tuning it can't change a course.
+claim never uses caddie.advise except [hints.consult]
 
 view Page() {
   <main

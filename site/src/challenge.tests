@@ -1,6 +1,6 @@
 import test_tabs { BrowserTab, css, open_tab, wait }
 import ./looking { played }
-import ./player { open_challenge, played_by_caddie, reading, saved_text, standing, wait_for_check }
+import ./player { open_challenge, finished_holes, reading, saved_text, standing, wait_for_check }
 import ./rules/samples { a_with, a_with_late_presses, round_a }
 
 with test_tabs
@@ -100,7 +100,7 @@ test "so does a challenge that names the wrong course, or none" {
 
 test "a challenge on today's course has to name it, and Play today's leaves it" {
   set_time_limit(5m)
-  holes = played_by_caddie(6, seed: 20270301).map(play => play.arcs.map(arc => "{arc.tick}"))
+  holes = finished_holes(6, seed: 20270301).map(play => play.arcs.map(arc => "{arc.tick}"))
   beat = holes.map(presses => presses.join(".")).join("_")
   tab = open_tab("/?beat={beat}")
   expect is_said_to_be_damaged(tab)

@@ -1,6 +1,6 @@
 import test_tabs { css, wait }
 import ./looking { played }
-import ./player { open_course, open_saved, played_by_caddie, reading, tap }
+import ./player { open_course, open_saved, finished_holes, reading, tap }
 import ./rules/ball { Motion }
 import ./rules/course
 import ./rules/play { Play }
@@ -77,7 +77,7 @@ test "a paused game says so, and still takes strokes" {
 }
 
 test "pausing once the ball has dropped doesn't hide that it's in the cup" {
-  tab = open_saved(played_by_caddie(1))
+  tab = open_saved(finished_holes(1))
   tab.press("p")
   expect tab.is_visible("In the cup!")
 }
@@ -85,7 +85,7 @@ test "pausing once the ball has dropped doesn't hide that it's in the cup" {
 test "whatever the ball is doing, a paused game says that a tap is a stroke just when it is" {
   set_time_limit(120s)
   motion = each(Motion.flying, Motion.rolling, Motion.rising(0), Motion.holed)
-  var play = if motion == :holed { played_by_caddie(1)[0] } else { played(1, [62, 347], 347) }
+  var play = if motion == :holed { finished_holes(1)[0] } else { played(1, [62, 347], 347) }
   while play.ball.motion != motion { play.advance() }
   tab = open_saved([play])
   tab.press("p")

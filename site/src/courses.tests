@@ -1,5 +1,5 @@
 import test_tabs { BrowserTab, css, open_blank_tab, open_tab, role, wait }
-import ./player { open_course, open_saved, played_by_caddie, reading, tap }
+import ./player { open_course, open_saved, finished_holes, reading, tap }
 
 with test_tabs
 
@@ -56,7 +56,7 @@ test "the ball waits while a sheet is open, and keys don't reach it" {
 
 test "a round is erased only if the player confirms it" {
   set_time_limit(120s)
-  tab = open_saved(played_by_caddie(2))
+  tab = open_saved(finished_holes(2))
   tab.click("Course 1")
   tab.click("Start this one over")
   (answer, hole) = each(("Cancel", "2/6"), ("Erase it", "1/6"))

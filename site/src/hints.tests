@@ -2,7 +2,7 @@ import json
 import test_tabs { becomes_true, css, wait }
 import ./looking { Canvas, played }
 import ./player {
-  follow_caddie, is_time_to_tap, open_course, open_saved, played_by_caddie, reading, saved_text,
+  follow_caddie, is_time_to_tap, open_course, open_saved, finished_holes, reading, saved_text,
 }
 import ./rules/course
 import ./rules/play { Play }
@@ -38,7 +38,7 @@ test "a caddie who's been sent away gives no sign" {
 }
 
 test "the caddie steps back after the first hole, and can be called again" {
-  tab = open_saved(played_by_caddie(1))
+  tab = open_saved(finished_holes(1))
   wait(2s)
   tab.click("Next hole")
   expect tab.has_text(css(".tip"), "The caddie is there if you want a hint.")

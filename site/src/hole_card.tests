@@ -1,6 +1,6 @@
 import test_tabs { becomes_true, css, role, wait }
 import ./draw/camera { Camera }
-import ./player { follow_caddie, hole_out, open_course, open_saved, played_by_caddie, reading }
+import ./player { follow_caddie, hole_out, open_course, open_saved, finished_holes, reading }
 import ./rules/forecast { Forecast }
 
 with test_tabs
@@ -52,7 +52,7 @@ test "no card comes up if the hole is restarted as the ball drops" {
 }
 
 test "the chart has each arc where the ball went, in that stroke's ink" {
-  play = played_by_caddie(1)[0]
+  play = finished_holes(1)[0]
   tab = open_saved([play])
   wait(2s)
   box = tab.bounding_box(css("dialog canvas"))

@@ -2,7 +2,7 @@
 import codec
 import test_tabs { BoundingBox, BrowserTab, TestColor, css, wait }
 import ./draw/camera { Camera }
-import ./player { open_course, played_by_caddie, with_saved }
+import ./player { open_course, finished_holes, with_saved }
 import ./rules/ball { Ball }
 import ./rules/course { HoleNumber }
 import ./rules/play { Play }
@@ -30,7 +30,7 @@ pub fn played(number: HoleNumber, presses: [Int], ticks: Int) -> Play {
 // Opens course 1 at that moment of a hole, and pauses it. The screen is so sharp that a pixel in
 // the middle of even the thinnest line has just that line's color.
 pub fn open_paused(number: HoleNumber, play: Play, screen: Screen = :laptop) -> BrowserTab {
-  tab = with_saved(open_course(), played_by_caddie(number - 1) + [play])
+  tab = with_saved(open_course(), finished_holes(number - 1) + [play])
   tab.resize(screen.width, screen.height, pixel_ratio: 3.0)
   tab.press("p")
   wait(200ms)

@@ -1,10 +1,10 @@
 // What the page tests do and see, as a player would.
 import json
 import test_tabs { BrowserTab, becomes_true, css, open_blank_tab, wait }
-import ./rules/caddie
 import ./rules/course { Seed }
 import ./rules/play { Play }
 import ./rules/replay
+import ./rules/survey
 
 pub fn open_course(seed: Int = 1) -> BrowserTab {
   tab = open_blank_tab()
@@ -48,11 +48,11 @@ pub fn hole_out(tab: BrowserTab) {
   expect becomes_true(15s, () => tab.is_visible("In the cup!"))
 }
 
-// The first few holes of a course, each played to the end.
-pub fn played_by_caddie(count: Int, seed: Seed = 1) -> List<Play> {
+// The first few holes of a course, each played to the end by the survey that laid it out.
+pub fn finished_holes(count: Int, seed: Seed = 1) -> List<Play> {
   List.filled_by(
     count,
-    index => caddie.play_out(course.lay_out(seed, index + 1), 9) else panic("it can't be finished"),
+    index => survey.play_out(course.lay_out(seed, index + 1), 9) else panic("it can't be finished"),
   )
 }
 

@@ -1,12 +1,12 @@
 import test_tabs { BrowserTab, css, wait }
 import ./looking { played }
-import ./player { open_course, open_saved, played_by_caddie, reading, saved_text, tap }
+import ./player { open_course, open_saved, finished_holes, reading, saved_text, tap }
 
 with test_tabs
 
 test "a stray R and Space erase nothing from a finished round, and a yes erases just one hole" {
   set_time_limit(3m)
-  tab = open_saved(played_by_caddie(6))
+  tab = open_saved(finished_holes(6))
   wait(2s)
   tab.click("Close")
   tab.press("r")
@@ -45,7 +45,7 @@ fn yes(way: Way) -> Text {
 test "however a restart is asked for, nothing goes until the yes, which is good for one restart" {
   set_time_limit(120s)
   way = each(Way.all)
-  plays = played_by_caddie(1)
+  plays = finished_holes(1)
   tab = open_saved(plays)
   ask(tab, way)
   expect tab.stored(:local, "round/1") == saved_text(plays) and tab.is_focused("Cancel")
@@ -59,7 +59,7 @@ test "however a restart is asked for, nothing goes until the yes, which is good 
 test "however a restart is asked for, a yes erases nothing once another tab has changed the round" {
   set_time_limit(120s)
   (way, is_heard) = (each(Way.all), each(true, false))
-  plays = played_by_caddie(1)
+  plays = finished_holes(1)
   tab = open_saved(plays)
   ask(tab, way)
   newer = saved_text(plays + [played(2, [5], 5)])
@@ -99,7 +99,7 @@ test "while the question is open nothing is a stroke, and the ball goes on from 
 
 test "the card waits for the answer, and Cancel leaves it due, open or put away, as it was" {
   set_time_limit(120s)
-  tab = open_saved(played_by_caddie(1))
+  tab = open_saved(finished_holes(1))
   ask(tab, :by_key)
   wait(3s)
   expect tab.count(css("dialog")) == 1 and tab.is_focused("Cancel")

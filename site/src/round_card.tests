@@ -1,6 +1,6 @@
 import test_tabs { becomes_true, css, role, wait }
 import ./player {
-  copied_by, open_challenge, open_course, open_saved, played_as, played_by_caddie, reading, tap,
+  copied_by, open_challenge, open_course, open_saved, played_as, finished_holes, reading, tap,
   with_saved,
 }
 import ./rules/caddie
@@ -53,7 +53,7 @@ test "in mid-round, an earlier hole's card can be looked at without losing one's
 
 test "the last hole leads to the round's card, which adds up and can be saved" {
   set_time_limit(120s)
-  var plays = played_by_caddie(6)
+  var plays = finished_holes(6)
   plays[0] = triple_bogey()
   expect plays.map(play => play.strokes()) == [6, 5, 4, 6, 7, 9]
   tab = open_saved(plays)
@@ -75,7 +75,7 @@ test "the last hole leads to the round's card, which adds up and can be saved" {
 
 test "a finished round's card copies a challenge, and Copy link still gives the course alone" {
   set_time_limit(120s)
-  tab = with_saved(open_course(), played_by_caddie(6))
+  tab = with_saved(open_course(), finished_holes(6))
   tab.click("Scorecard")
   expect copied_by(tab, "Challenge a friend")
     == "/?course=1&beat=62.347.820_68.349.903.1199.1713_"

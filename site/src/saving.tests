@@ -2,7 +2,7 @@ import json
 import test_tabs { BrowserTab, becomes_true, css, open_blank_tab, role, wait }
 import ./looking { played }
 import ./player {
-  notices, open_course, open_saved, played_by_caddie, reading, saved_text, tap, unsaved,
+  notices, open_course, open_saved, finished_holes, reading, saved_text, tap, unsaved,
 }
 import ./rules/caddie
 import ./rules/play { Play }
@@ -23,7 +23,7 @@ test "a reload goes on from the latest stroke, and doesn't undo a restart" {
 }
 
 test "a reload remembers which hole the player is on" {
-  tab = open_saved(played_by_caddie(1))
+  tab = open_saved(finished_holes(1))
   wait(2s)
   tab.click("Next hole")
   tab.reload()
@@ -63,7 +63,7 @@ test "a tab whose ball is still in flight can't undo a hole that another has fin
 test "a tab that was frozen can't erase the holes that another played meanwhile" {
   set_time_limit(120s)
   tab = open_course()
-  tab.store(:local, "round/1", saved_text(played_by_caddie(3)), is_heard: false)
+  tab.store(:local, "round/1", saved_text(finished_holes(3)), is_heard: false)
   tap(tab)
   tab.reload()
   expect reading(tab, "Hole") == "3/6"
@@ -83,8 +83,8 @@ fn Progress.plays(self) -> List<Play> {
     :teed_up => [played(1, [], 0)]
     :under_way => [played(1, [62], 62)]
     :about_to_drop => [played(1, [62, 347, 820], 1000)]
-    :holed => played_by_caddie(1)
-    :on_next_hole => played_by_caddie(1) + [played(2, [], 0)]
+    :holed => finished_holes(1)
+    :on_next_hole => finished_holes(1) + [played(2, [], 0)]
   }
 }
 

@@ -1,12 +1,12 @@
 import test_tabs { BrowserTab, css, wait }
 import ./looking { played }
-import ./player { open_course, open_saved, played_by_caddie, reading, saved_text, tap }
+import ./player { open_course, open_saved, finished_holes, reading, saved_text, tap }
 
 with test_tabs
 
 test "a double click on Next hole is no stroke, but one on the hole a second later is two" {
   set_time_limit(120s)
-  tab = open_saved(played_by_caddie(1))
+  tab = open_saved(finished_holes(1))
   wait(2s)
   tab.double_click("Next hole")
   expect reading(tab, "Hole") == "2/6" and reading(tab, "Strokes") == "0"
@@ -17,7 +17,7 @@ test "a double click on Next hole is no stroke, but one on the hole a second lat
 
 test "a double touch on Next hole is no stroke on a phone" {
   set_time_limit(120s)
-  tab = open_saved(played_by_caddie(1))
+  tab = open_saved(finished_holes(1))
   tab.resize(390, 800)
   wait(2s)
   tab.tap("Next hole")
@@ -63,7 +63,7 @@ test "whichever button closes a sheet or a question, the pointer is held back fo
     (true, "See the card/Next hole"),
     (true, "See the card/Restart the hole/Restart it"),
   )
-  tab = if is_holed { open_saved(played_by_caddie(1)) } else { open_course() }
+  tab = if is_holed { open_saved(finished_holes(1)) } else { open_course() }
   for label in labels.split('/') { tab.click(label) }
   expect_half_second_hold(tab)
 }

@@ -1,6 +1,6 @@
 import test_tabs { BrowserTab, css, wait }
 import ./looking { played }
-import ./player { open_course, open_saved, played_by_caddie, reading, saved_text, tap }
+import ./player { open_course, open_saved, finished_holes, reading, saved_text, tap }
 
 with test_tabs
 
@@ -81,7 +81,7 @@ test "the time that a tab is hidden doesn't count, and the time before it still 
 test "a game that's paused, covered or holed doesn't start to wait" {
   set_time_limit(5m)
   (key, dialogs) = each(("p", 0), ("?", 1), ("r", 1), ("escape", 0))
-  tab = slowed(open_saved(if key == "escape" { played_by_caddie(1) } else { [played(1, [0], 0)] }))
+  tab = slowed(open_saved(if key == "escape" { finished_holes(1) } else { [played(1, [0], 0)] }))
   wait(2s)
   tab.press(key)
   wait(10m)

@@ -1,6 +1,6 @@
 import test_tabs { BrowserTab, css, role, wait }
 import ../looking { Canvas, Mark, hex, ink_in, is_clear, marks, open_paused, played }
-import ../player { open_challenge, played_by_caddie, wait_for_check }
+import ../player { open_challenge, finished_holes, wait_for_check }
 import ../rules/samples { at, round_a, two_rocks }
 
 with test_tabs
@@ -29,7 +29,7 @@ test "the chart has the rest of an arc that left its orbit after many laps" {
 
 test "each tile has its own hole's arcs, and a long hole's card has all nine" {
   set_time_limit(3m)
-  plays = played_by_caddie(6)
+  plays = finished_holes(6)
   tab = open_paused(6, plays[5])
   tab.click("Scorecard")
   for index, play in plays {
@@ -69,7 +69,7 @@ test "a chart keeps its shape when a phone is turned on its side" {
 
 test "a hole's card has the rival's arcs under the player's, for as long as there's a rival" {
   set_time_limit(3m)
-  (own, friend) = (played(1, [130], 450), played_by_caddie(1)[0])
+  (own, friend) = (played(1, [130], 450), finished_holes(1)[0])
   tab = open_challenge(round_a, plays: [own])
   for label in ["Play on", "Course 1"] { tab.click(label) }
   tab.type("Course number", "1")

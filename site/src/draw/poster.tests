@@ -1,6 +1,6 @@
 import test_tabs { BrowserTab, TestColor, becomes_true }
 import ../looking { hex, ink_in, marks, played }
-import ../player { open_challenge, open_course, played_as, played_by_caddie, with_saved }
+import ../player { open_challenge, open_course, played_as, finished_holes, with_saved }
 import ../rules/play { Play }
 import ../rules/replay
 import ../rules/rival
@@ -34,7 +34,7 @@ const corners = [
 
 test "the saved picture has each hole in its place, with the arc of every stroke" with test_tabs {
   set_time_limit(3m)
-  plays = played_by_caddie(6)
+  plays = finished_holes(6)
   picture = saved_picture(plays)
   expect (picture.width, picture.height) == (2400, 2440)
   expect hex(picture.color_at(0, 0)) == "#f7f1e1" and hex(picture.color_at(2399, 2439)) == "#f7f1e1"
@@ -74,7 +74,7 @@ fn expect_words(picture: Picture, words: [Label]) {
 
 test "a picture from mid-round has the score so far, and no chart of a later hole" with test_tabs {
   set_time_limit(3m)
-  plays = played_by_caddie(3) + [played(4, [60], 60)]
+  plays = finished_holes(3) + [played(4, [60], 60)]
   words = labels(replay.resume(1, plays.map(replay.of_play)), none)
   expect words.map(label => label.text) == [
     "Golf Among the Asteroids", "1 under par after 3 holes", "Course 1 · 13 strokes",

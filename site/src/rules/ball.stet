@@ -1,5 +1,7 @@
 // How the ball moves. Time passes in fixed ticks, and `step` is the only thing that passes it, so
 // the game, the preview and the caddie can't disagree about where a ball goes.
+//
+// FROZEN. A change to where a ball goes would change the courses, and every saved round and link.
 import math { pi }
 import ./hole { Hole, Rock, tee_height, tee_speed }
 import ./spacing { is_near, is_spaced, is_within_limits, low_is_near, owns_what_is_near }

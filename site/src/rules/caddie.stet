@@ -1,15 +1,15 @@
 // The caddie tries a stroke from every point of the ball's orbit, and says where one would pay off.
+// It's free to be tuned, since holes are laid out by survey.stet, which uses nothing here.
 import ./ball { Ball, step, ticks_per_second }
 import ./forecast { Ending, Forecast }
 import ./hole { Hole }
-import ./play { Play }
 
 // These are in ticks. The advice leaves time to react, and room to be a little early or late.
 const reaction_time = 24
 const between_tries = 3
-const narrowest_stretch = 12
+const narrowest_stretch = 13
 
-const most_presses = 3
+const most_presses_in_shot = 3
 
 // Press `presses` times, a lap apart, while the ball is on `stretch`, which it reaches in `wait`
 // ticks. The stretch has a point for each tick.
@@ -42,14 +42,8 @@ pub fn advise(hole: Hole, ball: Ball) -> Advice? {
   }
 
   orbit = try orbit_of(hole, ball)
-  last_press(hole, orbit) else rough_shot(hole, orbit, 2)
+  last_press(hole, orbit) else several_presses(hole, orbit)
 }
-
-// Holes are laid out by this, so any change to its answers would change the courses. It's never
-// shown, since its last press may go wrong between the ticks that were tried.
-fn estimate(hole: Hole, ball: Ball) -> Advice? { rough_shot(hole, try orbit_of(hole, ball), 1) }
-
-pub fn has_shot(hole: Hole, ball: Ball) -> Bool { estimate(hole, ball) is not none }
 
 // The ball at each tick from now, if its orbit is steady.
 fn orbit_of(hole: Hole, ball: Ball) -> List<Ball>? {
@@ -69,10 +63,10 @@ fn last_press(hole: Hole, orbit: [Ball]) -> Advice? {
   }
 
   var best = (0, 0), start = reaction_time
-  while start + narrowest_stretch < orbit.size {
+  while start + narrowest_stretch <= orbit.size {
     // Any stretch that's wide enough and starts by this tick has this tick in it.
-    if not pays_off(hole, orbit[start + narrowest_stretch]) {
-      start += narrowest_stretch + 1
+    if not pays_off(hole, orbit[start + narrowest_stretch - 1]) {
+      start += narrowest_stretch
       continue
     }
 
@@ -83,7 +77,7 @@ fn last_press(hole: Hole, orbit: [Ball]) -> Advice? {
   }
 
   (first, after) = best
-  if after - first <= narrowest_stretch { return none }
+  if after - first < narrowest_stretch { return none }
   Advice { presses: 1, wait: first, stretch: orbit[first..after] }
 }
 
@@ -91,18 +85,20 @@ fn pays_off(hole: Hole, ball: Ball) -> Bool {
   is_progress(ball, Forecast(hole, ball.kicked()).ending)
 }
 
-// The shot that takes the fewest presses, but at least `least`. It tries only some of the ticks.
-fn rough_shot(hole: Hole, orbit: [Ball], least: Int) -> Advice? {
-  claim if result is some(advice) { advice.presses >= least }
+// Of the shots that take more than one press, that with the fewest. It tries only some ticks.
+fn several_presses(hole: Hole, orbit: [Ball]) -> Advice? {
+  claim if result is some(advice) { advice.presses > 1 }
 
   var tries = List<Ball?>()
   for tick in reaction_time..orbit.size by between_tries { tries.push(orbit[tick]) }
 
-  for presses in 1..=most_presses {
+  // Whether one press is enough is for `last_press` to say, since that tries every tick.
+  _ = press_each(hole, edit tries)
+  for presses in 2..=most_presses_in_shot {
     (first, count) = longest_run(press_each(hole, edit tries))
-    (wait, width) = (reaction_time + first * between_tries, (count - 1) * between_tries)
-    if presses >= least and width >= narrowest_stretch {
-      return Advice { presses, wait, stretch: orbit[wait..=wait + width] }
+    (wait, width) = (reaction_time + first * between_tries, (count - 1) * between_tries + 1)
+    if width >= narrowest_stretch {
+      return Advice { presses, wait, stretch: orbit[wait..wait + width] }
     }
   }
 
@@ -140,31 +136,4 @@ fn longest_run(flags: [Bool]) -> (Int, Int) {
   }
 
   best
-}
-
-// Plays the hole by pressing in the middle of each stretch. It's none if that doesn't hole the ball
-// within so many strokes.
-pub fn play_out(hole: Hole, most_strokes: Int) -> Play? {
-  claim if result is some(play) {
-    identical(play.hole, hole) and play.is_holed() and play.strokes() <= most_strokes
-  }
-
-  var play = Play(hole)
-  while play.strokes() < most_strokes {
-    advice = try estimate(hole, play.ball)
-    play.wait(advice.wait + advice.stretch.size / 2)
-    play.press()
-    if advice.presses == 1 { settle(edit play) }
-    if play.is_holed() { return play }
-  }
-
-  none
-}
-
-// Waits for a flight to end, and for the ball to be teed up again if it lands.
-fn settle(edit play: Play) {
-  claim play.strokes() == (old play).strokes() and identical(play.hole, old play.hole)
-
-  play.wait(play.preview().path.size)
-  while play.ball.motion is :rising(_) { play.advance() }
 }

@@ -2,6 +2,7 @@ import ./ball { teed_up }
 import ./course { HoleNumber, Seed }
 import ./hole { Cloud }
 import ./samples { at, lone_rock, rock_at }
+import ./play { Play }
 
 expect longest_run([]) == (0, 0)
 expect longest_run([true, false, true, true, false, true, true]) == (2, 2)
@@ -41,7 +42,6 @@ test "there's no advice in mid-flight, or when no shot would help" {
 
   // Without dust, no forward kick can bring an orbit down to the cup.
   expect advise(lone_rock(), teed_up(lone_rock(), 0)) is none
-  expect play_out(lone_rock(), 9) is none
 }
 
 // What comes of a press now, by playing it. It's true for a later rock or the cup.

@@ -1,11 +1,14 @@
 // A course is six holes, and its seed decides everything about them.
+//
+// FROZEN. Saved rounds, bests and challenges hold only the ticks of their presses, so a seed must
+// always give the same holes. That rests on this file, layout.stet, survey.stet and the physics.
 import random
 import ./ball { teed_up }
 import ./boundary
-import ./caddie
 import ./hole { Hole }
 import ./layout
 import ./spacing { is_spaced }
+import ./survey
 
 pub const hole_count = 6
 
@@ -29,7 +32,7 @@ pub fn par(number: HoleNumber) -> Int { 2 * (plan(number).rocks - 1) + 1 }
 // Proposes holes until one is fair.
 pub fn lay_out(seed: Seed, number: HoleNumber) -> Hole {
   claim is_spaced(result) and boundary.is_chain(result.rocks)
-  claim caddie.play_out(result, par(number)) is not none
+  claim survey.play_out(result, par(number)) is not none
 
   var rng = random.stream(seed, number)
   loop {
@@ -38,12 +41,12 @@ pub fn lay_out(seed: Seed, number: HoleNumber) -> Hole {
   }
 }
 
-// A hole is fair if, by the caddie's estimate, there's a shot from every tee and par can be made.
+// A hole is fair if the survey finds a shot from every tee, and makes par.
 fn is_fair(hole: Hole, strokes: Int) -> Bool {
   if not boundary.is_chain(hole.rocks) or not is_spaced(hole) { return false }
   for tee in 0..hole.rocks.size {
-    if not caddie.has_shot(hole, teed_up(hole, tee)) { return false }
+    if not survey.has_shot(hole, teed_up(hole, tee)) { return false }
   }
 
-  caddie.play_out(hole, strokes) is not none
+  survey.play_out(hole, strokes) is not none
 }

@@ -13,7 +13,7 @@ test "every hole can be played in par, and has its dust in bounds and clear of t
   (seed, number) = (each(1, 2, 20270108, 99_999_999), each(1..=6))
   hole = lay_out(seed, number)
   expect hole.rocks.size == [2, 3, 3, 4, 4, 5][number - 1]
-  expect caddie.play_out(hole, par(number)) is not none
+  expect survey.play_out(hole, par(number)) is not none
 
   // There's a cloud beside the green, as well as the traps.
   expect hole.clouds.size == 1 + [0, 2, 5, 4, 7, 8][number - 1]

@@ -1,4 +1,6 @@
 // Where the ball will go if it's left alone. The page draws this as the dotted preview.
+//
+// FROZEN. Holes are laid out by forecasts, so a change to any answer would change the courses.
 import ./ball { Ball, step, ticks_per_second }
 import ./hole { Hole }
 import ./lap { Lap, is_undisturbed }

@@ -1,4 +1,6 @@
 // Proposes a hole at random. It may turn out to be unfair, which is for course.stet to find out.
+//
+// FROZEN. A change to any of its answers would change the courses.
 import math { pi, tau }
 import random { Rng }
 import ./ball { teed_up }

@@ -1,4 +1,5 @@
 import ./caddie
+import ./survey
 
 const fresh = Round(1)
 
@@ -15,7 +16,7 @@ test "a hole comes back exactly as it was, however it was played" (waits: List<u
 }
 
 test "a round comes back with its earlier holes" {
-  first = caddie.play_out(course.lay_out(1, 1), 3) else panic("the caddie couldn't finish")
+  first = survey.play_out(course.lay_out(1, 1), 3) else panic("the survey couldn't finish")
   var round = resume(1, [of_play(first)])
   expect round.play == first
 

@@ -1,6 +1,6 @@
-import ./caddie
 import ./replay { Replay }
 import ./samples { a_with, a_with_late_presses, round_a }
+import ./survey
 
 fn score(text: Str) -> Int? { of_text(1, text).map(rival => rival.strokes()) }
 
@@ -14,12 +14,12 @@ fn played_round(text: Str) -> Round {
   replay.resume(1, holes)
 }
 
-test "round A is the caddie's, arc for arc" {
+test "round A is the survey's, arc for arc" {
   set_time_limit(120s)
   rival = of_text(1, round_a) else panic("it doesn't qualify")
   expect rival.plays.map(play => play.strokes()) == [3, 5, 4, 6, 7, 9]
   for number in 1..=6 {
-    expect rival.play_of(number) == caddie.play_out(course.lay_out(1, number), 9)
+    expect rival.play_of(number) == survey.play_out(course.lay_out(1, number), 9)
   }
 
   expect of_text(1, round_a, laid_out: rival.plays[..2].map(play => play.hole)) == rival

@@ -1,7 +1,7 @@
-import ./caddie
+import ./survey
 
 fn hole_out(edit round: Round) {
-  round.play = caddie.play_out(round.play.hole, 9) else panic("the caddie couldn't finish")
+  round.play = survey.play_out(round.play.hole, 9) else panic("the survey couldn't finish")
 }
 
 test "a hole can't be left until it's finished, and doesn't count toward par until then" {

@@ -22,7 +22,7 @@ pub fn two_rocks() -> Hole {
   }
 }
 
-// The caddie's round of course 1, as a link has it. It has 3, 5, 4, 6, 7 and 9 strokes.
+// The survey's round of course 1, as a link has it. It has 3, 5, 4, 6, 7 and 9 strokes.
 pub const round_a = "62.347.820_{later_holes}"
 
 const later_holes = "68.349.903.1199.1713_141.437.1033.1401_60.371.881.1205.1734.2012_"
