@@ -1,9 +1,9 @@
 // The game that's being played, and the clock that drives it.
-import widgets/dialog
 import ./address
 import ./best
 import ./draw/effects { Effects }
 import ./input
+import ./question { ask }
 import ./rules/ball { Ball, step, ticks_per_second }
 import ./rules/course { HoleNumber }
 import ./rules/rival { Rival }
@@ -47,17 +47,11 @@ live is_covered = @sheet is not none or @is_asking
 pub live is_ball_moving = not @is_covered and @pace != :paused and not @play.is_holed()
 
 pub fn press() {
-  if @play.is_holed() or input.is_held_back() { return }
+  if @play.is_holed() or input.is_stroke_ignored() { return }
   @round.press()
   sound.play_stroke()
   @effects.mark_stroke(@play.ball.position, @play.strokes())
   saving.save(@round)
-}
-
-pub fn ask(title: Str, accept: Str, detail: Str = "") -> Bool {
-  is_agreed = await dialog.confirm(title, detail: detail, accept: accept, is_destructive: true)
-  input.hold_pointer()
-  is_agreed
 }
 
 pub action ask_to_restart_hole() {
@@ -116,7 +110,7 @@ fn take_saved_round() {
   @round = saving.load(address.seed)
   @earlier_best = none
 
-  // It wasn't the player who closed the sheet, so the pointer isn't held back.
+  // It wasn't the player who closed the sheet, so their next press isn't ignored.
   @sheet = none
   return_to_play()
 }
@@ -141,7 +135,7 @@ pub fn open_sheet(chosen: Sheet) { @sheet = chosen }
 pub fn show_card() { open_sheet(:hole_card(@round.number())) }
 
 pub fn close_sheet() {
-  if @sheet is not none { input.hold_pointer() }
+  if @sheet is not none { input.note_closing() }
   @sheet = none
 }
 

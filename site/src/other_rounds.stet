@@ -1,7 +1,7 @@
 // The list of the rounds that are saved for other courses.
 import ./address
-import ./game
 import ./input
+import ./question { ask }
 import ./rules/course { Seed }
 import ./rules/replay { Replay }
 import ./saving
@@ -25,8 +25,8 @@ pub view OtherRounds(on.choose: Seed) {
     restart on @removal, @is_unchanged
 
     Removal { seed, holes } = @removal else return
-    if @is_unchanged and await game.ask("Erase your round on course {seed}?", "Erase it") {
-      input.drop_second_half()
+    if @is_unchanged and await ask("Erase your round on course {seed}?", "Erase it") {
+      input.note_removal()
       saving.remove(seed, holes)
       focus_near(seed)
     }

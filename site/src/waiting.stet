@@ -2,7 +2,6 @@
 // run on until it's too long to load.
 import browser
 import ./game
-import ./input
 
 // Five minutes, in milliseconds.
 const patience = 5.0 * 60.0 * 1000.0
@@ -16,8 +15,17 @@ task watch_visibility {
   await until false
 }
 
+// Even a press that's ignored is a sign of the player. A key that repeats isn't, since something
+// may be lying on it.
+task watch_player {
+  window.on_pointerdown(_ => @idle_time = 0.0, capture: true)
+  window.on_click(_ => @idle_time = 0.0, capture: true)
+  window.on_keydown(event => if not event.repeat { @idle_time = 0.0 }, capture: true)
+  await until false
+}
+
 task count_afresh {
-  restart on input.count, game.hole
+  restart on game.hole
 
   @idle_time = 0.0
 }
