@@ -4,7 +4,7 @@ import widgets/dialog
 import widgets/toasts
 import widgets/tooltips
 import ./address
-import ./best
+import ./best { Best }
 import ./coaching
 import ./commands
 import ./controls { Controls, IconButton }
@@ -53,9 +53,17 @@ claim never uses saving.save except [
 ]
 
 // Nothing else changes the saved rounds, so looking at them can't.
-claim never uses saving.store except [saving.save, saving.remove]
-claim never uses Storage.set except [saving.store, best.merge, sound.toggle, address.remember_day]
-claim never uses Storage.set_if_unchanged except [best.merge, sound.toggle]
+claim never uses saving.write_browser except [saving.save, saving.remove]
+
+// Nor does anything else write to the browser's storage.
+claim never uses Storage.set except [
+  saving.write_browser,
+  Best.write_browser,
+  sound.toggle,
+  address.remember_day,
+]
+
+claim never uses Storage.set_if_unchanged except [Best.write_browser, sound.toggle]
 
 // Every notice goes through the code that keeps it from showing twice, and takes it down.
 claim never uses toasts.show

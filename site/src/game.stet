@@ -100,7 +100,7 @@ task load_round {
 
   // A finished round may have been saved before bests were kept. The next save tries again, if this
   // can't be stored.
-  _ = best.update(@round)
+  best.update(@round)
 }
 
 fn take_saved_round() {

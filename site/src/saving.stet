@@ -2,7 +2,7 @@
 // so each course has a key of its own, and no save can undo one on another course.
 import json
 import storage
-import ./best
+import ./best { Best }
 import ./notifying
 import ./rules/course { Seed }
 import ./rules/replay { Replay }
@@ -13,17 +13,18 @@ const key_prefix = "round/"
 
 // Earlier versions kept all the rounds here. It's never written now, and counts only for a course
 // that has no key of its own.
-live old_rounds = storage.slot("rounds", Shelf(), on.outside_change: catch_up())
+live in_old_key = storage.slot("rounds", Shelf(), on.outside_change: catch_up())
 live other_tabs = storage.watch(key_prefix, on.outside_change: catch_up())
 
-// What the browser held when this tab last looked or saved.
-var stored = read_rounds()
+// The rounds that the browser held when this tab last read or wrote.
+var in_browser = read_browser()
 
-// The same, but with any of this tab's changes that the browser wouldn't store.
-var rounds = @stored
+// The rounds that this tab goes by. They're the same, but for any changes that the browser wouldn't
+// store, which a reload loses.
+var in_tab = @in_browser
 
-fn read_rounds() -> Shelf {
-  var found = @old_rounds.value
+fn read_browser() -> Shelf {
+  var found = @in_old_key.value
   for key in Storage.keys(:local) {
     number = key.strip_prefix(key_prefix)?.to_int() else continue
     text = Storage.get(:local, key) else continue
@@ -39,16 +40,16 @@ fn read_rounds() -> Shelf {
 }
 
 fn catch_up() {
-  now = read_rounds()
-  @rounds = shelf.caught_up(@rounds, @stored, now)
-  @stored = now
+  now = read_browser()
+  @in_tab = shelf.caught_up(@in_tab, @in_browser, now)
+  @in_browser = now
 }
 
-pub fn load(seed: Seed) -> Round { replay.resume(seed, @rounds.get(seed) else []) }
+pub fn load(seed: Seed) -> Round { replay.resume(seed, @in_tab.get(seed) else []) }
 
-pub fn others(current: Seed) -> List<Summary> { shelf.others(@rounds, current) }
+pub fn others(current: Seed) -> List<Summary> { shelf.others(@in_tab, current) }
 
-pub fn record_of(seed: Seed) -> List<Replay>? { @rounds.get(seed) }
+pub fn record_of(seed: Seed) -> List<Replay>? { @in_tab.get(seed) }
 
 // This is for a course other than the one that's being played.
 pub fn remove(seed: Seed, agreed: List<Replay>) {
@@ -57,20 +58,26 @@ pub fn remove(seed: Seed, agreed: List<Replay>) {
   claim before Storage.set_if_unchanged(_, key, _, _) { key == "best/{seed}" }
 
   // The saved round may be the only copy of its course's best.
-  if best.may_lack(seed, agreed) and not best.update_other(load(seed)) {
-    notifying.show("This browser wouldn't store your best on course {seed}, so that round is kept.")
-    return
+  if best.may_lack(seed, agreed) {
+    var its_best = Best(seed)
+    its_best.take_in(load(seed))
+    if its_best.is_only_in_tab() {
+      notifying.show(
+        "This browser wouldn't store your best on course {seed}, so that round is kept."
+      )
+      return
+    }
   }
 
   catch_up()
-  shelf.erase(edit @rounds, seed, agreed)
-  store(seed)
+  shelf.erase(edit @in_tab, seed, agreed)
+  write_browser(seed)
 }
 
 // Whether the round has just the strokes that are saved for its course, and has run at least as
 // long. The strokes alone don't say whether the ball has dropped.
 pub fn agrees_with(round: Round) -> Bool {
-  saved = @rounds.get(round.seed) else return true
+  saved = @in_tab.get(round.seed) else return true
   saved.map(hole => hole.presses) == replay.of_round(round).map(hole => hole.presses)
     and saved[saved.size - 1].ticks <= round.play.ticks
 }
@@ -82,7 +89,8 @@ pub fn save(round: Round) {
   claim before Storage.set_if_unchanged(_, key, _, _) { key == "best/{round.seed}" }
 
   // Until a best has been stored, the saved round may be the only copy of it.
-  if not best.update(round) and not best.is_set_by(round) {
+  best.update(round)
+  if best.is_only_in_tab() and not best.is_set_by(round) {
     notifying.show("This browser wouldn't store your best round, so further play can't be saved.")
     return
   }
@@ -95,18 +103,18 @@ pub fn save(round: Round) {
     return
   }
 
-  known = copy @rounds.get(seed)
+  known = copy @in_tab.get(seed)
   catch_up()
-  if @rounds.has(seed) and @rounds.get(seed) != known { return }
-  @rounds[seed] = holes
-  store(seed)
+  if @in_tab.has(seed) and @in_tab.get(seed) != known { return }
+  @in_tab[seed] = holes
+  write_browser(seed)
 }
 
-fn store(seed: Seed) {
-  holes = @rounds.get(seed) else return
-  if @stored.get(seed) == holes { return }
+fn write_browser(seed: Seed) {
+  holes = @in_tab.get(seed) else return
+  if @in_browser.get(seed) == holes { return }
   if Storage.set(:local, "{key_prefix}{seed}", json.encode(holes)) {
-    @stored[seed] = holes
+    @in_browser[seed] = holes
   } else {
     report_failure()
   }
