@@ -1,6 +1,7 @@
 import test_tabs { BrowserTab, css, open_tab, wait }
-import ./player { finished_holes, reading, saved_text, tap }
+import ./player { reading, saved_text, tap }
 import ./rules/play { Play }
+import ./rules/samples { finished_holes }
 
 with test_tabs
 

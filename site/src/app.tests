@@ -1,6 +1,6 @@
 import test_tabs { BrowserTab, css, role, wait }
-import ./player { open_challenge, open_course, played_as, reading, with_saved }
-import ./rules/samples { a_with_late_presses, round_a }
+import ./player { open_challenge, open_course, reading, with_saved }
+import ./rules/samples { a_with_late_presses, played_as, round_a }
 
 with test_tabs
 

@@ -1,10 +1,10 @@
 import test_tabs { BrowserTab, css, open_blank_tab, wait }
-import ./looking { played }
 import ./player {
-  copied_by, open_challenge, open_course, played_as, reading, saved_text, standing, tap, with_saved,
+  copied_by, open_challenge, open_course, reading, remove_round, saved_text, standing, start_over,
+  tap, with_saved,
 }
 import ./rules/play { Play }
-import ./rules/samples { a_with, a_with_late_presses, round_a }
+import ./rules/samples { a_with, a_with_late_presses, played, played_as, round_a }
 
 with test_tabs
 
@@ -43,10 +43,6 @@ fn open_with(best: Str?, plays: [Play], is_full: Bool = false) -> BrowserTab {
 fn let_drop(tab: BrowserTab) {
   tab.press("p")
   wait(500ms)
-}
-
-fn start_over(tab: BrowserTab) {
-  for label in ["Course 1", "Start this one over", "Erase it"] { tab.click(label) }
 }
 
 // Expects the Courses sheet to show this best and to offer its link, or to have no best.
@@ -212,7 +208,7 @@ fn remove_from_elsewhere(best: Str?, plays: [Play], is_full: Bool = false) -> Br
   tab.store(:local, "best/1", best)
   tab.store(:local, "round/1", saved_text(plays))
   tab.set_storage_full(is_full)
-  for label in ["Course 2", "Remove", "Erase it"] { tab.click(label) }
+  remove_round(tab, 1)
   tab
 }
 

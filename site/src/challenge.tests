@@ -1,7 +1,6 @@
 import test_tabs { BrowserTab, css, open_tab, wait }
-import ./looking { played }
-import ./player { open_challenge, finished_holes, reading, saved_text, standing, wait_for_check }
-import ./rules/samples { a_with, a_with_late_presses, round_a }
+import ./player { open_challenge, reading, saved_text, standing, wait_for_check }
+import ./rules/samples { a_with, a_with_late_presses, finished_holes, played, round_a }
 
 with test_tabs
 

@@ -1,9 +1,9 @@
 import test_tabs { css, wait }
-import ./looking { played }
-import ./player { open_course, open_saved, finished_holes, reading, tap }
+import ./player { open_course, open_saved, reading, restart_hole, tap }
 import ./rules/ball { Motion }
 import ./rules/course
 import ./rules/play { Play }
+import ./rules/samples { finished_holes, played }
 
 with test_tabs
 
@@ -23,7 +23,7 @@ test "a held key is one stroke, even while the Stroke button has the focus" {
 test "Space is a stroke, and doesn't press the button that was last clicked" {
   tab = open_course()
   tap(tab)
-  for label in ["Restart the hole", "Restart it"] { tab.click(label) }
+  restart_hole(tab)
   expect reading(tab, "Strokes") == "0" and reading(tab, "Speed") == "96 m/s"
   tab.press("space")
   expect reading(tab, "Strokes") == "1"

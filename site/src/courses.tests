@@ -1,5 +1,6 @@
 import test_tabs { BrowserTab, css, open_blank_tab, open_tab, role, wait }
-import ./player { open_course, open_saved, finished_holes, reading, tap }
+import ./player { ask_to_start_over, open_course, open_saved, reading, tap }
+import ./rules/samples { finished_holes }
 
 with test_tabs
 
@@ -57,8 +58,7 @@ test "the ball waits while a sheet is open, and keys don't reach it" {
 test "a round is erased only if the player confirms it" {
   set_time_limit(120s)
   tab = open_saved(finished_holes(2))
-  tab.click("Course 1")
-  tab.click("Start this one over")
+  ask_to_start_over(tab)
   (answer, hole) = each(("Cancel", "2/6"), ("Erase it", "1/6"))
   tab.click(answer)
   tab.reload()

@@ -1,12 +1,11 @@
 import json
 import test_tabs { becomes_true, css, wait }
-import ./looking { Canvas, played }
-import ./player {
-  follow_caddie, is_time_to_tap, open_course, open_saved, finished_holes, reading, saved_text,
-}
+import ./looking { Canvas }
+import ./player { follow_caddie, is_time_to_tap, open_course, open_saved, reading, saved_text }
 import ./rules/course
 import ./rules/play { Play }
 import ./rules/replay { Replay }
+import ./rules/samples { finished_holes, played }
 
 with test_tabs
 

@@ -1,7 +1,8 @@
 import test_tabs { becomes_true, css, role, wait }
 import ./draw/camera { Camera }
-import ./player { follow_caddie, hole_out, open_course, open_saved, finished_holes, reading }
+import ./player { follow_caddie, hole_out, open_course, open_saved, reading }
 import ./rules/forecast { Forecast }
+import ./rules/samples { finished_holes }
 
 with test_tabs
 

@@ -1,6 +1,6 @@
 import test_tabs { becomes_true }
-import ./looking { played }
 import ./player { open_saved, reading }
+import ./rules/samples { played }
 
 with test_tabs
 

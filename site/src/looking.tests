@@ -2,10 +2,11 @@
 import codec
 import test_tabs { BoundingBox, BrowserTab, TestColor, css, wait }
 import ./draw/camera { Camera }
-import ./player { open_course, finished_holes, with_saved }
+import ./player { open_course, with_saved }
 import ./rules/ball { Ball }
 import ./rules/course { HoleNumber }
 import ./rules/play { Play }
+import ./rules/samples { finished_holes }
 import ./rules/vector { Vector }
 
 pub table Screen | width: Int | height: Int {
@@ -15,19 +16,7 @@ pub table Screen | width: Int | height: Int {
   sideways       | 800        | 380
 }
 
-// A hole of course 1, after so many ticks and with a press at each of those given.
-pub fn played(number: HoleNumber, presses: [Int], ticks: Int) -> Play {
-  var play = Play(course.lay_out(1, number))
-  for tick in presses {
-    play.wait(tick - play.ticks)
-    play.press()
-  }
-
-  play.wait(ticks - play.ticks)
-  play
-}
-
-// Opens course 1 at that moment of a hole, and pauses it. The screen is so sharp that a pixel in
+// Opens course 1 at this moment of a hole, and pauses it. The screen is so sharp that a pixel in
 // the middle of even the thinnest line has just that line's color.
 pub fn open_paused(number: HoleNumber, play: Play, screen: Screen = :laptop) -> BrowserTab {
   tab = with_saved(open_course(), finished_holes(number - 1) + [play])

@@ -1,7 +1,9 @@
 import test_tabs { BoundingBox, BrowserTab, css, open_blank_tab, role, wait }
 import ./looking { Screen }
-import ./player { notices, played_as, reading, saved_text, unsaved, wait_for_check, with_saved }
-import ./rules/samples { round_a }
+import ./player {
+  notices, reading, saved_text, start_over_buttons, strokes, unsaved, wait_for_check, with_saved,
+}
+import ./rules/samples { played_as, round_a }
 
 with test_tabs
 
@@ -83,10 +85,6 @@ fn pile_up(screen: Screen) -> BrowserTab {
   wait(300ms)
   expect notices(tab) == [copied, unsaved, damaged, bad_course]
   tab
-}
-
-fn strokes(tab: BrowserTab) -> Int {
-  reading(tab, "Strokes").to_int() else panic("the strokes aren't a number")
 }
 
 fn holds(box: BoundingBox, x: F64, y: F64) -> Bool {
@@ -202,7 +200,7 @@ test "strokes that can't be saved for want of room for a best bring just one not
   tab = open_on(:phone, "/?course=1")
   tab.set_storage_full(true)
   _ = with_saved(tab, plays)
-  for label in ["Course 1", "Start this one over", "Erase it"] { tab.tap(label) }
+  for target in start_over_buttons { tab.tap(target) }
   for _ in 0..3 {
     tab.press("space")
     wait(700ms)

@@ -1,7 +1,8 @@
 import json
-import test_tabs { BoundingBox, BrowserTab, css, in_row, open_blank_tab, role, wait }
-import ./player { open_course, reading, tap }
+import test_tabs { BoundingBox, BrowserTab, css, in_row, open_blank_tab, wait }
+import ./player { open_course, reading, rows, start_over, tap }
 import ./rules/replay { Replay }
+import ./rules/samples { pressed_at }
 import ./rules/shelf { Shelf }
 
 with test_tabs
@@ -10,8 +11,6 @@ const heading = "Your other rounds"
 const row_of_day = "Course 20270107 · Hole 1 · 2 strokes"
 const row_of_42 = "Course 42 · Hole 1 · 1 stroke"
 const row_of_2 = "Course 2 · Hole 3 · 9 strokes"
-
-fn pressed_at(tick: Int) -> List<Replay> { [Replay { presses: [tick], ticks: tick }] }
 
 // Course 7 had a stroke, and was started over.
 fn five_rounds() -> Shelf {
@@ -65,8 +64,6 @@ fn open_list(
   tab
 }
 
-fn rows(tab: BrowserTab) -> List<Text> { tab.texts(css(".other-rounds .round")) }
-
 fn scores(tab: BrowserTab) -> List<Text> {
   ["Hole", "Strokes", "Round"].map(it => reading(tab, it))
 }
@@ -115,7 +112,7 @@ test "the list keeps up with another tab" {
   other = open_course(42)
   tap(other)
   expect rows(tab) == [row_of_42]
-  for label in ["Course 42", "Start this one over", "Erase it"] { other.click(label) }
+  start_over(other)
   expect tab.is_visible("New course") and not tab.is_visible(heading)
 }
 

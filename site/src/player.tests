@@ -1,10 +1,9 @@
 // What the page tests do and see, as a player would.
 import json
 import test_tabs { BrowserTab, becomes_true, css, open_blank_tab, wait }
-import ./rules/course { Seed }
 import ./rules/play { Play }
 import ./rules/replay
-import ./rules/survey
+import ./rules/samples { played }
 
 pub fn open_course(seed: Int = 1) -> BrowserTab {
   tab = open_blank_tab()
@@ -22,6 +21,10 @@ pub fn reading(tab: BrowserTab, heading: Str) -> Text {
   panic("nothing is headed {heading}")
 }
 
+pub fn strokes(tab: BrowserTab) -> Int {
+  reading(tab, "Strokes").to_int() else panic("the strokes aren't a number")
+}
+
 // The rival's name, its strokes on this hole and the player's lead, or nothing if there's no rival.
 pub fn standing(tab: BrowserTab) -> Text { tab.texts(css(".standing dl > div")).join(", ") }
 
@@ -29,6 +32,17 @@ pub fn standing(tab: BrowserTab) -> Text { tab.texts(css(".standing dl > div")).
 pub fn notices(tab: BrowserTab) -> List<Text> { tab.texts(css(".toast > span")) }
 
 pub const unsaved = "Your changes couldn't be saved on this device."
+
+// The list of other rounds, while the Courses sheet is open.
+pub fn rows(tab: BrowserTab) -> List<Text> { tab.texts(css(".other-rounds .round")) }
+
+// Opens the Courses sheet just to read them.
+pub fn look_up_rows(tab: BrowserTab) -> List<Text> {
+  tab.click(css(".course"))
+  found = rows(tab)
+  tab.press("escape")
+  found
+}
 
 pub fn tap(tab: BrowserTab) { tab.click(css(".stage")) }
 
@@ -48,12 +62,45 @@ pub fn hole_out(tab: BrowserTab) {
   expect becomes_true(15s, () => tab.is_visible("In the cup!"))
 }
 
-// The first few holes of a course, each played to the end by the survey that laid it out.
-pub fn finished_holes(count: Int, seed: Seed = 1) -> List<Play> {
-  List.filled_by(
-    count,
-    index => survey.play_out(course.lay_out(seed, index + 1), 9) else panic("it can't be finished"),
-  )
+// This is for a hole that has a stroke.
+pub fn restart_hole(tab: BrowserTab) {
+  for label in ["Restart the hole", "Restart it"] { tab.click(label) }
+}
+
+// The last of these answers the question.
+pub const start_over_buttons: List<Text> = [css(".course"), "Start this one over", "Erase it"]
+
+pub fn ask_to_start_over(tab: BrowserTab) {
+  for target in start_over_buttons[..2] { tab.click(target) }
+}
+
+pub fn start_over(tab: BrowserTab) {
+  for target in start_over_buttons { tab.click(target) }
+}
+
+// It leaves the Courses sheet open.
+pub fn remove_round(tab: BrowserTab, seed: Int) {
+  for target in [css(".course"), css("#remove-{seed}"), "Erase it"] { tab.click(target) }
+}
+
+// Everything that saves a round.
+pub type Deed = stroke | drop | restart | next_hole | start_over | removal
+
+// A round of course 1 in which it can be done. The ball is in the cup, or a second or so from it.
+pub fn Deed.start(self) -> Play {
+  played(1, [62, 347, 820], if self == :next_hole { 1064 } else { 1000 })
+}
+
+// Does it to course 1's round. The tab has to be on that course, or for a removal on another.
+pub fn Deed.perform(self, tab: BrowserTab) {
+  match self {
+    :stroke => tap(tab)
+    :drop => wait(1500ms)
+    :restart => restart_hole(tab)
+    :next_hole => for label in ["Scorecard", "Play on"] { tab.click(label) }
+    :start_over => start_over(tab)
+    :removal => remove_round(tab, 1)
+  }
 }
 
 // What the browser keeps for someone who has played these holes of a course.
@@ -65,24 +112,6 @@ pub fn open_saved(plays: [Play]) -> BrowserTab {
   tab.store(:local, "round/1", saved_text(plays))
   tab.reload()
   tab
-}
-
-// The holes of course 1, played by the presses in a link's text. Each runs until its ball drops.
-pub fn played_as(text: Str) -> List<Play> {
-  var plays = List<Play>()
-  for hole in text.split('_') {
-    var play = Play(course.lay_out(1, plays.size + 1))
-    for press in hole.split('.') {
-      play.wait((press.to_int() else panic("{press} isn't a tick")) - play.ticks)
-      play.press()
-    }
-
-    play.wait(1800)
-    expect play.is_holed()
-    plays.push(play)
-  }
-
-  plays
 }
 
 // Presses a button, and gives what it copied, less the site's address.

@@ -1,15 +1,13 @@
 // Two windows save at the same moment, before either has heard of the other's save. Each is given a
 // browser of its own, and then one gets what the other wrote, as it would a moment later.
 import json
-import test_tabs { BrowserTab, css, open_blank_tab, wait }
-import ./player { played_as, reading }
+import test_tabs { BrowserTab, open_blank_tab }
+import ./player { Deed, look_up_rows, reading, remove_round }
 import ./rules/replay { Replay }
-import ./rules/samples { round_a }
+import ./rules/samples { played_as, pressed_at, round_a }
 import ./rules/shelf { Shelf }
 
 with test_tabs
-
-fn pressed_at(tick: Int) -> List<Replay> { [Replay { presses: [tick], ticks: tick }] }
 
 fn open_window(name: Str, seed: Int, saved: Shelf) -> BrowserTab {
   tab = open_blank_tab(browser: name)
@@ -35,11 +33,6 @@ fn overtake(writer: BrowserTab, other: BrowserTab, steps: fn()) {
   }
 }
 
-fn rows(tab: BrowserTab) -> List<Text> {
-  tab.click(css(".course"))
-  tab.texts(css(".other-rounds .round"))
-}
-
 test "removing a long round doesn't erase a stroke that's taken meanwhile on another course" {
   set_time_limit(5m)
   is_finished = each(false, true)
@@ -50,13 +43,10 @@ test "removing a long round doesn't erase a stroke that's taken meanwhile on ano
   (first, second) = (open_window("first", 5, saved), open_window("second", 42, saved))
 
   second.press("space")
-  overtake(first, second, () => {
-    for target in ["Course 5", css("#remove-1"), "Erase it"] { first.click(target) }
-  })
-
+  overtake(first, second, () => remove_round(first, 1))
   expect reading(second, "Strokes") == "2"
   second.reload()
-  expect reading(second, "Strokes") == "2" and rows(second).is_empty()
+  expect reading(second, "Strokes") == "2" and look_up_rows(second).is_empty()
   expect second.stored(:local, "best/1") == (if is_finished { round_a } else { none })
 }
 
@@ -69,52 +59,29 @@ test "two first strokes at the same moment, on different courses, are both kept"
   for (seed, other) in [(42, 5), (5, 42)] {
     second.visit("/?course={seed}")
     expect reading(second, "Strokes") == "1"
-    expect rows(second) == ["Course {other} · Hole 1 · 1 stroke"]
-  }
-}
-
-// Everything that saves a round.
-type Deed = stroke | drop | restart | next_hole | start_over | removal
-
-// Course 1 as that needs it, and two more courses with a stroke each.
-fn Deed.start(self) -> Shelf {
-  var saved = Shelf()
-  saved[1] = [
-    Replay { presses: [62, 347, 820], ticks: if self == :next_hole { 1064 } else { 1000 } },
-  ]
-  for seed in [7, 42] { saved[seed] = pressed_at(192) }
-  saved
-}
-
-fn Deed.perform(self, tab: BrowserTab) {
-  match self {
-    :stroke => tab.press("space")
-    :drop => {
-      tab.press("p")
-      wait(1500ms)
-    }
-    :restart => for label in ["Restart the hole", "Restart it"] { tab.click(label) }
-    :next_hole => for label in ["Scorecard", "Play on"] { tab.click(label) }
-    :start_over => for label in ["Course 1", "Start this one over", "Erase it"] { tab.click(label) }
-    :removal => for target in ["Course 5", css("#remove-1"), "Erase it"] { tab.click(target) }
+    expect look_up_rows(second) == ["Course {other} · Hole 1 · 1 stroke"]
   }
 }
 
 test "nothing that's done to one course changes another's round, whether that's saved or not" {
   set_time_limit(5m)
   (deed, is_full) = (each(Deed.all), each(false, true))
-  first = open_window("first", if deed == :removal { 5 } else { 1 }, deed.start())
+  var saved = Shelf()
+  saved[1] = [replay.of_play(deed.start())]
+  for seed in [7, 42] { saved[seed] = pressed_at(192) }
+  first = open_window("first", if deed == :removal { 5 } else { 1 }, saved)
   first.press("p")
-  second = open_window("second", 42, deed.start())
-  for target in ["Course 42", css("#remove-7"), "Erase it"] { second.click(target) }
+  second = open_window("second", 42, saved)
+  remove_round(second, 7)
   second.press("escape")
   second.set_storage_full(is_full)
   second.press("space")
   second.set_storage_full(false)
 
+  if deed == :drop { first.press("p") }
   overtake(first, second, () => deed.perform(first))
   expect reading(second, "Strokes") == "2"
   second.reload()
   expect reading(second, "Strokes") == (if is_full { "1" } else { "2" })
-  expect rows(second).all(row => not row.starts_with("Course 7 "))
+  expect look_up_rows(second).all(row => not row.starts_with("Course 7 "))
 }

@@ -1,6 +1,6 @@
 import test_tabs { BrowserTab, css, wait }
-import ./looking { played }
-import ./player { open_course, open_saved, finished_holes, reading, saved_text, tap }
+import ./player { ask_to_start_over, open_course, open_saved, reading, saved_text, tap }
+import ./rules/samples { finished_holes, played }
 
 with test_tabs
 
@@ -34,7 +34,7 @@ fn ask(tab: BrowserTab, way: Way) {
       tab.click("See the card")
       tab.click(css("dialog button", text: "Restart the hole"))
     }
-    :by_starting_over => for label in ["Course 1", "Start this one over"] { tab.click(label) }
+    :by_starting_over => ask_to_start_over(tab)
   }
 }
 

@@ -1,9 +1,9 @@
 import test_tabs { BrowserTab, css, wait }
 import ./draw/chart
-import ./looking { Canvas, played }
+import ./looking { Canvas }
 import ./player { open_challenge, open_saved, reading }
 import ./rules/play { Play }
-import ./rules/samples { round_a }
+import ./rules/samples { played, round_a }
 import ./rules/vector { Vector }
 
 with test_tabs

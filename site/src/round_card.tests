@@ -1,11 +1,8 @@
 import test_tabs { becomes_true, css, role, wait }
-import ./player {
-  copied_by, open_challenge, open_course, open_saved, played_as, finished_holes, reading, tap,
-  with_saved,
-}
+import ./player { copied_by, open_challenge, open_course, open_saved, reading, tap, with_saved }
 import ./rules/caddie
 import ./rules/play { Play }
-import ./rules/samples { a_with, a_with_late_presses, round_a }
+import ./rules/samples { a_with, a_with_late_presses, finished_holes, played_as, round_a }
 
 with test_tabs
 

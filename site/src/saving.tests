@@ -1,12 +1,12 @@
 import json
 import test_tabs { BrowserTab, becomes_true, css, open_blank_tab, role, wait }
-import ./looking { played }
 import ./player {
-  notices, open_course, open_saved, finished_holes, reading, saved_text, tap, unsaved,
+  Deed, look_up_rows, notices, open_course, open_saved, reading, remove_round, rows, saved_text,
+  tap, unsaved,
 }
 import ./rules/caddie
 import ./rules/play { Play }
-import ./rules/samples { round_a }
+import ./rules/samples { finished_holes, played, round_a }
 
 with test_tabs
 
@@ -104,26 +104,16 @@ test "wherever a tab is in its round, it follows another to any later point" {
   }
 }
 
-type Occasion = stroke | drop | restart | next_hole | start_over
-
 test "whatever makes a tab save, it takes a round that it had missed, and leaves that as it is" {
   set_time_limit(120s)
-  occasion = each(Occasion.all)
-  start = if occasion == :next_hole { Progress.holed } else { Progress.about_to_drop }
+
+  // A removal saves another course's round, so other_rounds.tests has that.
+  deed = each(Deed.all.filter(it => it != :removal))
   for missed in [Progress.under_way, Progress.on_next_hole] {
-    tab = open_saved(start.plays())
+    tab = open_saved([deed.start()])
     newest = saved_text(missed.plays())
     tab.store(:local, "round/1", newest, is_heard: false)
-    match occasion {
-      :stroke => tap(tab)
-      :drop => wait(1500ms)
-      :restart => for label in ["Restart the hole", "Restart it"] { tab.click(label) }
-      :next_hole => for label in ["Scorecard", "Play on"] { tab.click(label) }
-      :start_over => for label in ["Course 1", "Start this one over", "Erase it"] {
-        tab.click(label)
-      }
-    }
-
+    deed.perform(tab)
     expect tab.stored(:local, "round/1") == newest and shown_in(tab) == missed.shown
     tab.close()
   }
@@ -236,20 +226,13 @@ fn open_with_old_rounds(seed: Int) -> BrowserTab {
   tab
 }
 
-fn listed(tab: BrowserTab) -> List<Text> {
-  tab.click(css(".course"))
-  rows = tab.texts(css(".other-rounds .round"))
-  tab.press("escape")
-  rows
-}
-
 test "rounds that an earlier version saved open as they did, and one that's removed stays gone" {
   set_time_limit(5m)
   tab = open_with_old_rounds(1)
-  expect reading(tab, "Strokes") == "1" and listed(tab) == [row_of_42, row_of_2]
-  for target in ["Course 1", css("#remove-2"), "Erase it"] { tab.click(target) }
+  expect reading(tab, "Strokes") == "1" and look_up_rows(tab) == [row_of_42, row_of_2]
+  remove_round(tab, 2)
   tab.reload()
-  expect reading(tab, "Strokes") == "1" and listed(tab) == [row_of_42]
+  expect reading(tab, "Strokes") == "1" and look_up_rows(tab) == [row_of_42]
 
   tab.store(:local, "best/1", round_a)
   tab.click("Course 1")
@@ -264,7 +247,7 @@ test "a tab that still runs the earlier version is followed, but can't undo a ne
   tap(tab)
   tab.store(:local, "rounds", old_rounds_text.replace("[62]", "[0,62]"))
   expect reading(tab, "Strokes") == "2"
-  expect listed(tab) == [row_of_2, "Course 1 · Hole 1 · 2 strokes"]
+  expect look_up_rows(tab) == [row_of_2, "Course 1 · Hole 1 · 2 strokes"]
   tab.reload()
   expect reading(tab, "Strokes") == "2"
 }
@@ -275,7 +258,7 @@ test "a damaged record costs no other course's round, and brings back no older o
   tap(tab)
   tab.store(:local, "round/2", `[{"presses":["x"],"ticks":0}]`)
   tab.reload()
-  expect reading(tab, "Strokes") == "2" and listed(tab) == [row_of_42]
+  expect reading(tab, "Strokes") == "2" and look_up_rows(tab) == [row_of_42]
 }
 
 test "a round that there's no room for is still there on coming back from another course" {
@@ -287,7 +270,7 @@ test "a round that there's no room for is still there on coming back from anothe
   tab.press("space")
   tab.back()
   expect reading(tab, "Strokes") == "2"
-  expect listed(tab) == ["Course 42 · Hole 1 · 2 strokes", row_of_2]
+  expect look_up_rows(tab) == ["Course 42 · Hole 1 · 2 strokes", row_of_2]
 }
 
 // Courses 42 and 2, as they're saved under their own keys.
@@ -311,7 +294,7 @@ test "if the old key can't be read, rounds under their own keys go on, and its t
   expect tab.texts(role(:alert)).is_empty()
   tab.press("space")
   tab.reload()
-  expect reading(tab, "Strokes") == "2" and listed(tab) == [row_of_2]
+  expect reading(tab, "Strokes") == "2" and look_up_rows(tab) == [row_of_2]
   expect tab.stored(:local, "rounds") == "[what"
 }
 
@@ -319,10 +302,10 @@ test "a removal that there's no room to store says so, and lasts only until a re
   set_time_limit(120s)
   tab = open_with_two_rounds(1)
   tab.set_storage_full(true)
-  for target in ["Course 1", css("#remove-2"), "Erase it"] { tab.click(target) }
-  expect tab.texts(css(".other-rounds .round")) == [row_of_42] and notices(tab) == [unsaved]
+  remove_round(tab, 2)
+  expect rows(tab) == [row_of_42] and notices(tab) == [unsaved]
   tab.reload()
-  expect listed(tab) == [row_of_42, row_of_2]
+  expect look_up_rows(tab) == [row_of_42, row_of_2]
 }
 
 test "a round that there was no room for is stored at its own next save, and not at another's" {

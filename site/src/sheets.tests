@@ -1,6 +1,6 @@
 import test_tabs { BrowserTab, css, wait }
-import ./looking { played }
-import ./player { open_course, open_saved, finished_holes, reading, saved_text, tap }
+import ./player { open_course, open_saved, reading, saved_text, strokes, tap }
+import ./rules/samples { finished_holes, played }
 
 with test_tabs
 
@@ -35,10 +35,6 @@ fn try_each_press(tab: BrowserTab) -> Int {
   }
 
   strokes(tab) - before
-}
-
-fn strokes(tab: BrowserTab) -> Int {
-  reading(tab, "Strokes").to_int() else panic("the strokes aren't a number")
 }
 
 fn expect_half_second_hold(tab: BrowserTab) {

@@ -1,9 +1,10 @@
 import test_tabs { BrowserTab, TestColor, becomes_true, css, wait }
-import ./looking { Canvas, open_paused, played }
+import ./looking { Canvas, open_paused }
 import ./player { follow_caddie, open_course, reading, tap }
 import ./rules/caddie
 import ./rules/course
 import ./rules/play { Play }
+import ./rules/samples { played }
 
 with test_tabs
 

@@ -1,7 +1,6 @@
 import test_tabs { becomes_true, role }
-import ./looking { played }
-import ./player { open_challenge, open_saved, played_as, reading, standing, wait_for_check }
-import ./rules/samples { round_a }
+import ./player { open_challenge, open_saved, reading, standing, start_over, wait_for_check }
+import ./rules/samples { played, played_as, round_a }
 
 with test_tabs
 
@@ -55,7 +54,7 @@ test "a page that opens on a finished round takes it as the best, and has it aft
   set_time_limit(5m)
   tab = open_saved(played_as(round_a))
   expect standing(tab) == "" and tab.stored(:local, "best/1") == round_a
-  for label in ["Course 1", "Start this one over", "Erase it"] { tab.click(label) }
+  start_over(tab)
   tab.reload()
   expect standing(tab) == "Your best 3, You're Level"
 }

@@ -1,6 +1,6 @@
 import test_tabs { BrowserTab, css, wait }
-import ./looking { played }
-import ./player { open_course, open_saved, finished_holes, reading, saved_text, tap }
+import ./player { open_course, open_saved, reading, saved_text, tap }
+import ./rules/samples { finished_holes, played }
 
 with test_tabs
 

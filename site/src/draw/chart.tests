@@ -1,7 +1,7 @@
 import test_tabs { BrowserTab, css, role, wait }
-import ../looking { Canvas, Mark, hex, ink_in, is_clear, marks, open_paused, played }
-import ../player { open_challenge, finished_holes, wait_for_check }
-import ../rules/samples { at, round_a, two_rocks }
+import ../looking { Canvas, Mark, hex, ink_in, is_clear, marks, open_paused }
+import ../player { open_challenge, wait_for_check }
+import ../rules/samples { at, finished_holes, played, round_a, two_rocks }
 
 with test_tabs
 

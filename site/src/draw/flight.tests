@@ -1,8 +1,9 @@
 import test_tabs { TestColor, wait }
-import ../looking { Canvas, Screen, hex, is_clear, left_alone, open_paused, played }
+import ../looking { Canvas, Screen, hex, is_clear, left_alone, open_paused }
 import ../player { reading, tap }
 import ../rules/ball { Motion }
 import ../rules/play { Play }
+import ../rules/samples { played }
 
 with test_tabs
 

@@ -1,10 +1,10 @@
 import test_tabs { BrowserTab, TestColor, becomes_true }
-import ../looking { hex, ink_in, marks, played }
-import ../player { open_challenge, open_course, played_as, finished_holes, with_saved }
+import ../looking { hex, ink_in, marks }
+import ../player { open_challenge, open_course, with_saved }
 import ../rules/play { Play }
 import ../rules/replay
 import ../rules/rival
-import ../rules/samples { a_with, at, round_a }
+import ../rules/samples { a_with, at, finished_holes, played, played_as, round_a }
 import ./camera { Camera }
 import ./png { Picture }
 

@@ -1,8 +1,8 @@
 import ./ball { teed_up }
 import ./course { HoleNumber, Seed }
 import ./hole { Cloud }
-import ./samples { at, lone_rock, rock_at }
 import ./play { Play }
+import ./samples { lone_rock, rock_at }
 
 expect longest_run([]) == (0, 0)
 expect longest_run([true, false, true, true, false, true, true]) == (2, 2)

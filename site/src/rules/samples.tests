@@ -1,5 +1,10 @@
-// Small holes for tests, with round numbers so that answers can be worked out by hand.
+// Holes and rounds for tests. The small holes have round numbers, so that answers can be worked out
+// by hand.
+import ./course { HoleNumber, Seed }
 import ./hole { Hole, Rock }
+import ./play { Play }
+import ./replay { Replay }
+import ./survey
 import ./vector { Vector }
 
 pub fn at(x: F64, y: F64) -> Vector { Vector { x, y } }
@@ -33,3 +38,44 @@ pub fn a_with(first_hole: Str) -> Text { "{first_hole}_{later_holes}" }
 
 // That round, with so many more presses in the tick before its first ball drops.
 pub fn a_with_late_presses(count: Size) -> Text { a_with("62.347.820" + ".1063".repeat(count)) }
+
+// A hole of course 1, after so many ticks and with a press at each of those given.
+pub fn played(number: HoleNumber, presses: [Int], ticks: Int) -> Play {
+  var play = Play(course.lay_out(1, number))
+  for tick in presses {
+    play.wait(tick - play.ticks)
+    play.press()
+  }
+
+  play.wait(ticks - play.ticks)
+  play
+}
+
+// The holes of course 1, played by the presses in a link's text. Each runs until its ball drops.
+pub fn played_as(text: Str) -> List<Play> {
+  var plays = List<Play>()
+  for hole in text.split('_') {
+    var play = Play(course.lay_out(1, plays.size + 1))
+    for press in hole.split('.') {
+      play.wait((press.to_int() else panic("{press} isn't a tick")) - play.ticks)
+      play.press()
+    }
+
+    play.wait(1800)
+    expect play.is_holed()
+    plays.push(play)
+  }
+
+  plays
+}
+
+// The first few holes of a course, each played to the end by the survey that laid it out.
+pub fn finished_holes(count: Int, seed: Seed = 1) -> List<Play> {
+  List.filled_by(
+    count,
+    index => survey.play_out(course.lay_out(seed, index + 1), 9) else panic("it can't be finished"),
+  )
+}
+
+// The record of a round that's saved at its first press.
+pub fn pressed_at(tick: Int) -> List<Replay> { [Replay { presses: [tick], ticks: tick }] }
