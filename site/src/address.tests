@@ -1,5 +1,6 @@
 import test_tabs { BrowserTab, css, open_tab, wait }
-import ./player { reading, saved_text, tap }
+import ./opening { saved_text }
+import ./player { reading, tap }
 import ./rules/play { Play }
 import ./rules/samples { finished_holes }
 

@@ -1,5 +1,6 @@
 import test_tabs { BrowserTab, css, role, wait }
-import ./player { open_challenge, open_course, reading, with_saved }
+import ./opening { open_challenge, open_course, with_saved }
+import ./player { reading }
 import ./rules/samples { a_with_late_presses, played_as, round_a }
 
 with test_tabs

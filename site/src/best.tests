@@ -1,8 +1,9 @@
-import test_tabs { BrowserTab, css, open_blank_tab, wait }
-import ./player {
-  copied_by, open_challenge, open_course, reading, remove_round, saved_text, standing, start_over,
-  tap, with_saved,
+import test_tabs { BrowserTab, css, wait }
+import ./opening {
+  after_playing, cross_to_course_1, open_challenge, open_course, open_page, reopen, saved_text,
+  with_saved,
 }
+import ./player { copied_by, reading, remove_round, standing, start_over, tap }
 import ./rules/play { Play }
 import ./rules/samples { a_with, a_with_late_presses, played, played_as, round_a }
 
@@ -20,23 +21,10 @@ fn about_to_finish(text: Str) -> List<Play> {
   plays
 }
 
-// Opens a new page, so that only what's stored is known, and pauses it. It gets to course 1 from
-// another, since a test gives a page only 30 seconds to open. standing.tests goes straight there.
-fn reopen(tab: BrowserTab) {
-  tab.visit("/?course=2")
-  tab.press("p")
-  tab.click("Course 2")
-  tab.type("Course number", "1")
-  tab.press("enter")
-}
-
-fn open_with(best: Str?, plays: [Play], is_full: Bool = false) -> BrowserTab {
-  tab = open_blank_tab()
-  tab.set_frame_rate(10)
-  tab.store(:local, "best/1", best)
-  tab.store(:local, "round/1", saved_text(plays))
-  tab.set_storage_full(is_full)
-  reopen(tab)
+fn open_with_best(best: Str?, plays: [Play], is_full: Bool = false) -> BrowserTab {
+  stored = after_playing(plays) + [("best/1", best)]
+  tab = open_page("/?course=2", stored: stored, is_full: is_full)
+  cross_to_course_1(tab)
   tab
 }
 
@@ -61,7 +49,7 @@ fn expect_best(tab: BrowserTab, best: Str?) {
 
 test "a round that was finished before bests were kept is the best, and outlasts starting over" {
   set_time_limit(5m)
-  tab = open_with(none, played_as(round_a))
+  tab = open_with_best(none, played_as(round_a))
   expect_best(tab, round_a)
   expect standing(tab) == ""
   start_over(tab)
@@ -88,7 +76,7 @@ test "as the last ball drops, a round is the best if it qualifies and has fewer 
     (round_a, better, better, "Won by 1"),
     (none, a_with_late_presses(97), none, ""),
   )
-  tab = open_with(before, about_to_finish(text))
+  tab = open_with_best(before, about_to_finish(text))
   expect tab.stored(:local, "best/1") == before
   let_drop(tab)
   expect tab.stored(:local, "best/1") == after
@@ -105,7 +93,7 @@ test "as the last ball drops, a round is the best if it qualifies and has fewer 
 
 test "a new best keeps its old rival until a restart, and is then the rival itself" {
   set_time_limit(5m)
-  tab = open_with(round_a, about_to_finish(better))
+  tab = open_with_best(round_a, about_to_finish(better))
   let_drop(tab)
 
   // Another tab's stroke on another course doesn't load this round.
@@ -119,7 +107,7 @@ test "a new best keeps its old rival until a restart, and is then the rival itse
 
 test "a new best loses its old rival when it's loaded on coming back from another course" {
   set_time_limit(5m)
-  tab = open_with(round_a, about_to_finish(better))
+  tab = open_with_best(round_a, about_to_finish(better))
   let_drop(tab)
   for label in ["Course 1", "Play today's"] { tab.click(label) }
   tab.back()
@@ -138,7 +126,7 @@ test "a friend's round is never the best, with or without one of the player's ow
 test "a damaged best is ignored, costs no saved round, and gives way to a real one" {
   set_time_limit(5m)
   plays = about_to_finish(worse)
-  tab = open_with(each("[what", a_with("62.347")), plays)
+  tab = open_with_best(each("[what", a_with("62.347")), plays)
   expect_best(tab, none)
   expect tab.stored(:local, "round/1") == saved_text(plays) and reading(tab, "Hole") == "6/6"
   let_drop(tab)
@@ -148,7 +136,7 @@ test "a damaged best is ignored, costs no saved round, and gives way to a real o
 test "if a tab finishes unaware that another has finished and started over, the better is kept" {
   set_time_limit(5m)
   (own, other) = each((worse, better), (better, round_a))
-  tab = open_with(a_with_late_presses(2), about_to_finish(own))
+  tab = open_with_best(a_with_late_presses(2), about_to_finish(own))
   tab.store(:local, "best/1", other, is_heard: false)
   tab.store(:local, "round/1", saved_text([played(1, [], 0)]), is_heard: false)
   let_drop(tab)
@@ -169,7 +157,7 @@ test "a challenge takes the best's place as the rival, and no more" {
 
 test "a tab takes another's better round, and puts its own back over a worse one" {
   set_time_limit(5m)
-  tab = open_with(round_a, [played(1, [], 0)])
+  tab = open_with_best(round_a, [played(1, [], 0)])
   tab.store(:local, "best/1", better)
   expect_best(tab, better)
   tab.store(:local, "best/1", worse)
@@ -178,7 +166,10 @@ test "a tab takes another's better round, and puts its own back over a worse one
 
 test "two tabs whose balls drop together keep one best, which outlasts a restart in either" {
   set_time_limit(5m)
-  tabs = [open_with(round_a, about_to_finish(better)), open_with(round_a, about_to_finish(better))]
+  tabs = [
+    open_with_best(round_a, about_to_finish(better)),
+    open_with_best(round_a, about_to_finish(better)),
+  ]
   for tab in tabs { tab.press("p") }
   wait(500ms)
   start_over(tabs[1])
@@ -191,7 +182,7 @@ test "two tabs whose balls drop together keep one best, which outlasts a restart
 test "a best that there's no room for isn't lost to starting over, and is stored once there is" {
   set_time_limit(5m)
   plays = played_as(round_a)
-  tab = open_with(none, plays, is_full: true)
+  tab = open_with_best(none, plays, is_full: true)
   start_over(tab)
   expect tab.has_text(css("main"), "wouldn't store your best round")
   expect tab.stored(:local, "best/1") is none and tab.stored(:local, "round/1") == saved_text(plays)

@@ -1,5 +1,6 @@
 import test_tabs { BrowserTab, css, open_tab, wait }
-import ./player { open_challenge, reading, saved_text, standing, wait_for_check }
+import ./opening { open_challenge, saved_text, wait_for_check }
+import ./player { reading, standing }
 import ./rules/samples { a_with, a_with_late_presses, finished_holes, played, round_a }
 
 with test_tabs

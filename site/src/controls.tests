@@ -1,5 +1,6 @@
 import test_tabs { css, wait }
-import ./player { open_course, open_saved, reading, restart_hole, tap }
+import ./opening { open_course, open_saved }
+import ./player { reading, restart_hole, tap }
 import ./rules/ball { Motion }
 import ./rules/course
 import ./rules/play { Play }

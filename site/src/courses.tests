@@ -1,5 +1,6 @@
 import test_tabs { BrowserTab, css, open_blank_tab, open_tab, role, wait }
-import ./player { ask_to_start_over, open_course, open_saved, reading, tap }
+import ./opening { open_course, open_saved }
+import ./player { ask_to_start_over, reading, tap }
 import ./rules/samples { finished_holes }
 
 with test_tabs

@@ -1,7 +1,8 @@
 import json
 import test_tabs { becomes_true, css, wait }
 import ./looking { Canvas }
-import ./player { follow_caddie, is_time_to_tap, open_course, open_saved, reading, saved_text }
+import ./opening { open_course, open_saved, saved_text }
+import ./player { follow_caddie, is_time_to_tap, reading }
 import ./rules/course
 import ./rules/play { Play }
 import ./rules/replay { Replay }

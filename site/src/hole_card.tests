@@ -1,6 +1,7 @@
 import test_tabs { becomes_true, css, role, wait }
 import ./draw/camera { Camera }
-import ./player { follow_caddie, hole_out, open_course, open_saved, reading }
+import ./opening { open_course, open_saved }
+import ./player { follow_caddie, hole_out, reading }
 import ./rules/forecast { Forecast }
 import ./rules/samples { finished_holes }
 

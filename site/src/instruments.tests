@@ -1,5 +1,6 @@
 import test_tabs { becomes_true }
-import ./player { open_saved, reading }
+import ./opening { open_saved }
+import ./player { reading }
 import ./rules/samples { played }
 
 with test_tabs

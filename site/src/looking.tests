@@ -2,19 +2,12 @@
 import codec
 import test_tabs { BoundingBox, BrowserTab, TestColor, css, wait }
 import ./draw/camera { Camera }
-import ./player { open_course, with_saved }
+import ./opening { Screen, open_course, with_saved }
 import ./rules/ball { Ball }
 import ./rules/course { HoleNumber }
 import ./rules/play { Play }
 import ./rules/samples { finished_holes }
 import ./rules/vector { Vector }
-
-pub table Screen | width: Int | height: Int {
-  laptop         | 1280       | 800
-  phone          | 390        | 800
-  small_phone    | 340        | 640
-  sideways       | 800        | 380
-}
 
 // Opens course 1 at this moment of a hole, and pauses it. The screen is so sharp that a pixel in
 // the middle of even the thinnest line has just that line's color.

@@ -1,8 +1,6 @@
-import test_tabs { BoundingBox, BrowserTab, css, open_blank_tab, role, wait }
-import ./looking { Screen }
-import ./player {
-  notices, reading, saved_text, start_over_buttons, strokes, unsaved, wait_for_check, with_saved,
-}
+import test_tabs { BoundingBox, BrowserTab, css, role, wait }
+import ./opening { Screen, open_page, saved_text, wait_for_check, with_saved }
+import ./player { notices, reading, start_over_buttons, strokes, unsaved }
 import ./rules/samples { played_as, round_a }
 
 with test_tabs
@@ -13,12 +11,7 @@ const damaged = "This challenge's link is damaged, so the course opens without i
 
 // A laptop has a mouse, and the others have touch.
 fn open_on(screen: Screen, address: Str) -> BrowserTab {
-  tab = open_blank_tab()
-  tab.set_frame_rate(4)
-  tab.resize(screen.width, screen.height)
-  if screen != :laptop { tab.add_touch_screen() }
-  tab.visit(address)
-  tab
+  open_page(address, screen: screen, is_touched: screen != :laptop, frame_rate: 4)
 }
 
 fn press(tab: BrowserTab, screen: Screen, target: Str) {

@@ -1,8 +1,9 @@
 import json
-import test_tabs { BoundingBox, BrowserTab, css, in_row, open_blank_tab, wait }
-import ./player { open_course, reading, rows, start_over, tap }
+import test_tabs { BoundingBox, BrowserTab, css, in_row, wait }
+import ./opening { Screen, open_course, open_page, storage_with, store_all }
+import ./player { reading, rows, start_over, tap }
 import ./rules/replay { Replay }
-import ./rules/samples { pressed_at }
+import ./rules/samples { pressed_at, two_rounds }
 import ./rules/shelf { Shelf }
 
 with test_tabs
@@ -31,12 +32,6 @@ fn year_of_rounds() -> Shelf {
   Map.of(List.filled_by(365, day => 1001 + day), n => (n, pressed_at(62)))
 }
 
-fn store_rounds(tab: BrowserTab, saved: Shelf, is_heard: Bool = true) {
-  for seed, holes in saved {
-    tab.store(:local, "round/{seed}", json.encode(holes), is_heard: is_heard)
-  }
-}
-
 fn stored_rounds(tab: BrowserTab) -> Shelf {
   var found = Shelf()
   for key in tab.stored_keys(:local) {
@@ -50,16 +45,10 @@ fn stored_rounds(tab: BrowserTab) -> Shelf {
 // Opens the Courses sheet on course 1, with these rounds saved.
 fn open_list(
   saved: Shelf = five_rounds(),
-  width: Int = 1280,
-  height: Int = 800,
+  screen: Screen = :laptop,
   is_touched: Bool = false,
 ) -> BrowserTab {
-  tab = open_blank_tab()
-  if is_touched { tab.add_touch_screen() }
-  tab.set_frame_rate(10)
-  tab.resize(width, height)
-  store_rounds(tab, saved)
-  tab.visit("/?course=1")
+  tab = open_page("/?course=1", stored: storage_with(saved), screen: screen, is_touched: is_touched)
   tab.click("Course 1")
   tab
 }
@@ -116,18 +105,19 @@ test "the list keeps up with another tab" {
   expect tab.is_visible("New course") and not tab.is_visible(heading)
 }
 
-fn is_on_screen(tab: BrowserTab, target: Str, width: Int, height: Int) -> Bool {
+fn is_on_screen(tab: BrowserTab, target: Str, screen: Screen) -> Bool {
   box = tab.bounding_box(target)
   box.x >= 0.0
-    and box.x + box.width <= F64(width)
+    and box.x + box.width <= F64(screen.width)
     and box.y >= 0.0
-    and box.y + box.height <= F64(height)
+    and box.y + box.height <= F64(screen.height)
 }
 
 test "a year of rounds fits a phone, and scrolls without moving the sheet's other controls" {
   set_time_limit(3m)
-  (width, height, is_touched) = each((340, 640, false), (340, 640, true), (800, 380, false))
-  tab = open_list(saved: year_of_rounds(), width: width, height: height, is_touched: is_touched)
+  (screen, is_touched) =
+    each((Screen.small_phone, false), (Screen.small_phone, true), (Screen.sideways, false))
+  tab = open_list(saved: year_of_rounds(), screen: screen, is_touched: is_touched)
   (first, last) = ("Course 1365 · Hole 1 · 1 stroke", "Course 1001 · Hole 1 · 1 stroke")
   expect rows(tab).size == 365 and rows(tab)[0] == first
   for part in ["html", "dialog", "dialog ul"] { expect not tab.overflows_horizontally(css(part)) }
@@ -135,7 +125,7 @@ test "a year of rounds fits a phone, and scrolls without moving the sheet's othe
   for (row, distance) in [(first, 0.0), (last, 100_000.0)] {
     tab.scroll_by(css("dialog ul"), 0.0, distance)
     for target in [row, "New course", "Course number", "Close"] {
-      expect is_on_screen(tab, target, width, height)
+      expect is_on_screen(tab, target, screen)
     }
   }
 
@@ -198,7 +188,7 @@ test "a yes erases no change that the tab had missed, whether to that round or a
   tab.click(remove_button(row_of_42))
   var newer = five_rounds()
   newer[seed] = pressed_at(500)
-  store_rounds(tab, newer, is_heard: false)
+  store_all(tab, storage_with(newer), is_heard: false)
   tab.click("Erase it")
   if seed != 42 { newer[42] = [Replay { presses: [], ticks: 0 }] }
   expect stored_rounds(tab) == newer
@@ -209,7 +199,7 @@ test "a frozen tab can't bring back a round that was removed" {
   set_time_limit(120s)
   tab = open_list()
   tab.click(row_of_42)
-  store_rounds(tab, stored_without([42]), is_heard: false)
+  store_all(tab, storage_with(stored_without([42])), is_heard: false)
   tab.press("space")
   expect reading(tab, "Strokes") == "0" and stored_rounds(tab) == stored_without([42])
 }
@@ -240,8 +230,8 @@ test "Back takes the question away, even to the course that it's about" {
 
 test "a double click on Remove erases nothing, and one on Erase it erases just that round" {
   set_time_limit(120s)
-  (width, height) = each((1280, 800), (340, 640))
-  tab = open_list(width: width, height: height)
+  screen = each(Screen.laptop, Screen.small_phone)
+  tab = open_list(screen: screen)
   tab.double_click(remove_button(row_of_day))
   expect tab.is_visible(question(20270107)) and tab.is_focused("Cancel")
   expect stored_rounds(tab) == stored_without([])
@@ -290,7 +280,7 @@ fn shared_point(boxes: [BoundingBox], other: BoundingBox) -> (F64, F64) {
 test "where Erase it lies right over a Remove, neither takes the other's second click or touch" {
   set_time_limit(3m)
   pointer = each(Pointer.all)
-  tab = open_list(saved: year_of_rounds(), width: 390, height: 800)
+  tab = open_list(saved: year_of_rounds(), screen: :phone)
   tab.press_in(css("#remove-1365"), "enter")
   (x, y) = shared_point(tab.bounding_boxes(css("li .ghost")), tab.bounding_box("Erase it"))
   tab.press("escape")
@@ -308,7 +298,7 @@ test "where Erase it lies right over a Remove, neither takes the other's second 
 test "a second click or touch on a row doesn't press the button that was under the sheet" {
   set_time_limit(3m)
   pointer = each(Pointer.all)
-  tab = open_list(saved: year_of_rounds(), width: 390, height: 800)
+  tab = open_list(saved: year_of_rounds(), screen: :phone)
   (x, y) = shared_point(
     tab.bounding_boxes(css(".round")),
     tab.bounding_box(css("[aria-label='Restart the hole']")),
@@ -333,10 +323,7 @@ test "a click anywhere does nothing for half a second after Erase it, but not af
   set_time_limit(120s)
   (answer, pause, dialogs) =
     each(("Erase it", 400ms, 1), ("Erase it", 600ms, 0), ("Cancel", 100ms, 0))
-  var saved = Shelf()
-  saved[42] = pressed_at(192)
-  saved[2] = [Replay { presses: [156, 446, 947], ticks: 1256 }] + pressed_at(42)
-  tab = open_list(saved: saved)
+  tab = open_list(saved: two_rounds())
   tab.click(css("#remove-2"))
   wait(1s)
   tab.click(answer)
@@ -368,7 +355,7 @@ test "if another tab takes away the row that has the focus, Space is still no st
   tab = open_list()
   tab.focus(remove_button(row_of_42))
   if is_asking { tab.press("enter") }
-  store_rounds(tab, stored_without(gone))
+  store_all(tab, storage_with(stored_without(gone)))
   tab.press("space")
   expect tab.count(css("dialog")) == 1 and stored_rounds(tab) == stored_without(gone)
   tab.press("escape")

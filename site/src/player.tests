@@ -1,16 +1,7 @@
 // What the page tests do and see, as a player would.
-import json
-import test_tabs { BrowserTab, becomes_true, css, open_blank_tab, wait }
+import test_tabs { BrowserTab, becomes_true, css, wait }
 import ./rules/play { Play }
-import ./rules/replay
 import ./rules/samples { played }
-
-pub fn open_course(seed: Int = 1) -> BrowserTab {
-  tab = open_blank_tab()
-  tab.set_frame_rate(10)
-  tab.visit("/?course={seed}")
-  tab
-}
 
 // The value that's shown under a heading such as "Strokes".
 pub fn reading(tab: BrowserTab, heading: Str) -> Text {
@@ -103,41 +94,10 @@ pub fn Deed.perform(self, tab: BrowserTab) {
   }
 }
 
-// What the browser keeps for someone who has played these holes of a course.
-pub fn saved_text(plays: [Play]) -> Text { json.encode(plays.map(replay.of_play)) }
-
-// Opens course 1 as someone who has already played these holes.
-pub fn open_saved(plays: [Play]) -> BrowserTab {
-  tab = open_course()
-  tab.store(:local, "round/1", saved_text(plays))
-  tab.reload()
-  tab
-}
-
 // Presses a button, and gives what it copied, less the site's address.
 pub fn copied_by(tab: BrowserTab, button: Str) -> Text {
   tab.click(button)
   link = tab.copied() else panic("nothing was copied")
   expect link.starts_with("http")
   "/{link.cut_last('/').1 else panic("it has no path")}"
-}
-
-// Opens a challenge on course 1, as someone who has already played these holes.
-pub fn open_challenge(beat: Str, plays: [Play] = []) -> BrowserTab {
-  tab = open_blank_tab()
-  tab.set_frame_rate(10)
-  if not plays.is_empty() { tab.store(:local, "round/1", saved_text(plays)) }
-  tab.visit("/?course=1&beat={beat}")
-  wait_for_check()
-  tab
-}
-
-// In a test, checking a challenge takes 11 ms.
-pub fn wait_for_check() { wait(20ms) }
-
-// Gives a tab these holes as another tab's save, which closes any sheet. On a busy machine, laying
-// out six holes can outlast the 30 seconds that a test gives a page to open.
-pub fn with_saved(tab: BrowserTab, plays: [Play]) -> BrowserTab {
-  tab.store(:local, "round/1", saved_text(plays))
-  tab
 }

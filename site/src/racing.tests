@@ -1,7 +1,8 @@
 // Two windows save at the same moment, before either has heard of the other's save. Each is given a
 // browser of its own, and then one gets what the other wrote, as it would a moment later.
 import json
-import test_tabs { BrowserTab, open_blank_tab }
+import test_tabs { BrowserTab }
+import ./opening { open_page }
 import ./player { Deed, look_up_rows, reading, remove_round }
 import ./rules/replay { Replay }
 import ./rules/samples { played_as, pressed_at, round_a }
@@ -10,11 +11,7 @@ import ./rules/shelf { Shelf }
 with test_tabs
 
 fn open_window(name: Str, seed: Int, saved: Shelf) -> BrowserTab {
-  tab = open_blank_tab(browser: name)
-  tab.set_frame_rate(10)
-  tab.store(:local, "rounds", json.encode(saved))
-  tab.visit("/?course={seed}")
-  tab
+  open_page("/?course={seed}", stored: [("rounds", json.encode(saved))], browser: name)
 }
 
 fn storage_of(tab: BrowserTab) -> Map<Text, Text?> {

@@ -1,12 +1,13 @@
 import test_tabs { BrowserTab, css, wait }
-import ./player { ask_to_start_over, open_course, open_saved, reading, saved_text, tap }
+import ./opening { open_course, open_saved, reopen, saved_text, with_saved }
+import ./player { ask_to_start_over, reading, tap }
 import ./rules/samples { finished_holes, played }
 
 with test_tabs
 
 test "a stray R and Space erase nothing from a finished round, and a yes erases just one hole" {
   set_time_limit(3m)
-  tab = open_saved(finished_holes(6))
+  tab = with_saved(open_course(), finished_holes(6))
   wait(2s)
   tab.click("Close")
   tab.press("r")
@@ -14,7 +15,7 @@ test "a stray R and Space erase nothing from a finished round, and a yes erases 
   tab.press("space")
   expect tab.count(css("dialog")) == 0
   expect tab.texts(css(".score dd")) == ["6/6", "9", "9", "−2"]
-  tab.reload()
+  reopen(tab)
   expect tab.texts(css(".score dd")) == ["6/6", "9", "9", "−2"]
 
   tab.press("r")

@@ -1,7 +1,8 @@
 import test_tabs { BrowserTab, css, wait }
 import ./draw/chart
 import ./looking { Canvas }
-import ./player { open_challenge, open_saved, reading }
+import ./opening { open_challenge, open_saved }
+import ./player { reading }
 import ./rules/play { Play }
 import ./rules/samples { played, round_a }
 import ./rules/vector { Vector }

@@ -1,5 +1,6 @@
 import test_tabs { becomes_true, css, role, wait }
-import ./player { copied_by, open_challenge, open_course, open_saved, reading, tap, with_saved }
+import ./opening { open_challenge, open_course, open_saved, with_saved }
+import ./player { copied_by, reading, tap }
 import ./rules/caddie
 import ./rules/play { Play }
 import ./rules/samples { a_with, a_with_late_presses, finished_holes, played_as, round_a }
@@ -53,7 +54,7 @@ test "the last hole leads to the round's card, which adds up and can be saved" {
   var plays = finished_holes(6)
   plays[0] = triple_bogey()
   expect plays.map(play => play.strokes()) == [6, 5, 4, 6, 7, 9]
-  tab = open_saved(plays)
+  tab = with_saved(open_course(), plays)
   wait(2s)
   expect not tab.is_visible("Next hole")
   tab.click("See the whole round")

@@ -1,12 +1,12 @@
 import json
-import test_tabs { BrowserTab, becomes_true, css, open_blank_tab, role, wait }
-import ./player {
-  Deed, look_up_rows, notices, open_course, open_saved, reading, remove_round, rows, saved_text,
-  tap, unsaved,
+import test_tabs { BrowserTab, becomes_true, css, role, wait }
+import ./opening {
+  Stored, open_course, open_saved, saved_text, storage_with, store_all, with_saved,
 }
+import ./player { Deed, look_up_rows, notices, reading, remove_round, rows, tap, unsaved }
 import ./rules/caddie
 import ./rules/play { Play }
-import ./rules/samples { finished_holes, played, round_a }
+import ./rules/samples { finished_holes, played, pressed_at, round_a, two_rounds }
 
 with test_tabs
 
@@ -151,20 +151,12 @@ test "a hole that's in play is saved as it was at its latest stroke, whatever is
 }
 
 // Course 1's first hole finished in three, and its second with one press and its clock at `ticks`.
-fn with_second_hole_at(ticks: Int) -> Text {
+fn with_second_hole_at(ticks: Int) -> Stored {
   holes: List<Replay> = [
     Replay { presses: [62, 347, 820], ticks: 1064 },
     Replay { presses: [ticks], ticks },
   ]
-  json.encode(holes)
-}
-
-// Replaying 48 hours on a busy machine can outlast the 30 seconds that a test gives a page to open,
-// so such a round is loaded as another tab's save.
-fn open_long_round(saved: Str) -> BrowserTab {
-  tab = open_course()
-  tab.store(:local, "round/1", saved)
-  tab
+  [("round/1", json.encode(holes))]
 }
 
 fn expect_second_hole(tab: BrowserTab, strokes: Str) {
@@ -175,15 +167,17 @@ fn expect_second_hole(tab: BrowserTab, strokes: Str) {
 
 test "a saved hole whose clock is over 48 hours starts afresh, and the one before it is kept" {
   set_time_limit(120s)
-  tab = open_blank_tab()
-  tab.store(:local, "round/1", with_second_hole_at(each(10_368_001, 1_000_000_000_000)))
-  tab.visit("/?course=1")
-  expect_second_hole(tab, "0")
+  stored = with_second_hole_at(each(10_368_001, 1_000_000_000_000))
+  expect_second_hole(open_course(stored: stored), "0")
 }
 
 test "a saved hole whose clock is just 48 hours comes back" {
   set_time_limit(5m)
-  expect_second_hole(open_long_round(with_second_hole_at(10_368_000)), "1")
+
+  // It's too long to open with, so it comes as another tab's save.
+  tab = open_course()
+  store_all(tab, with_second_hole_at(10_368_000))
+  expect_second_hole(tab, "1")
 }
 
 test "a hole that runs past 48 hours on the screen keeps the strokes that were saved before" {
@@ -195,7 +189,7 @@ test "a hole that runs past 48 hours on the screen keeps the strokes that were s
   play.press()
   expect play.ticks <= limit < play.ticks + play.preview().path.size - 1
 
-  tab = open_long_round(saved_text([play]))
+  tab = with_saved(open_course(), [play])
   expect reading(tab, "Hole") == "1/6" and reading(tab, "Strokes") == "3"
   expect becomes_true(10s, () => tab.is_visible("In the cup!"))
   expect tab.stored(:local, "round/1") == saved_text([play])
@@ -215,20 +209,14 @@ const old_rounds_text = `[[1,[{"presses":[62],"ticks":62}]],`
   + `[2,[{"presses":[156,446,947],"ticks":1256},{"presses":[42],"ticks":42}]],`
   + `[42,[{"presses":[192],"ticks":192}]]]`
 
+const old_rounds: Stored = [("rounds", old_rounds_text)]
+
 const row_of_42 = "Course 42 · Hole 1 · 1 stroke"
 const row_of_2 = "Course 2 · Hole 2 · 4 strokes"
 
-fn open_with_old_rounds(seed: Int) -> BrowserTab {
-  tab = open_blank_tab()
-  tab.set_frame_rate(10)
-  tab.store(:local, "rounds", old_rounds_text)
-  tab.visit("/?course={seed}")
-  tab
-}
-
 test "rounds that an earlier version saved open as they did, and one that's removed stays gone" {
   set_time_limit(5m)
-  tab = open_with_old_rounds(1)
+  tab = open_course(stored: old_rounds)
   expect reading(tab, "Strokes") == "1" and look_up_rows(tab) == [row_of_42, row_of_2]
   remove_round(tab, 2)
   tab.reload()
@@ -243,7 +231,7 @@ test "rounds that an earlier version saved open as they did, and one that's remo
 
 test "a tab that still runs the earlier version is followed, but can't undo a newer save" {
   set_time_limit(120s)
-  tab = open_with_old_rounds(42)
+  tab = open_course(42, stored: old_rounds)
   tap(tab)
   tab.store(:local, "rounds", old_rounds_text.replace("[62]", "[0,62]"))
   expect reading(tab, "Strokes") == "2"
@@ -254,7 +242,7 @@ test "a tab that still runs the earlier version is followed, but can't undo a ne
 
 test "a damaged record costs no other course's round, and brings back no older one" {
   set_time_limit(120s)
-  tab = open_with_old_rounds(1)
+  tab = open_course(stored: old_rounds)
   tap(tab)
   tab.store(:local, "round/2", `[{"presses":["x"],"ticks":0}]`)
   tab.reload()
@@ -263,7 +251,7 @@ test "a damaged record costs no other course's round, and brings back no older o
 
 test "a round that there's no room for is still there on coming back from another course" {
   set_time_limit(120s)
-  tab = open_with_old_rounds(1)
+  tab = open_course(stored: old_rounds)
   tab.set_storage_full(true)
   tap(tab)
   for target in ["Course 1", row_of_42] { tab.click(target) }
@@ -273,23 +261,9 @@ test "a round that there's no room for is still there on coming back from anothe
   expect look_up_rows(tab) == ["Course 42 · Hole 1 · 2 strokes", row_of_2]
 }
 
-// Courses 42 and 2, as they're saved under their own keys.
-const round_of_42 = `[{"presses":[192],"ticks":192}]`
-const round_of_2 = `[{"presses":[156,446,947],"ticks":1256},{"presses":[42],"ticks":42}]`
-
-fn open_with_two_rounds(seed: Int, old_text: Str? = none) -> BrowserTab {
-  tab = open_blank_tab()
-  tab.set_frame_rate(10)
-  tab.store(:local, "round/42", round_of_42)
-  tab.store(:local, "round/2", round_of_2)
-  tab.store(:local, "rounds", old_text)
-  tab.visit("/?course={seed}")
-  tab
-}
-
 test "if the old key can't be read, rounds under their own keys go on, and its text is left" {
   set_time_limit(120s)
-  tab = open_with_two_rounds(42, old_text: "[what")
+  tab = open_course(42, stored: storage_with(two_rounds()) + [("rounds", "[what")])
   expect reading(tab, "Strokes") == "1" and notices(tab).is_empty()
   expect tab.texts(role(:alert)).is_empty()
   tab.press("space")
@@ -300,7 +274,7 @@ test "if the old key can't be read, rounds under their own keys go on, and its t
 
 test "a removal that there's no room to store says so, and lasts only until a reload" {
   set_time_limit(120s)
-  tab = open_with_two_rounds(1)
+  tab = open_course(stored: storage_with(two_rounds()))
   tab.set_storage_full(true)
   remove_round(tab, 2)
   expect rows(tab) == [row_of_42] and notices(tab) == [unsaved]
@@ -310,8 +284,7 @@ test "a removal that there's no room to store says so, and lasts only until a re
 
 test "a round that there was no room for is stored at its own next save, and not at another's" {
   set_time_limit(120s)
-  tab = open_course()
-  tab.store(:local, "round/42", round_of_42)
+  tab = open_course(stored: [("round/42", json.encode(pressed_at(192)))])
   tab.set_storage_full(true)
   tab.press("space")
   tab.set_storage_full(false)

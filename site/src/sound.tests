@@ -1,5 +1,5 @@
 import test_tabs
-import ./player { open_course }
+import ./opening { open_course }
 
 with test_tabs
 

@@ -1,6 +1,7 @@
 import test_tabs { BrowserTab, TestColor, becomes_true, css, wait }
 import ./looking { Canvas, open_paused }
-import ./player { follow_caddie, open_course, reading, tap }
+import ./opening { open_course }
+import ./player { follow_caddie, reading, tap }
 import ./rules/caddie
 import ./rules/course
 import ./rules/play { Play }

@@ -1,5 +1,6 @@
 import test_tabs { becomes_true, role }
-import ./player { open_challenge, open_saved, reading, standing, start_over, wait_for_check }
+import ./opening { open_challenge, open_saved, wait_for_check }
+import ./player { reading, standing, start_over }
 import ./rules/samples { played, played_as, round_a }
 
 with test_tabs

@@ -1,5 +1,6 @@
 import test_tabs { BrowserTab, css, wait }
-import ./player { open_course, open_saved, reading, saved_text, tap }
+import ./opening { open_course, open_saved, saved_text }
+import ./player { reading, tap }
 import ./rules/samples { finished_holes, played }
 
 with test_tabs

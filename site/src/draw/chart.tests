@@ -1,6 +1,6 @@
 import test_tabs { BrowserTab, css, role, wait }
 import ../looking { Canvas, Mark, hex, ink_in, is_clear, marks, open_paused }
-import ../player { open_challenge, wait_for_check }
+import ../opening { open_challenge, wait_for_check }
 import ../rules/samples { at, finished_holes, played, round_a, two_rocks }
 
 with test_tabs

@@ -1,5 +1,6 @@
 import test_tabs { TestColor, wait }
-import ../looking { Canvas, Screen, hex, is_clear, left_alone, open_paused }
+import ../looking { Canvas, hex, is_clear, left_alone, open_paused }
+import ../opening { Screen }
 import ../player { reading, tap }
 import ../rules/ball { Motion }
 import ../rules/play { Play }

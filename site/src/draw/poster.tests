@@ -1,6 +1,6 @@
 import test_tabs { BrowserTab, TestColor, becomes_true }
 import ../looking { hex, ink_in, marks }
-import ../player { open_challenge, open_course, with_saved }
+import ../opening { open_challenge, open_course, with_saved }
 import ../rules/play { Play }
 import ../rules/replay
 import ../rules/rival

@@ -1,5 +1,6 @@
 import test_tabs
-import ../looking { Canvas, Screen, hex, is_clear, open_paused }
+import ../looking { Canvas, hex, is_clear, open_paused }
+import ../opening { Screen }
 import ../rules/samples { played }
 
 with test_tabs

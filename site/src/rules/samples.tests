@@ -4,6 +4,7 @@ import ./course { HoleNumber, Seed }
 import ./hole { Hole, Rock }
 import ./play { Play }
 import ./replay { Replay }
+import ./shelf { Shelf }
 import ./survey
 import ./vector { Vector }
 
@@ -79,3 +80,11 @@ pub fn finished_holes(count: Int, seed: Seed = 1) -> List<Play> {
 
 // The record of a round that's saved at its first press.
 pub fn pressed_at(tick: Int) -> List<Replay> { [Replay { presses: [tick], ticks: tick }] }
+
+// Course 42 has one stroke, and course 2 has its first hole finished and one stroke on the next.
+pub fn two_rounds() -> Shelf {
+  var rounds = Shelf()
+  rounds[42] = pressed_at(192)
+  rounds[2] = [Replay { presses: [156, 446, 947], ticks: 1256 }] + pressed_at(42)
+  rounds
+}
