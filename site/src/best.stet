@@ -24,6 +24,9 @@ live other_tabs =
 // Finds and stores the best for the round that's being played, which may be that round itself.
 pub fn update(round: Round) {
   if @current?.seed != round.seed { @current = Best(round.seed) }
+
+  // Most strokes bring nothing new, and any edit has `kept` worked out again, which is slow.
+  if not round.is_over() and @current is some(best) and best.is_in_step() { return }
   if edit @current is some(best) { best.take_in(round) }
 }
 
@@ -44,6 +47,11 @@ pub fn Best.new(seed: Seed) -> Best { Best { seed } }
 
 pub fn Best.is_only_in_tab(self) -> Bool { @in_tab is some(own) and own.text() != @in_browser }
 
+// Whether the browser has just what this tab knows, so that there's nothing to read or write.
+fn Best.is_in_step(self) -> Bool { not @has_missed_a_write() and not @is_only_in_tab() }
+
+fn Best.has_missed_a_write(self) -> Bool { Storage.get(:local, key_of(@seed)) != @in_browser }
+
 // Compares a round on this course with the best so far, and stores the better.
 pub fn Best.take_in(edit self, round: Round) {
   if rival.of_round(round) is some(finished) { @in_tab = rival.better(@in_tab, finished) }
@@ -56,7 +64,7 @@ fn Best.sync(edit self, laid_out: [Hole]) {
   loop {
     @read_browser(laid_out)
     @write_browser()
-    if not @is_only_in_tab() or Storage.get(:local, key_of(@seed)) == @in_browser { return }
+    if not @is_only_in_tab() or not @has_missed_a_write() { return }
   }
 }
 
