@@ -88,7 +88,14 @@ pub fn after_playing(plays: [Play]) -> Stored {
   if plays.is_empty() { [] } else { [("round/1", saved_text(plays))] }
 }
 
+// Today each course's round has a key of its own. A player who last saved with an earlier version
+// has them all under one old key, which a save has to leave alone.
+pub type Keys = own | old
+
 // What's stored for these rounds.
-pub fn storage_with(rounds: Shelf) -> Stored {
-  rounds.map((seed, holes) => ("round/{seed}", some(json.encode(holes))))
+pub fn storage_with(rounds: Shelf, keys: Keys = :own) -> Stored {
+  match keys {
+    :own => rounds.map((seed, holes) => ("round/{seed}", some(json.encode(holes))))
+    :old => [("rounds", json.encode(rounds))]
+  }
 }

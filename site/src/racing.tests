@@ -1,8 +1,10 @@
 // Two windows save at the same moment, before either has heard of the other's save. Each is given a
 // browser of its own, and then one gets what the other wrote, as it would a moment later.
-import json
+//
+// Each test starts from today's keys and from the old one. Every course's round is in the old key,
+// so a save that wrote to it would undo the other window's.
 import test_tabs { BrowserTab }
-import ./opening { open_page }
+import ./opening { Keys, Stored, open_page, storage_with }
 import ./player { Deed, look_up_rows, reading, remove_round }
 import ./rules/replay { Replay }
 import ./rules/samples { played_as, pressed_at, round_a }
@@ -10,8 +12,8 @@ import ./rules/shelf { Shelf }
 
 with test_tabs
 
-fn open_window(name: Str, seed: Int, saved: Shelf) -> BrowserTab {
-  open_page("/?course={seed}", stored: [("rounds", json.encode(saved))], browser: name)
+fn open_window(name: Str, seed: Int, stored: Stored) -> BrowserTab {
+  open_page("/?course={seed}", stored: stored, browser: name)
 }
 
 fn storage_of(tab: BrowserTab) -> Map<Text, Text?> {
@@ -37,7 +39,8 @@ test "removing a long round doesn't erase a stroke that's taken meanwhile on ano
   saved[1] = played_as(round_a).map(replay.of_play)
   if not is_finished { saved[1][5] = Replay { presses: [147], ticks: 147 } }
   saved[42] = pressed_at(192)
-  (first, second) = (open_window("first", 5, saved), open_window("second", 42, saved))
+  stored = storage_with(saved, keys: each(Keys.all))
+  (first, second) = (open_window("first", 5, stored), open_window("second", 42, stored))
 
   second.press("space")
   overtake(first, second, () => remove_round(first, 1))
@@ -49,7 +52,8 @@ test "removing a long round doesn't erase a stroke that's taken meanwhile on ano
 
 test "two first strokes at the same moment, on different courses, are both kept" {
   set_time_limit(120s)
-  (first, second) = (open_window("first", 5, Shelf()), open_window("second", 42, Shelf()))
+  stored = storage_with(Shelf(), keys: each(Keys.all))
+  (first, second) = (open_window("first", 5, stored), open_window("second", 42, stored))
   second.press("space")
   overtake(first, second, () => first.press("space"))
 
@@ -66,9 +70,10 @@ test "nothing that's done to one course changes another's round, whether that's 
   var saved = Shelf()
   saved[1] = [replay.of_play(deed.start())]
   for seed in [7, 42] { saved[seed] = pressed_at(192) }
-  first = open_window("first", if deed == :removal { 5 } else { 1 }, saved)
+  stored = storage_with(saved, keys: each(Keys.all))
+  first = open_window("first", if deed == :removal { 5 } else { 1 }, stored)
   first.press("p")
-  second = open_window("second", 42, saved)
+  second = open_window("second", 42, stored)
   remove_round(second, 7)
   second.press("escape")
   second.set_storage_full(is_full)

@@ -44,9 +44,9 @@ WORDS = "pen => words.forEach(it => { pen.font = it.font; pen.fillText(it.text, 
 GOLD = "pen => { pen.lineWidth = gold.width; pen.stroke(gold.path) }"
 
 
-def look(tab, seed, tick):
+def look(tab, seed, tick, keys):
     """Checks the words on hole 1 after a press, and says if they're left of the gold."""
-    tab.open_course(seed, storage_with({seed: pressed_at(tick)}))
+    tab.open_course(seed, storage_with({seed: pressed_at(tick)}, keys))
     tab.press_key("p", 80)
     tab.run(LISTEN)
     tab.settle()
@@ -62,8 +62,8 @@ def look(tab, seed, tick):
 
 
 with open_browser() as browser:
-    assert look(Tab(browser, 1280, 800), 21, 54)
+    assert look(Tab(browser, 1280, 800), 21, 54, "old")
 
     phone = open_phone(browser)
     for seed, tick in [(20270112, 2), (1, 0), (20270120, 130)]:
-        look(phone, seed, tick)
+        look(phone, seed, tick, "own")

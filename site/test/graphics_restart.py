@@ -1,7 +1,7 @@
 #!/usr/bin/env -S python3 -B
 """When the browser's graphics restart, it wipes the canvases, and the page paints them again."""
 from lib.chromium import Tab, open_browser
-from lib.rounds import pressed_at, storage_with
+from lib.rounds import KEYS, pressed_at, storage_with
 
 # These put the canvases on a GPU that's drawn in software.
 FLAGS = ["--enable-gpu", "--use-angle=swiftshader", "--enable-unsafe-swiftshader",
@@ -43,10 +43,10 @@ def every_canvas_comes_back(browser, tab, count):
 
 # Between them, these have every canvas that the page shows. Chromium gives up its GPU at the third
 # crash, so each browser gets two.
-for sharpness, card in [(1, "round"), (2, "hole")]:
+for sharpness, card, keys in zip([1, 2], ["round", "hole"], KEYS):
     with open_browser(*FLAGS) as browser:
         tab = Tab(browser, 640, 480, sharpness)
-        tab.open_course(1, storage_with({1: pressed_at(62)}))
+        tab.open_course(1, storage_with({1: pressed_at(62)}, keys))
         tab.press_key("p", 80)
         every_canvas_comes_back(browser, tab, 2)
 

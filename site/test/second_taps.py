@@ -1,10 +1,11 @@
 #!/usr/bin/env -S python3 -B
 """If a tap puts another control under the pointer, the second of a double tap doesn't press it,
 however late the page gets it. One that's made after the half second does."""
+import itertools
 import time
 
 from lib.chromium import open_browser
-from lib.rounds import open_phone, pressed_at, storage_with
+from lib.rounds import KEYS, open_phone, pressed_at, storage_with
 
 # Longer than the half second, in seconds.
 BUSY = 0.6
@@ -50,8 +51,9 @@ def second_tap_presses_nothing(tab, pointer, first, second):
 
 with open_browser() as browser:
     tab = open_phone(browser)
-    for pointer, slip in [("finger", 3), ("mouse", 0)]:
-        tab.open_course(42, storage_with({seed: pressed_at(62) for seed in [42, *range(100, 130)]}))
+    rounds = {seed: pressed_at(62) for seed in [42, *range(100, 130)]}
+    for (pointer, slip), keys in itertools.product([("finger", 3), ("mouse", 0)], KEYS):
+        tab.open_course(42, storage_with(rounds, keys))
         restart = tab.box_of("Restart the hole")
         tab.choose("Course 42")
         close = tab.middle_of("Close")

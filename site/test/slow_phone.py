@@ -3,11 +3,12 @@
 import time
 
 from lib.chromium import open_browser
-from lib.rounds import ROUND_A, double_tap_slowly, open_phone, pressed_at, round_a, storage_with
+from lib.rounds import (KEYS, ROUND_A, double_tap_slowly, open_phone, pressed_at, round_a,
+                        storage_with)
 
 
-def opening_a_round_takes_no_stroke(phone, label, gap):
-    phone.open_course(42, {**storage_with({1: pressed_at(62)}), "best/1": ROUND_A})
+def opening_a_round_takes_no_stroke(phone, keys, label, gap):
+    phone.open_course(42, {**storage_with({1: pressed_at(62)}, keys), "best/1": ROUND_A})
     phone.choose("Course 42")
     if label == "Play it":
         phone.run("document.querySelector('dialog input').focus()")
@@ -22,8 +23,8 @@ def opening_a_round_takes_no_stroke(phone, label, gap):
     assert phone.strokes() == 1
 
 
-def a_later_tap_is_a_stroke(phone):
-    phone.open_course(42, storage_with({1: pressed_at(62)}))
+def a_later_tap_is_a_stroke(phone, keys):
+    phone.open_course(42, storage_with({1: pressed_at(62)}, keys))
     phone.choose("Course 42")
     double_tap_slowly(phone, "round-1", 0.2)
     time.sleep(1)
@@ -32,9 +33,9 @@ def a_later_tap_is_a_stroke(phone):
     assert phone.strokes() == 2
 
 
-def erasing_a_round_asks_about_no_other(phone, gap):
+def erasing_a_round_asks_about_no_other(phone, keys, gap):
     others = {seed: pressed_at(192) for seed in [42, *range(100, 130)]}
-    phone.open_course(42, storage_with({1: round_a(), **others}))
+    phone.open_course(42, storage_with({1: round_a(), **others}, keys))
     phone.choose("Course 42")
     phone.choose("remove-1")
     double_tap_slowly(phone, "Erase it", gap)
@@ -44,8 +45,9 @@ def erasing_a_round_asks_about_no_other(phone, gap):
 
 with open_browser() as browser:
     phone = open_phone(browser)
-    opening_a_round_takes_no_stroke(phone, "Course 1 · Hole 1 · 1 stroke", 0.3)
-    opening_a_round_takes_no_stroke(phone, "Play it", 0.1)
-    a_later_tap_is_a_stroke(phone)
-    erasing_a_round_asks_about_no_other(phone, 0.1)
-    erasing_a_round_asks_about_no_other(phone, 0.3)
+    for keys in KEYS:
+        opening_a_round_takes_no_stroke(phone, keys, "Course 1 · Hole 1 · 1 stroke", 0.3)
+        opening_a_round_takes_no_stroke(phone, keys, "Play it", 0.1)
+        a_later_tap_is_a_stroke(phone, keys)
+        erasing_a_round_asks_about_no_other(phone, keys, 0.1)
+        erasing_a_round_asks_about_no_other(phone, keys, 0.3)

@@ -1,19 +1,20 @@
 #!/usr/bin/env -S python3 -B
 """Two real windows save at about the same moment, on different courses. racing.tests has more
 cases, but plays the browser's part itself."""
+import itertools
 import time
 
 from lib.chromium import Tab, open_browser
-from lib.rounds import ROUND_A, pressed_at, round_a, storage_with
+from lib.rounds import KEYS, ROUND_A, pressed_at, round_a, storage_with
 
 
-def open_both(first, second, rounds):
-    first.open_course(5, storage_with(rounds))
+def open_both(first, second, stored):
+    first.open_course(5, stored)
     second.open_course(42)
 
 
-def a_removal_keeps_a_stroke(first, second):
-    open_both(first, second, {1: round_a(), 42: pressed_at(192)})
+def a_removal_keeps_a_stroke(first, second, keys):
+    open_both(first, second, storage_with({1: round_a(), 42: pressed_at(192)}, keys))
     first.choose("Course 5")
     first.choose("remove-1")
     first.point("mouse", first.middle_of("Erase it"), time.monotonic(), waits=False)
@@ -27,8 +28,8 @@ def a_removal_keeps_a_stroke(first, second):
     assert second.strokes() == 2
 
 
-def first_strokes_are_both_kept(first, second):
-    open_both(first, second, {})
+def first_strokes_are_both_kept(first, second, keys):
+    open_both(first, second, storage_with({}, keys))
     for tab in [first, second]:
         tab.point("mouse", (400, 300), time.monotonic(), waits=False)
 
@@ -41,6 +42,6 @@ def first_strokes_are_both_kept(first, second):
         assert tab.texts(".round") == [f"Course {other} · Hole 1 · 1 stroke"]
 
 
-for check in [a_removal_keeps_a_stroke, first_strokes_are_both_kept]:
+for check, keys in itertools.product([a_removal_keeps_a_stroke, first_strokes_are_both_kept], KEYS):
     with open_browser() as browser:
-        check(Tab(browser, 800, 600), Tab(browser, 800, 600))
+        check(Tab(browser, 800, 600), Tab(browser, 800, 600), keys)

@@ -11,6 +11,10 @@ ROUND_A = ("62.347.820_68.349.903.1199.1713_141.437.1033.1401_60.371.881.1205.17
 # The tick at which each of its balls drops.
 DROPS = [1064, 1967, 2125, 2296, 3025, 3606]
 
+# Today each course's round has a key of its own. A player who last saved with an earlier version
+# has them all under one old key. Each script that begins with a saved round begins from both.
+KEYS = ["own", "old"]
+
 
 def round_a():
     return [{"presses": [int(tick) for tick in hole.split(".")], "ticks": drop}
@@ -21,9 +25,11 @@ def pressed_at(tick):
     return [{"presses": [tick], "ticks": tick}]
 
 
-def storage_with(rounds):
+def storage_with(rounds, keys):
     """What a browser holds for these rounds, which are given by their courses' numbers."""
-    return {"rounds": json.dumps(list(rounds.items()))}
+    if keys == "old":
+        return {"rounds": json.dumps(list(rounds.items()))}
+    return {f"round/{seed}": json.dumps(holes) for seed, holes in rounds.items()}
 
 
 def open_phone(browser):
