@@ -4,8 +4,8 @@ import ./draw/camera { Camera }
 import ./draw/chart
 import ./draw/flight
 import ./draw/gold
-import ./draw/names { Plate }
 import ./draw/phantom
+import ./draw/plate { Plate }
 import ./draw/scenery
 import ./draw/shapes { Pen }
 import ./game

@@ -6,7 +6,6 @@ import ../rules/ball { cup_radius }
 import ../rules/hole { Hole, Rock }
 import ../rules/vector { Vector }
 import ./camera { Camera }
-import ./names
 import ./shapes { Pen }
 
 const toward_sun = Vector { x: -0.6, y: -0.8 }
@@ -71,20 +70,4 @@ pub fn draw_flag(pen: Pen, camera: Camera, hole: Hole, pole_color: Str) {
   (foot, corners) = (camera.place(hole.cup()), pennant(camera, hole))
   shapes.polygon(pen, corners, "#ff5d52")
   shapes.line(pen, [foot, corners[0]], pole_color, width: max(1.2 * camera.scale, 1.2))
-}
-
-pub fn draw_names(pen: Pen, camera: Camera, hole: Hole, color: Str) {
-  size = (11.0 * camera.scale).clamp(9.0, 14.0)
-  widths = hole.rocks.map(rock => shapes.label_width(pen, rock.name, size))
-  is_inside = names.fit_inside(camera, hole, widths, size)
-  for index, plate in names.place(camera, hole, widths, size) {
-    name = hole.rocks[index].name
-
-    // Outside the orbit a name may find no place off dust, on which it would be lost.
-    if not is_inside {
-      shapes.outline_label(pen, name, plate.center, "#0f4440c0", size)
-    }
-
-    shapes.label(pen, name, plate.center, color, size: size)
-  }
 }

@@ -2,15 +2,24 @@
 import browser
 import math { tau }
 import ../rules/caddie { Advice }
-import ../rules/hole { Hole }
+import ../rules/hole { Hole, Rock }
 import ../rules/vector { Vector }
 import ./camera { Camera }
-import ./names { Plate }
+import ./plate { Plate }
 import ./shapes { Pen }
 
 // Each line of the words, and how far it is below their middle.
 const lines = [("Tap when the", -7.0), ("ball is here", 7.0)]
 const letter_size = 12.0
+
+// How far the middle of the words usually is beyond the gold. They're wider than they're tall, so
+// they need more room beside it than over or under it.
+const usual_gap_beside = 52.0
+const usual_gap_over = 22.0
+
+// Words that have to move are tried on rings round their usual place, at so many points on each.
+const between_rings = 2
+const points_on_ring = 32
 
 // How far words that have had to move keep from the edge, and from all that they keep off.
 const margin = 2.0
@@ -70,55 +79,60 @@ pub fn place_words(
   letters: [Plate],
   room: F64,
 ) -> Vector {
-  (stretch, width) = (stretch_of(camera, advice), width_of(camera))
-  (middle, rock) = (stretch[stretch.size / 2], hole.rocks[advice.stretch[0].rock])
-  away = (middle - camera.place(rock.center)).with_length(1.0)
-  usual = middle + Vector { x: away.x * (width + 52.0), y: away.y * (width + 22.0) } + away * room
+  (stretch, rock) = (stretch_of(camera, advice), hole.rocks[advice.stretch[0].rock])
+  usual = beyond_gold(camera, rock, stretch, room)
   placed = letters.map(letter => Plate { ..letter, center: usual + letter.center })
-  if placed.all(letter => letter.is_within(camera.size) and not touches(letter, stretch, width)) {
+  width = width_of(camera)
+  if placed.all(letter => letter.is_within(camera.size) and not letter.touches(stretch, width)) {
     return usual
   }
 
-  // Assigning to a Vector's x or y, even once, slows the whole page's physics by about a third.
-  var half = Vector {}
+  // There's no clear place if the picture is hardly bigger than the words.
+  words = Plate { center: usual, half: half_size_of(letters) }
+  nearest_clear_place(camera, rock, stretch, words, room) else (camera.size / 2.0)
+}
+
+// The place beyond the middle of the gold, as seen from its rock.
+fn beyond_gold(camera: Camera, rock: Rock, stretch: [Vector], room: F64) -> Vector {
+  (middle, width) = (stretch[stretch.size / 2], width_of(camera))
+  away = (middle - camera.place(rock.center)).with_length(1.0)
+  offset = Vector { x: away.x * (width + usual_gap_beside), y: away.y * (width + usual_gap_over) }
+  middle + offset + away * room
+}
+
+// Half the width and height of a box that holds all the letters, and their margin.
+fn half_size_of(letters: [Plate]) -> Vector {
+  var x = 0.0, y = 0.0
   for letter in letters {
-    half = Vector {
-      x: max(half.x, letter.center.x.abs() + letter.half.x + margin),
-      y: max(half.y, letter.center.y.abs() + letter.half.y + margin),
-    }
+    x = max(x, letter.center.x.abs() + letter.half.x + margin)
+    y = max(y, letter.center.y.abs() + letter.half.y + margin)
   }
 
-  // This looks further and further round that place, and keeps off the glow and the rock too.
-  for distance in 0..camera.size.length().to_int_clamped(0, 10_000) by 2 {
-    for turn in 0..32 {
-      plate = Plate { center: usual + Vector.polar(F64(distance), tau * F64(turn) / 32.0), half }
-      if plate.is_within(camera.size)
-          and plate.distance_to(camera.place(rock.center)) > rock.radius * camera.scale
-          and stretch.any(point => plate.distance_to(point) < width + reach + room)
-          and not touches(plate, stretch, glow * width + 2.0 * room) {
-        return plate.center
+  Vector { x, y }
+}
+
+// Looks further and further round the words for a place where they're in the picture and by the
+// gold, and clear of its glow and its rock.
+fn nearest_clear_place(
+  camera: Camera,
+  rock: Rock,
+  stretch: [Vector],
+  words: Plate,
+  room: F64,
+) -> Vector? {
+  width = width_of(camera)
+  for distance in 0..camera.size.length().to_int_clamped(0, 10_000) by between_rings {
+    for turn in 0..points_on_ring {
+      angle = tau * F64(turn) / F64(points_on_ring)
+      moved = Plate { ..words, center: words.center + Vector.polar(F64(distance), angle) }
+      if moved.is_within(camera.size)
+          and moved.distance_to(camera.place(rock.center)) > rock.radius * camera.scale
+          and stretch.any(point => moved.distance_to(point) < width + reach + room)
+          and not moved.touches(stretch, glow * width + 2.0 * room) {
+        return moved.center
       }
     }
   }
 
-  // The picture is hardly bigger than the words.
-  camera.size / 2.0
-}
-
-// Whether a box overlaps a line of this width, with square ends. Each piece of the line is a box
-// too, and two boxes are apart just when there's a gap between them along a side of one.
-fn touches(plate: Plate, line: [Vector], width: F64) -> Bool {
-  for index in 1..line.size {
-    along = (line[index] - line[index - 1]) / 2.0
-    across = along.turned().with_length(width / 2.0)
-    offset = line[index] - along - plate.center
-    is_apart = [Vector { x: 1.0 }, Vector { y: 1.0 }, along, across].any(side => {
-      plate_reach = plate.half.x * side.x.abs() + plate.half.y * side.y.abs()
-      offset.dot(side).abs() > plate_reach + along.dot(side).abs() + across.dot(side).abs()
-    })
-
-    if not is_apart { return true }
-  }
-
-  false
+  none
 }

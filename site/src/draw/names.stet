@@ -1,35 +1,34 @@
-// Finds a place for each rock's name. All lengths are in CSS pixels.
+// Finds a place for each rock's name, and draws it there. All lengths are in CSS pixels.
 import math { pi }
 import ../rules/hole { Hole, Rock }
 import ../rules/vector { Vector }
 import ./asteroid
 import ./camera { Camera }
+import ./plate { Plate }
+import ./shapes { Pen }
 
 // How many pixels a name keeps from a tee orbit, so that the ball gets by.
 const margin = 4.0
 
-// The box round some letters. `half` is half of its width and height.
-pub data Plate { center: Vector, half: Vector }
+pub fn draw(pen: Pen, camera: Camera, hole: Hole, color: Str) {
+  size = (11.0 * camera.scale).clamp(9.0, 14.0)
+  widths = hole.rocks.map(rock => shapes.label_width(pen, rock.name, size))
+  is_inside = fit_inside(camera, hole, widths, size)
+  for index, plate in place(camera, hole, widths, size) {
+    name = hole.rocks[index].name
 
-pub fn Plate.distance_to(self, point: Vector) -> F64 {
-  offset = point - @center
-  Vector { x: max(offset.x.abs() - @half.x, 0.0), y: max(offset.y.abs() - @half.y, 0.0) }.length()
-}
+    // Outside the orbit a name may find no place off dust, on which it would be lost.
+    if not is_inside {
+      shapes.outline_label(pen, name, plate.center, "#0f4440c0", size)
+    }
 
-// Whether it's all in a picture of this size.
-pub fn Plate.is_within(self, size: Vector) -> Bool {
-  (low, high) = (@center - @half, @center + @half)
-  low.x >= 0.0 and low.y >= 0.0 and high.x <= size.x and high.y <= size.y
-}
-
-fn Plate.overlaps(self, other: Plate) -> Bool {
-  (gap, room) = (other.center - @center, other.half + @half)
-  gap.x.abs() < room.x and gap.y.abs() < room.y
+    shapes.label(pen, name, plate.center, color, size: size)
+  }
 }
 
 // Names lie inside the tee orbits if they all have room there, and otherwise outside them. The
 // orbit curves round a name, so it comes closest at the name's far corners.
-pub fn fit_inside(camera: Camera, hole: Hole, widths: [F64], size: F64) -> Bool {
+fn fit_inside(camera: Camera, hole: Hole, widths: [F64], size: F64) -> Bool {
   for index, rock in hole.rocks {
     corner = Vector { x: widths[index] / 2.0, y: rock.radius * camera.scale + 1.4 * size }
     if corner.length() + margin > rock.tee_radius() * camera.scale { return false }
@@ -39,7 +38,7 @@ pub fn fit_inside(camera: Camera, hole: Hole, widths: [F64], size: F64) -> Bool 
 }
 
 // `widths` has that of each rock's name, in letters of this size.
-pub fn place(camera: Camera, hole: Hole, widths: [F64], size: F64) -> List<Plate> {
+fn place(camera: Camera, hole: Hole, widths: [F64], size: F64) -> List<Plate> {
   is_inside = fit_inside(camera, hole, widths, size)
   var plates = List<Plate>()
   for index, rock in hole.rocks {

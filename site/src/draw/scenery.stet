@@ -7,6 +7,7 @@ import ../rules/hole { Cloud, Hole }
 import ../rules/vector { Vector }
 import ./asteroid
 import ./camera { Camera }
+import ./names
 import ./shapes { Pen }
 
 const stripe_count = 5
@@ -20,7 +21,7 @@ pub fn draw(pen: Pen, camera: Camera, hole: Hole) {
   for cloud in hole.clouds { draw_cloud(pen, camera, cloud, edit rng) }
   for rock in hole.rocks[..hole.green_index()] { asteroid.draw_rock(pen, camera, rock, edit rng) }
   asteroid.draw_green(pen, camera, hole)
-  asteroid.draw_names(pen, camera, hole, "#d5e8dfc0")
+  names.draw(pen, camera, hole, "#d5e8dfc0")
 }
 
 fn draw_stars(pen: Pen, size: Vector) {

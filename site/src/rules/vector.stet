@@ -1,4 +1,7 @@
 // A position or a velocity in the plane, with y pointing down as it does on a canvas.
+//
+// Never assign to a Vector's x or y. Make a new Vector instead. One such assignment, anywhere in
+// the page, slows all its physics by about a third, and so the loading of every round.
 pub data Vector { x: F64 = 0.0, y: F64 = 0.0 }
 pub Vector is vector
 
