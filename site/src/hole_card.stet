@@ -8,7 +8,6 @@ import ./rules/arc { Arc }
 import ./rules/course { HoleNumber }
 import ./rules/play { Play }
 import ./rules/rival { Opponent }
-import ./rules/vector { Vector }
 import ./screen
 import ./wording
 
@@ -30,28 +29,24 @@ pub view HoleCard(number: HoleNumber, play: Play, opponent: Opponent?) {
 
 pub view Chart(play: Play, rival_arcs: [Arc] = []) {
   var canvas: HTMLCanvasElement? = none
-  var size = Vector {}
-  var wipes = 0
+  live surface = screen.surface()
   live under = if rival_arcs.is_empty() { "" } else { ", over the rival's {rival_arcs.size}" }
 
   fn watch(element: HTMLCanvasElement) {
     @canvas = element
-    ResizeObserver(_ => @size = screen.size_of(element)).observe(element)
-
-    // When the browser's graphics restart, it gives the canvas back blank.
-    element.on_contextrestored(_ => @wipes += 1)
+    @surface.watch(element)
   }
 
   // It needn't follow `play`, since the game stands still while a card is open. The rival
   // can change, by Back or from another tab.
   task paint {
-    run while @size.x > 0.0
-    restart on @size, screen.sharpness, @wipes, rival_arcs
+    run while @surface.size.x > 0.0
+    restart on @surface.size, screen.sharpness, @surface.wipes, rival_arcs
 
     if @canvas is some(canvas) {
       chart.draw(
-        shapes.prepare(canvas, @size, max(screen.sharpness, 2.0)),
-        @size,
+        shapes.prepare(canvas, @surface.size, max(screen.sharpness, 2.0)),
+        @surface.size,
         play,
         rival_arcs: rival_arcs,
       )

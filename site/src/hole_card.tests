@@ -4,6 +4,7 @@ import ./opening { open_course, open_saved }
 import ./player { follow_caddie, hole_out, reading }
 import ./rules/forecast { Forecast }
 import ./rules/samples { finished_holes }
+import ./rules/vector { Vector }
 
 with test_tabs
 

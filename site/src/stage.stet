@@ -12,17 +12,13 @@ import ./game
 import ./hints
 import ./input
 import ./rivalry
-import ./rules/vector { Vector }
 import ./screen
 
-var size = Vector {}
+live surface = screen.surface()
 var scenery_canvas: HTMLCanvasElement? = none
 var action_canvas: HTMLCanvasElement? = none
 
-// When the browser's graphics restart, it gives each canvas back blank, with a new pen.
-var wipes = 0
-
-live camera = Camera(game.hole, @size)
+live camera = Camera(game.hole, @surface.size)
 live mark_places = rivalry.play.map(play => chart.place_numbers(@camera, play)) else []
 
 // The letters of the caddie's words, as this browser's font has them.
@@ -34,18 +30,13 @@ live mark_room = if rivalry.play is none { 0.0 } else { 14.0 }
 live words_place =
   hints.advice.map(advice => gold.place_words(@camera, game.hole, advice, @letters, @mark_room))
 
-fn watch(element: HTMLElement) {
-  ResizeObserver(_ => @size = screen.size_of(element)).observe(element)
-  element.on_contextrestored(_ => @wipes += 1, capture: true)
-}
-
 task paint {
   run while @scenery_canvas is not none and @action_canvas is not none
-  restart on @size, screen.sharpness, @wipes, game.hole
+  restart on @surface.size, screen.sharpness, @surface.wipes, game.hole
 
   (some(back), some(front)) = (@scenery_canvas, @action_canvas) else return
-  scenery.draw(shapes.prepare(back, @size, screen.sharpness), @camera, game.hole)
-  pen = shapes.prepare(front, @size, screen.sharpness)
+  scenery.draw(shapes.prepare(back, @surface.size, screen.sharpness), @camera, game.hole)
+  pen = shapes.prepare(front, @surface.size, screen.sharpness)
   @letters = gold.measure_letters(pen)
   loop {
     draw_action(pen)
@@ -54,7 +45,7 @@ task paint {
 }
 
 fn draw_action(pen: Pen) {
-  pen.clear_rect(0, 0, @size.x, @size.y)
+  pen.clear_rect(0, 0, @surface.size.x, @surface.size.y)
   game.effects.draw(pen, @camera, Window.matches_media("(prefers-reduced-motion: reduce)"))
   if game.play.is_holed() {
     draw_rival(pen)
@@ -90,7 +81,7 @@ pub view Stage() {
     class="stage"
     role="img"
     aria-label="The hole, from {@route}"
-    on.mount={watch(element)}
+    on.mount={@surface.watch(element)}
     on.pointerdown={
       input.hear_down(event)
       if event.button == 0 { game.press() }

@@ -6,6 +6,7 @@ import ./rules/caddie
 import ./rules/course
 import ./rules/play { Play }
 import ./rules/samples { played }
+import ./rules/vector { Vector }
 
 with test_tabs
 
