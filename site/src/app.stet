@@ -29,15 +29,15 @@ import ./wording
 claim before game.restart_round() { dialog.confirm returned true }
 claim never uses Round.new except [game.restart_round, saving.load]
 
-// Nor is one removed from the list, without a yes to a question that names its course.
+// A hole that has a stroke is never restarted without a yes.
+claim before Round.restart_hole(round) { round.play.strokes() == 0 or dialog.confirm returned true }
+
+// A round is never removed from the list without a yes to a question that names its course.
 claim before saving.remove(seed, _) {
   dialog.confirm(title: "Erase your round on course {seed}?") returned true
 }
 
 claim never uses shelf.erase except [saving.remove]
-
-// Nor is a hole that has a stroke.
-claim before Round.restart_hole(round) { round.play.strokes() == 0 or dialog.confirm returned true }
 
 // Apart from replaying a saved round, a stroke comes only from the hole, a button or a key.
 claim never uses Round.press except [game.press, saving.load]
@@ -55,7 +55,7 @@ claim never uses saving.save except [
 // Nothing else changes the saved rounds, so looking at them can't.
 claim never uses saving.write_browser except [saving.save, saving.remove]
 
-// Nor does anything else write to the browser's storage.
+// Only these write to the browser's storage.
 claim never uses Storage.set except [
   saving.write_browser,
   Best.write_browser,

@@ -98,7 +98,7 @@ pub fn save(round: Round) {
   (seed, holes) = (round.seed, replay.of_round(round))
 
   // Such a record would be taken for damaged, so the last good one is left in place.
-  if holes.any(hole => hole.ticks > replay.most_ticks) {
+  if holes.any(hole => hole.ticks > replay.most_saved_ticks) {
     notifying.show("A hole has run for over 48 hours, so further play can't be saved.")
     return
   }

@@ -108,7 +108,7 @@ pub fn verdict(round: Round, opponent: Opponent?) -> Text? {
 
 pub fn round_title(round: Round) -> Text {
   if round.is_over() { return against_par(round.over_par()) }
-  finished = if round.play.is_holed() { round.number() } else { round.number() - 1 }
+  finished = round.finished_count()
   if finished == 0 { return "Your card" }
   "{against_par(round.over_par())} after {finished.with_noun("hole", "holes")}"
 }
@@ -118,7 +118,10 @@ pub fn why_no_challenge(round: Round) -> Text? {
   if not round.is_over() { return none }
   for number in 1..=hole_count {
     match rival.flaw_of(try round.play_of(number)) {
-      some(:too_many_strokes) => return "Hole {number} has too many strokes for a challenge. The most is {rival.most_presses}."
+      some(:too_many_strokes) => {
+        most = rival.most_rival_strokes
+        return "Hole {number} has too many strokes for a challenge. The most is {most}."
+      }
       some(:too_long) => return "Hole {number} took too long for a challenge. The most is an hour."
       none => {}
     }

@@ -59,7 +59,7 @@ fn are_whole(words: [Plate], place: Vector, size: Vector) -> Bool {
   })
 }
 
-// Where the words have always gone, which is beyond the middle of the gold.
+// Where the words go if nothing is in their way, which is beyond the middle of the gold.
 fn usual_place(camera: Camera, hole: Hole, advice: Advice, room: F64) -> Vector {
   width = (10.0 * camera.scale).clamp(9.0, 16.0)
   middle = camera.place(advice.stretch[advice.stretch.size / 2].position)
@@ -99,7 +99,7 @@ test "the words are whole, near the gold and not on it, and move only if they ha
   expect moves > 50 and stays > 1000
 }
 
-test "on a laptop, the words for course 21 after a press at 54 are where they always were" {
+test "on a laptop, course 21's words after a press at 54 lie beyond the gold, to the pixel" {
   hole = course.lay_out(21, 1)
   advice = advice_after(hole, 0, 54) else panic("there's no advice")
   expect 54 + advice.wait == 306 and 54 + advice.wait + advice.stretch.size - 1 == 408

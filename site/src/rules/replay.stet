@@ -7,7 +7,7 @@ import ./round { Round }
 
 // A hole whose clock is over this is taken to be damaged, and is started afresh, since replaying it
 // could keep the page from opening.
-pub const most_ticks = 48 * 60 * 60 * ticks_per_second
+pub const most_saved_ticks = 48 * 60 * 60 * ticks_per_second
 
 // The tick of each press on one hole, and how many ticks have passed in all.
 pub data Replay { presses: List<Int>, ticks: Int }
@@ -21,7 +21,7 @@ pub fn of_round(round: Round) -> List<Replay> { round.earlier.map(of_play) + [of
 
 // This plays by the ordinary rules, so even a damaged record gives a round that could have
 // happened.
-pub fn resume(seed: Seed, holes: [Replay], limit: Size = most_ticks) -> Round {
+pub fn resume(seed: Seed, holes: [Replay], limit: Size = most_saved_ticks) -> Round {
   // Whatever the record says, no hole is replayed for longer than the limit.
   claim result.play.ticks <= limit
   claim every play in result.earlier { play.ticks <= limit }

@@ -8,15 +8,15 @@ import ./replay { Replay }
 import ./round { Round }
 
 // These limits are for each hole. They keep a link short, and quick to play through.
-pub const most_presses = 99
-const most_ticks = 60 * 60 * ticks_per_second
+pub const most_rival_strokes = 99
+const most_rival_ticks = 60 * 60 * ticks_per_second
 
 // Why a finished hole can't be part of a rival.
 pub type Flaw = too_many_strokes | too_long
 
 pub fn flaw_of(play: Play) -> Flaw? {
-  if play.strokes() > most_presses { return :too_many_strokes }
-  if play.ticks > most_ticks { :too_long } else { none }
+  if play.strokes() > most_rival_strokes { return :too_many_strokes }
+  if play.ticks > most_rival_ticks { :too_long } else { none }
 }
 
 spec fn qualifies(play: Play) -> Bool {
@@ -65,9 +65,8 @@ pub fn lead(round: Round, rival: Rival) -> Int {
         0
       })
 
-  finished = if round.play.is_holed() { round.number() } else { round.number() - 1 }
   own = round.strokes() - (if round.play.is_holed() { 0 } else { round.play.strokes() })
-  rival.plays[..finished].sum(play => play.strokes()) - own
+  rival.plays[..round.finished_count()].sum(play => play.strokes()) - own
 }
 
 // It's none unless the round is finished, and qualifies.
@@ -122,7 +121,7 @@ fn presses_in(text: Str) -> List<Int>? {
 
   var presses = List<Int>()
   for tick in text.split('.') {
-    if presses.size == most_presses { return none }
+    if presses.size == most_rival_strokes { return none }
     presses.push(try tick.bytes.parse_digits(10))
   }
 
@@ -145,7 +144,7 @@ fn play_through(hole: Hole, presses: [Int]) -> Play? {
   }
 
   var play = Play(hole)
-  for tick in 0..most_ticks {
+  for tick in 0..most_rival_ticks {
     for _ in 0..presses.count(press => press == tick) { play.press() }
     play.advance()
     if play.is_holed() { break }

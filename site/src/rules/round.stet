@@ -24,6 +24,11 @@ pub fn Round.number(self) -> HoleNumber { @earlier.size + 1 }
 pub fn Round.is_over(self) -> Bool { @play.is_holed() and @number() == hole_count }
 pub fn Round.strokes(self) -> Int { @earlier.sum(play => play.strokes()) + @play.strokes() }
 
+// How many holes have their ball in the cup.
+pub fn Round.finished_count(self) -> Int {
+  if @play.is_holed() { @number() } else { @number() - 1 }
+}
+
 // It's none if the player hasn't reached that hole.
 pub fn Round.play_of(self, number: HoleNumber) -> Play? {
   if number == @number() { @play } else { @earlier.get(number - 1) }

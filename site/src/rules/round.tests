@@ -9,7 +9,7 @@ test "a hole can't be left until it's finished, and doesn't count toward par unt
   round.press()
   round.next_hole()
   expect round.number() == 1 and round.strokes() == 1 and round.over_par() == 0
-  expect round.play_of(2) is none
+  expect round.play_of(2) is none and round.finished_count() == 0
 }
 
 test "a round ends after six holes, and adds up their strokes" {
@@ -19,6 +19,7 @@ test "a round ends after six holes, and adds up their strokes" {
     expect round.number() == number and not round.is_over()
     expect round.play.hole == course.lay_out(1, number)
     hole_out(edit round)
+    expect round.finished_count() == number
     strokes += round.play.strokes()
     round.next_hole()
   }
